@@ -1,0 +1,88 @@
+// The rate card: what each level costs and asks for, and which group a ZIP code joins there.
+import ./zip { Prefix, Zip, prefix_of }
+
+// Postage is quoted in tenths of a cent, so no sum of it is ever rounded.
+pub type Usd = Decimal(3)
+pub type Rate = Usd where 0 <= it <= 999.999
+pub type Count = Int where 1 <= it <= 1_000_000
+
+// The levels run from the most local to the broadest.
+pub table Level | title: Str | gathers_by: Str {
+  zip           | "5-digit"  | "full ZIP code"
+  prefix        | "3-digit"  | "shared prefix"
+  region        | "Regional" | "region"
+  mixed         | "Mixed"    | "everything left"
+}
+
+pub data Discount { rate: Rate, minimum: Count, capacity: Count }
+
+pub data RateCard {
+  zip: Discount,
+  prefix: Discount,
+  region: Discount,
+  mixed_rate: Rate,
+  mixed_capacity: Count,
+  // This gives the name of a prefix's region, so no prefix can be in two.
+  regions: Map<Prefix, Text>,
+} where zip.rate <= prefix.rate <= region.rate <= mixed_rate
+
+// What the pieces of one group have in common.
+pub type Destination = zip(Zip) | prefix(Prefix) | region(Text) | no_region | anywhere
+
+pub fn Destination.level(self) -> Level {
+  match self {
+    :zip(_) => :zip
+    :prefix(_) => :prefix
+    :region(_) | :no_region => :region
+    :anywhere => :mixed
+  }
+}
+
+pub fn RateCard.rate(self, level: Level) -> Rate {
+  match level {
+    :zip => @zip.rate
+    :prefix => @prefix.rate
+    :region => @region.rate
+    :mixed => @mixed_rate
+  }
+}
+
+pub fn RateCard.capacity(self, level: Level) -> Count {
+  match level {
+    :zip => @zip.capacity
+    :prefix => @prefix.capacity
+    :region => @region.capacity
+    :mixed => @mixed_capacity
+  }
+}
+
+// The mixed level is no discount, so it takes even a single piece.
+pub fn RateCard.minimum(self, level: Level) -> Count {
+  match level {
+    :zip => @zip.minimum
+    :prefix => @prefix.minimum
+    :region => @region.minimum
+    :mixed => 1
+  }
+}
+
+pub fn RateCard.destination(self, level: Level, zip: Zip) -> Destination {
+  claim result.level() == level
+
+  match level {
+    :zip => :zip(zip)
+    :prefix => :prefix(prefix_of(zip))
+    :region => if @regions.get(prefix_of(zip)) is some(name) { :region(name) } else { :no_region }
+    :mixed => :anywhere
+  }
+}
+
+// Whether a group of this size is put in trays at its level. Pieces that are in no region have
+// nothing in common, so they earn no discount however many there are.
+pub fn RateCard.accepts(self, destination: Destination, size: Int) -> Bool {
+  destination != :no_region and size >= @minimum(destination.level())
+}
+
+pub proof fn falling_is_never_cheaper(card: RateCard, from: Level, to: Level) {
+  claim if Int(from) <= Int(to) { card.rate(from) <= card.rate(to) }
+}
