@@ -1,4 +1,6 @@
+import ./presort { Piece }
 import ./rate_card { Discount, RateCard }
+import ./zip { Zip }
 
 // No two of its numbers for a level are alike, so that a mix-up gives a wrong answer.
 pub fn small_card() -> RateCard {
@@ -10,4 +12,39 @@ pub fn small_card() -> RateCard {
     mixed_capacity: 2,
     regions: Map.of([(430, "Columbus"), (432, "Columbus"), (441, "Cleveland")], entry => entry),
   }
+}
+
+// Numbers the pieces of runs such as (43215, 7), which is seven pieces for 43215.
+pub fn pieces_of(runs: [(Zip, Int)]) -> List<Piece> {
+  var pieces = List<Piece>()
+  for (zip, count) in runs {
+    for _ in 0..count { pieces.push(Piece { number: pieces.size + 1, zip }) }
+  }
+
+  pieces
+}
+
+// Generated mailings use few ZIP codes and small numbers, so that groups often sit at a minimum.
+const few_zips: List<Zip> = [43004, 43016, 43201, 43215, 44101, 44107, 45202, 10001]
+
+pub type Few = Int where 1 <= it <= 9
+pub type ZipChoice = Int where 0 <= it < 8
+
+pub data SmallJob { runs: List<(ZipChoice, Few)>, minimums: [Few; 3], capacities: [Few; 4] }
+  where runs.size <= 12
+
+pub fn SmallJob.pieces(self) -> List<Piece> {
+  pieces_of(@runs.map(((choice, count)) => (few_zips[choice], Int(count))))
+}
+
+pub fn SmallJob.card(self) -> RateCard {
+  var card = small_card()
+  card.zip.minimum = @minimums[0] + 1
+  card.prefix.minimum = @minimums[1] * 2 - 1
+  card.region.minimum = @minimums[2] * 2
+  card.zip.capacity = @capacities[0]
+  card.prefix.capacity = @capacities[1]
+  card.region.capacity = @capacities[2]
+  card.mixed_capacity = @capacities[3]
+  card
 }
