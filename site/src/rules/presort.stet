@@ -1,4 +1,7 @@
 // The presort itself: four passes over the mail, each taking what the one before it left.
+import ./presort_spec {
+  are_earned, contents, earned_level, left_over, meet_minimums, minimums_join, qualifies,
+}
 import ./rate_card { Count, Destination, Level, RateCard, Usd }
 import ./zip { Zip }
 
@@ -8,39 +11,108 @@ pub data Piece { number: Int, zip: Zip }
 pub data Tray { destination: Destination, pieces: List<Piece> }
 
 // What happened at one level. `groups` has every piece that reached it.
-pub data Pass { groups: Map<Destination, List<Piece>>, trays: List<Tray>, leftovers: List<Piece> }
+data Pass { groups: Map<Destination, List<Piece>>, trays: List<Tray>, leftovers: List<Piece> }
 
 pub data Plan { group_sizes: Map<Destination, Int>, trays: List<Tray>, postage: Usd }
 
 // Trays come level by level. Within a level, groups and pieces keep the order that they came in.
 pub fn presort(pieces: [Piece], card: RateCard) -> Plan {
+  // Every piece ends in exactly one tray, and no tray is empty or exceeds its capacity.
+  claim is_permutation(contents(result.trays), pieces)
+  claim every tray in result.trays {
+    1 <= tray.pieces.size <= card.capacity(tray.destination.level())
+  }
+
+  // A piece goes with its own group, at the most local level where that meets the minimum.
+  claim are_earned(result.trays, pieces, card)
+
+  // Nobody who counts what's in the trays can find a discount that wasn't earned.
+  claim meet_minimums(result.trays, card)
+  claim every tray in result.trays { tray.destination != :no_region }
+
+  // The postage is exactly the sum of each piece's rate.
+  claim result.postage.units
+    == pieces.sum(piece => card.rate(earned_level(piece, pieces, card)).units)
+
   by_zip = sort_level(pieces, card, :zip)
   by_prefix = sort_level(by_zip.leftovers, card, :prefix)
   by_region = sort_level(by_prefix.leftovers, card, :region)
   mixed = sort_level(by_region.leftovers, card, :mixed)
-
-  var group_sizes = Map<Destination, Int>()
-  by_zip.add_sizes(edit group_sizes)
-  by_prefix.add_sizes(edit group_sizes)
-  by_region.add_sizes(edit group_sizes)
-  mixed.add_sizes(edit group_sizes)
-
   trays = by_zip.trays + by_prefix.trays + by_region.trays + mixed.trays
-  Plan { group_sizes, postage: postage_of(trays, card), trays }
+
+  proof presort_spec.mixed_takes_all(by_region.leftovers, card)
+  prove identical(
+    contents(trays),
+    contents(by_zip.trays)
+      + contents(by_prefix.trays)
+      + contents(by_region.trays)
+      + contents(mixed.trays),
+  )
+  prove every piece: Piece { contents(trays).count_of(piece) == pieces.count_of(piece) }
+  prove are_earned(by_zip.trays, pieces, card)
+  prove are_earned(by_prefix.trays, pieces, card)
+  prove are_earned(by_region.trays, pieces, card)
+  prove are_earned(mixed.trays, pieces, card)
+  proof minimums_join(by_zip.trays, by_prefix.trays, card)
+  proof minimums_join(by_zip.trays + by_prefix.trays, by_region.trays, card)
+  proof minimums_join(by_zip.trays + by_prefix.trays + by_region.trays, mixed.trays, card)
+  proof presort_spec.postage_adds_up(trays, pieces, card)
+
+  Plan {
+    group_sizes: sizes_of([by_zip, by_prefix, by_region, mixed]),
+    postage: postage_of(trays, card),
+    trays,
+  }
 }
 
 pub fn Tray.postage(self, card: RateCard) -> Usd { card.rate(@destination.level()) * @pieces.size }
 
 pub fn postage_of(trays: [Tray], card: RateCard) -> Usd { trays.sum(tray => tray.postage(card)) }
 
-fn Pass.add_sizes(self, edit sizes: Map<Destination, Int>) {
-  for destination, group in @groups { sizes[destination] = group.size }
+fn sizes_of(passes: [Pass]) -> Map<Destination, Int> {
+  var sizes = Map<Destination, Int>()
+  for pass in passes {
+    for destination, group in pass.groups { sizes[destination] = group.size }
+  }
+
+  sizes
 }
 
 fn sort_level(waiting: [Piece], card: RateCard, level: Level) -> Pass {
+  claim identical(result.leftovers, left_over(waiting, card, level))
+  claim every piece: Piece {
+    contents(result.trays).count_of(piece) + result.leftovers.count_of(piece)
+      == waiting.count_of(piece)
+  }
+
+  claim meet_minimums(result.trays, card)
+  claim every tray in result.trays {
+    tray.destination.level() == level
+      and tray.destination != :no_region
+      and 1 <= tray.pieces.size <= card.capacity(level)
+  }
+
+  claim every tray in result.trays {
+    every piece in tray.pieces {
+      waiting.has(piece)
+        and qualifies(piece, waiting, card, level)
+        and tray.destination == card.destination(level, piece.zip)
+    }
+  }
+
   groups = waiting.group_by(piece => card.destination(level, piece.zip))
+  prove every destination, group in groups {
+    identical(group, waiting.filter(other => card.destination(level, other.zip) == destination))
+  }
+
   var trays = List<Tray>()
   for destination, group in groups {
+    invariant every piece: Piece {
+      is_trayed =
+        qualifies(piece, waiting, card, level) and not _rest.has(card.destination(level, piece.zip))
+      contents(trays).count_of(piece) == if is_trayed { waiting.count_of(piece) } else { 0 }
+    }
+
     if card.accepts(destination, group.size) {
       trays.append(fill_trays(destination, group, card.capacity(level)))
     }
@@ -56,7 +128,26 @@ fn sort_level(waiting: [Piece], card: RateCard, level: Level) -> Pass {
 
 // Each tray is filled before the next is begun.
 fn fill_trays(destination: Destination, group: [Piece], capacity: Count) -> List<Tray> {
+  claim identical(contents(result), group)
+  claim presort_spec.pieces_labeled(result, destination) == group.size
+  claim every tray in result {
+    every piece in tray.pieces { group.has(piece) }
+  }
+
+  claim every tray in result {
+    tray.destination == destination and 1 <= tray.pieces.size <= capacity
+  }
+
   var trays = List<Tray>()
-  for pieces in group.chunks(capacity) { trays.push(Tray { destination, pieces }) }
+  var start: Size = 0
+  while start < group.size {
+    invariant start <= group.size and identical(contents(trays), group[..start])
+    invariant presort_spec.pieces_labeled(trays, destination) == start
+
+    end = min(start + capacity, group.size)
+    trays.push(Tray { destination, pieces: group[start..end] })
+    start = end
+  }
+
   trays
 }

@@ -1,13 +1,13 @@
 import ./helpers { SmallJob, pieces_of, small_card }
 
-fn contents(plan: Plan) -> List<(Destination, List<Int>)> {
+fn numbers_by_tray(plan: Plan) -> List<(Destination, List<Int>)> {
   plan.trays.map(tray => (tray.destination, tray.pieces.map(piece => piece.number)))
 }
 
 test "leftovers fall through every level" {
   pieces = pieces_of([(43215, 4), (44101, 3), (44107, 2), (43004, 3), (43201, 3), (45202, 3)])
   plan = presort(pieces, small_card())
-  expect contents(plan) == [
+  expect numbers_by_tray(plan) == [
     (:zip(43215), [1, 2, 3]),
     (:zip(43215), [4]),
     (:prefix(441), [5, 6, 7, 8]),
@@ -24,7 +24,7 @@ test "leftovers fall through every level" {
 
 test "pieces that are already in a tray don't help a broader group reach its minimum" {
   plan = presort(pieces_of([(43215, 6), (43201, 2)]), small_card())
-  expect contents(plan).last() == (:anywhere, [7, 8])
+  expect numbers_by_tray(plan).last() == (:anywhere, [7, 8])
   expect plan.group_sizes.get(:prefix(432)) == 2
 }
 

@@ -1,0 +1,78 @@
+// The words that the presort's claims are written in, and the lemmas that their proofs use. None of
+// this runs on the page.
+import ./presort { Piece, Tray }
+import ./rate_card { Destination, Level, RateCard }
+
+pub spec fn contents(trays: [Tray]) -> [Piece] { trays.flat_map(tray => tray.pieces) }
+
+// Whether enough of the waiting pieces are in this piece's group for it to be trayed at this level.
+pub spec fn qualifies(piece: Piece, waiting: [Piece], card: RateCard, level: Level) -> Bool {
+  destination = card.destination(level, piece.zip)
+  group = waiting.filter(other => card.destination(level, other.zip) == destination)
+  destination != :no_region and group.size >= card.minimum(level)
+}
+
+pub spec fn left_over(waiting: [Piece], card: RateCard, level: Level) -> [Piece] {
+  waiting.filter(piece => not qualifies(piece, waiting, card, level))
+}
+
+// The most local level at which a piece qualifies.
+pub spec fn earned_level(piece: Piece, mailing: [Piece], card: RateCard) -> Level {
+  if qualifies(piece, mailing, card, :zip) { return :zip }
+  after_zips = left_over(mailing, card, :zip)
+  if qualifies(piece, after_zips, card, :prefix) { return :prefix }
+  after_prefixes = left_over(after_zips, card, :prefix)
+  if qualifies(piece, after_prefixes, card, :region) { :region } else { :mixed }
+}
+
+// Each piece is in a tray for its own group, at the level that it has earned.
+pub spec fn are_earned(trays: [Tray], mailing: [Piece], card: RateCard) -> Bool {
+  every tray in trays {
+    every piece in tray.pieces {
+      tray.destination == card.destination(earned_level(piece, mailing, card), piece.zip)
+    }
+  }
+}
+
+pub spec fn pieces_labeled(trays: [Tray], destination: Destination) -> Int {
+  trays.sum(tray => if tray.destination == destination { tray.pieces.size } else { 0 })
+}
+
+// This is the count that a postal clerk would make, from the trays alone.
+pub spec fn meet_minimums(trays: [Tray], card: RateCard) -> Bool {
+  every tray in trays {
+    pieces_labeled(trays, tray.destination) >= card.minimum(tray.destination.level())
+  }
+}
+
+pub proof fn minimums_join(first: [Tray], second: [Tray], card: RateCard) {
+  require meet_minimums(first, card) and meet_minimums(second, card)
+  claim meet_minimums(first + second, card)
+}
+
+// Adding up tray by tray gives the same as adding up piece by piece.
+proof fn postage_by_piece(trays: [Tray], card: RateCard, rate: fn(Piece) -> Int) {
+  require every tray in trays {
+    every piece in tray.pieces { rate(piece) == card.rate(tray.destination.level()).units }
+  }
+
+  claim trays.sum(tray => card.rate(tray.destination.level()).units * tray.pieces.size)
+    == contents(trays).sum(rate)
+}
+
+pub proof fn postage_adds_up(trays: [Tray], mailing: [Piece], card: RateCard) {
+  require is_permutation(contents(trays), mailing) and are_earned(trays, mailing, card)
+  claim trays.sum(tray => card.rate(tray.destination.level()).units * tray.pieces.size)
+    == mailing.sum(piece => card.rate(earned_level(piece, mailing, card)).units)
+
+  postage_by_piece(trays, card, piece => card.rate(earned_level(piece, mailing, card)).units)
+  permutation_sum(
+    contents(trays),
+    mailing,
+    piece => card.rate(earned_level(piece, mailing, card)).units,
+  )
+}
+
+pub proof fn mixed_takes_all(waiting: [Piece], card: RateCard) {
+  claim left_over(waiting, card, :mixed).is_empty()
+}
