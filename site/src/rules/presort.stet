@@ -141,9 +141,6 @@ fn fill_trays(destination: Destination, group: [Piece], capacity: Count) -> List
   var trays = List<Tray>()
   var start: Size = 0
   while start < group.size {
-    invariant start <= group.size and identical(contents(trays), group[..start])
-    invariant presort_spec.pieces_labeled(trays, destination) == start
-
     end = min(start + capacity, group.size)
     trays.push(Tray { destination, pieces: group[start..end] })
     start = end

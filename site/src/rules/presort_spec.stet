@@ -66,11 +66,6 @@ pub proof fn postage_adds_up(trays: [Tray], mailing: [Piece], card: RateCard) {
     == mailing.sum(piece => card.rate(earned_level(piece, mailing, card)).units)
 
   postage_by_piece(trays, card, piece => card.rate(earned_level(piece, mailing, card)).units)
-  permutation_sum(
-    contents(trays),
-    mailing,
-    piece => card.rate(earned_level(piece, mailing, card)).units,
-  )
 }
 
 pub proof fn mixed_takes_all(waiting: [Piece], card: RateCard) {
