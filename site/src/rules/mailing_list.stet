@@ -1,0 +1,116 @@
+// Reads a pasted mailing list. Whatever can't be read is reported, and is never guessed at.
+import ./presort { Piece }
+import ./zip { Zip, read_zip }
+
+// The list is sorted again at each keystroke, which is too slow for more than this.
+pub const max_pieces = 50_000
+
+// A number that follows one of these words isn't a ZIP code, even if it has five digits.
+const numbered_things: List<Text> = ["box", "suite", "ste", "apt", "unit", "x"]
+
+pub table Problem | advice: Str {
+  not_a_zip       | "A ZIP code has five digits, or nine with its +4."
+  four_digits     | "It has only four digits. A spreadsheet may have dropped a leading zero."
+  no_final_zip    | "An address has to end with its ZIP code."
+  several_zips    | "An address has one ZIP code. Put a run of codes on a line with no words."
+  bad_count       | "After the x, write a whole number from 1 up, with no comma in it."
+  too_many        | "It would take the list past 50,000 pieces."
+}
+
+pub data Skipped { line: Int, text: Text, problem: Problem }
+
+pub type MailingList {
+  pub readonly pieces: List<Piece> = [],
+  // The pieces that were given as whole addresses, by their numbers.
+  pub readonly addresses: Map<Int, Text> = Map(),
+  pub readonly skipped: List<Skipped> = [],
+}
+
+// A line is either one address, or any number of codes, each with an optional count such as "x 40".
+pub fn read_list(text: Str) -> MailingList {
+  var list = MailingList {}
+  for index, line in text.lines() {
+    words = words_of(line)
+    if words.all(word => word == "x" or word.bytes.any(byte => byte.is_digit())) {
+      list.read_codes(index + 1, line)
+    } else {
+      list.read_address(index + 1, line.trim(), words)
+    }
+  }
+
+  list
+}
+
+pub fn MailingList.in_zip_order(self) -> List<Piece> {
+  claim is_permutation(result, @pieces)
+
+  @pieces.sorted_by(piece => piece.zip)
+}
+
+fn words_of(line: Str) -> List<Text> {
+  var plain = line.lower_ascii().replace("×", "x")
+  for separator in [",", ";", "\"", "\u{a0}"] { plain = plain.replace(separator, " ") }
+  plain.words().list().map(word => Text(word))
+}
+
+fn MailingList.read_address(edit self, line: Int, text: Str, words: [Text]) {
+  before = words.get(words.size - 2) else ""
+  match read_zip(words[words.size - 1]) {
+    some(_) if read_zip(before) is not none => @skip(line, text, :several_zips)
+    some(zip) if not numbered_things.has(before) => {
+      if @add(line, text, zip, 1) { @addresses[@pieces.size] = text }
+    }
+    else => @skip(line, text, :no_final_zip)
+  }
+}
+
+fn MailingList.read_codes(edit self, line: Int, text: Str) {
+  words = words_of(words_of(text).join(" ").replace("x", " x "))
+  var start: Size = 0
+  while start < words.size {
+    end = end_of_entry(words, start)
+    @read_entry(line, words[start..end])
+    start = end
+  }
+}
+
+// In "43215 x 1,200", the 200 stays with its entry, so that the count isn't read as 1.
+fn end_of_entry(words: [Text], start: Size) -> Size {
+  if words.get(start + 1) != "x" { return start + 1 }
+  var end = min(start + 3, words.size)
+  while words.get(end)?.size == 3 { end += 1 }
+  end
+}
+
+fn MailingList.read_entry(edit self, line: Int, words: [Text]) {
+  (text, code) = (words.join(" "), words[0])
+  zip = read_zip(code) else {
+    is_short = code.size == 4 and code.parse_digits(10) is not none
+    return @skip(line, text, if is_short { :four_digits } else { :not_a_zip })
+  }
+
+  count = count_in(words) else return @skip(line, text, :bad_count)
+  _ = @add(line, text, zip, count)
+}
+
+fn count_in(entry: [Text]) -> Int? {
+  if entry.size == 1 { return 1 }
+  [_, _, digits] = entry else return none
+  count = try digits.parse_digits(10)
+  if count >= 1 { count } else { none }
+}
+
+// Returns false if there's no room for that many.
+fn MailingList.add(edit self, line: Int, text: Str, zip: Zip, count: Int) -> Bool {
+  if count > max_pieces - @pieces.size {
+    @skip(line, text, :too_many)
+    return false
+  }
+
+  for _ in 0..count { @pieces.push(Piece { number: @pieces.size + 1, zip }) }
+  true
+}
+
+fn MailingList.skip(edit self, line: Int, text: Str, problem: Problem) {
+  @skipped.push(Skipped { line, text, problem })
+}

@@ -1,0 +1,62 @@
+fn zips(text: Str) -> List<Int> { read_list(text).pieces.map(piece => Int(piece.zip)) }
+
+fn problems(text: Str) -> List<Problem> { read_list(text).skipped.map(entry => entry.problem) }
+
+test "codes may be on their own lines, or share one" {
+  expect zips("43215\r\n\n 44101-1234, 02134;452021111\t43215 ")
+    == [43215, 44101, 2134, 45202, 43215]
+}
+
+test "a count repeats a code" {
+  text = each("43215 x 2 44101", "43215x2, 44101", "43215 X2\n44101", "43215 × 2; 44101 x 1")
+  expect zips(text) == [43215, 43215, 44101] and problems(text).is_empty()
+}
+
+test "an address is one piece, and its house number isn't a ZIP code" {
+  list = read_list("43215\n12345 Elm St, Austin TX 78701\n\"Ann\",\"Kent\",\"44240\"")
+  expect list.pieces.map(piece => (piece.number, piece.zip)) == [(1, 43215), (2, 78701), (3, 44240)]
+  expect list.addresses.keys() == [2, 3]
+  expect list.addresses.get(2) == "12345 Elm St, Austin TX 78701"
+}
+
+test "what can't be read adds no piece, and is reported" {
+  cases: List<(Text, Problem)> = [
+    ("432", :not_a_zip),
+    ("4321O x 3", :not_a_zip),
+    ("2134", :four_digits),
+    ("Name, ZIP", :no_final_zip),
+    ("ZIP", :no_final_zip),
+    ("12345 Elm St", :no_final_zip),
+    ("PO Box 43215", :no_final_zip),
+    ("Columbus 43215 x 10000", :no_final_zip),
+    ("Codes: 43215 43216", :several_zips),
+    ("43215 x", :bad_count),
+    ("43215 x 0", :bad_count),
+    ("43215 x -2", :bad_count),
+    ("43215 x 1,200", :bad_count),
+    ("43215 x 9223372036854775807", :too_many),
+  ]
+
+  for (text, problem) in cases { expect (zips(text).size, problems(text)) == (0, [problem]) }
+}
+
+test "a slip doesn't spoil the rest of its line" {
+  list = read_list("\n43215, 441, 45202")
+  expect list.pieces.size == 2
+  expect list.skipped == [Skipped { line: 2, text: "441", problem: :not_a_zip }]
+}
+
+test "the list stops at its limit, and says so" {
+  list = read_list("43215 x 49999\n44101\n44102\nAnn, Kent 44240")
+  expect list.pieces.size == 50_000 and list.addresses.size == 0
+  expect list.skipped.map(entry => (entry.line, entry.problem)) == [(3, :too_many), (4, :too_many)]
+}
+
+test "any codes read back as they were written" (codes: List<Zip>) {
+  text = codes.map(code => code.zero_pad(5)).join(each("\n", ", "))
+  expect zips(text) == codes.map(code => Int(code))
+}
+
+test "pieces are numbered from 1, whatever is pasted" (text: Text) {
+  for at, piece in read_list("43215 {text}\n{text} 44101").pieces { expect piece.number == at + 1 }
+}
