@@ -1,3 +1,4 @@
+import ./card_form { CardForm, RegionRow, Terms }
 import ./presort { Piece }
 import ./rate_card { Discount, RateCard }
 import ./zip { Zip }
@@ -47,4 +48,20 @@ pub fn SmallJob.card(self) -> RateCard {
   card.region.capacity = @capacities[2]
   card.mixed_capacity = @capacities[3]
   card
+}
+
+// This is `small_card` as a clerk would type it.
+pub fn small_form() -> CardForm {
+  CardForm {
+    terms: [
+      Terms { rate: "0.301", minimum: "4", capacity: "3" },
+      Terms { rate: "0.352", minimum: "5", capacity: "4" },
+      Terms { rate: "0.413", minimum: "6", capacity: "5" },
+      Terms { rate: "0.504", capacity: "2" },
+    ],
+    regions: [
+      RegionRow { id: 1, name: "Columbus", prefixes: "430, 432" },
+      RegionRow { id: 2, name: "Cleveland", prefixes: "441" },
+    ],
+  }
 }

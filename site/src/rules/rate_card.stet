@@ -6,13 +6,15 @@ pub type Usd = Decimal(3)
 pub type Rate = Usd where 0 <= it <= 999.999
 pub type Count = Int where 1 <= it <= 1_000_000
 
-// The levels run from the most local to the broadest.
-pub table Level | title: Str | gathers_by: Str {
-  zip           | "5-digit"  | "full ZIP code"
-  prefix        | "3-digit"  | "shared prefix"
-  region        | "Regional" | "region"
-  mixed         | "Mixed"    | "everything left"
+// The levels run from the most local to the broadest. `word` is the title in mid-sentence.
+pub table Level | title: Str | word: Str  | gathers: Str {
+  zip           | "5-digit"  | "5-digit"  | "Full ZIP codes"
+  prefix        | "3-digit"  | "3-digit"  | "Shared prefixes"
+  region        | "Regional" | "regional" | "Regions"
+  mixed         | "Mixed"    | "mixed"    | "Everything left"
 }
+
+pub fn Level.previous(self) -> Level? { Level.all.get(Int(self) - 1) }
 
 pub data Discount { rate: Rate, minimum: Count, capacity: Count }
 

@@ -1,0 +1,139 @@
+// The rate card as the clerk types it, and how that's read into a RateCard.
+import json { Json }
+import unicode
+import ./rate_card { Count, Discount, Level, Rate, RateCard, Usd }
+import ./zip { Prefix, read_prefix }
+
+pub data Terms { rate: Text, minimum: Text = "", capacity: Text }
+pub Terms is Json
+
+pub data RegionRow { key id: Int, name: Text = "", prefixes: Text = "" }
+pub RegionRow is Json
+
+// `terms` has an entry for each level, in order. The mixed level's minimum isn't used.
+pub data CardForm { terms: [Terms; 4], regions: List<RegionRow> }
+pub CardForm is Json
+
+pub type Field = rate(Level) | minimum(Level) | capacity(Level) | name(Int) | prefixes(Int)
+
+// There's a card only if there are no mistakes.
+pub data Reading { card: RateCard? = none, mistakes: Map<Field, Text> = Map() }
+
+pub fn CardForm.unused_id(self) -> Int { (@regions.map(row => row.id).max() else 0) + 1 }
+
+pub fn read_card(form: CardForm) -> Reading {
+  var reading = Reading {}
+  card = reading.read_fields(form)
+  if reading.mistakes.size == 0 { reading.card = card }
+  reading
+}
+
+// Every field is read before any is relied on, so that all the mistakes show at once.
+fn Reading.read_fields(edit self, form: CardForm) -> RateCard? {
+  zip = @discount(form, :zip)
+  prefix = @discount(form, :prefix)
+  region = @discount(form, :region)
+  mixed_rate = @rate(form, :mixed)
+  mixed_capacity = @count(:capacity(:mixed), form.terms[Int(Level.mixed)].capacity)
+  regions = @regions(form.regions)
+  RateCard {
+    zip: try zip,
+    prefix: try prefix,
+    region: try region,
+    mixed_rate: try mixed_rate,
+    mixed_capacity: try mixed_capacity,
+    regions,
+  }
+}
+
+fn Reading.discount(edit self, form: CardForm, level: Level) -> Discount? {
+  rate = @rate(form, level)
+  minimum = @count(:minimum(level), form.terms[Int(level)].minimum)
+  capacity = @count(:capacity(level), form.terms[Int(level)].capacity)
+  Discount { rate: try rate, minimum: try minimum, capacity: try capacity }
+}
+
+fn Reading.rate(edit self, form: CardForm, level: Level) -> Rate? {
+  rate = read_rate(form.terms[Int(level)].rate) else {
+    @mistakes[:rate(level)] = "Enter dollars under 1,000, to three places at most, such as 0.372."
+    return none
+  }
+
+  if level.previous() is some(above)
+      and read_rate(form.terms[Int(above)].rate) is some(least)
+      and rate < least {
+    @mistakes[:rate(level)] = "This can't be less than the {above.word} rate of ${least}."
+    return none
+  }
+
+  rate
+}
+
+fn read_rate(text: Str) -> Rate? {
+  number = text.trim().strip_prefix("$") else text.trim()
+  Rate.of(try Usd.read(number))
+}
+
+fn Reading.count(edit self, field: Field, text: Str) -> Count? {
+  count = read_count(text.trim())
+  if count is none {
+    @mistakes[field] = "Enter a whole number from 1 to 1,000,000."
+  }
+
+  count
+}
+
+// A comma is allowed only where it marks thousands, so that "1,5" isn't read as 15.
+fn read_count(text: Str) -> Count? {
+  number = try text.replace(",", "").parse_digits(10)
+  if text.has(',') and text != number.with_commas() { return none }
+  Count.of(number)
+}
+
+fn Reading.regions(edit self, rows: [RegionRow]) -> Map<Prefix, Text> {
+  var regions = Map<Prefix, Text>(), names = Set<Text>()
+  for row in rows {
+    name = unicode.trim(row.name)
+    if name.is_empty() and row.prefixes.is_blank() { continue }
+    if name.is_empty() {
+      @mistakes[:name(row.id)] = "Give the region a name."
+    } else if names.has(name.lower_ascii()) {
+      @mistakes[:name(row.id)] = "Another region has this name."
+    }
+
+    names.add(name.lower_ascii())
+    if add_region(edit regions, name, row.prefixes) is some(mistake) {
+      @mistakes[:prefixes(row.id)] = mistake
+    }
+  }
+
+  regions
+}
+
+// Returns what's wrong with the prefixes, if anything is.
+fn add_region(edit regions: Map<Prefix, Text>, name: Str, text: Str) -> Text? {
+  prefixes = read_prefixes(text) else return "List three-digit prefixes, such as 430-433, 437."
+  for prefix in prefixes {
+    if regions.get(prefix) is some(other) and other != name {
+      return "{prefix.zero_pad(3)} is already in {if other.is_empty() { "a region" } else { other }}."
+    }
+
+    regions[prefix] = name
+  }
+
+  none
+}
+
+// Reads text such as "430-433, 437", which has to name at least one prefix.
+fn read_prefixes(text: Str) -> List<Prefix>? {
+  var prefixes = List<Prefix>()
+  plain = text.replace(",", " ").replace("–", "-").replace(" - ", "-")
+  for word in plain.words() {
+    (start, end) = word.cut('-')
+    (first, last) = (try read_prefix(start), try read_prefix(end else start))
+    if last < first { return none }
+    for prefix in first..=last { prefixes.push(prefix) }
+  }
+
+  if prefixes.is_empty() { none } else { prefixes }
+}
