@@ -1,4 +1,6 @@
 import ./card_form { CardForm, RegionRow, Terms }
+import ./mailing { Mailing }
+import ./mailing_list { read_list }
 import ./presort { Piece }
 import ./rate_card { Discount, RateCard }
 import ./zip { Zip }
@@ -64,4 +66,14 @@ pub fn small_form() -> CardForm {
       RegionRow { id: 2, name: "Cleveland", prefixes: "441" },
     ],
   }
+}
+
+// With `small_card`, this fills two trays at each level. It isn't in ZIP order.
+pub const small_list =
+  "Ann Lee, Dublin OH 43004\n45202 x 3\n44107 x 2\n43215 x 4\n43201 x 3\n44101 x 3\n43004 x 2"
+
+pub fn mailing_of(text: Str) -> Mailing { Mailing(read_list(text), small_card()) }
+
+pub fn SmallJob.mailing(self) -> Mailing {
+  Mailing(read_list(@pieces().map(piece => "{piece.zip}").join("\n")), @card())
 }

@@ -1,0 +1,31 @@
+import ./helpers { SmallJob, mailing_of, small_list }
+import ./wording { verdict }
+
+test "a journey says why a piece falls at each level" {
+  mailing = mailing_of(small_list)
+  expect mailing.journey(43004).map(verdict) == [
+    "43004 has 3 pieces, 1 short of the minimum of 4.",
+    "430xx has 3 pieces, 2 short of the minimum of 5.",
+    "Columbus has 6 pieces, which meets the minimum of 6.",
+  ]
+  expect mailing.journey(45202)[2..].map(verdict)
+    == ["No region on the rate card has its prefix.", "The mixed rate has no minimum."]
+}
+
+test "trays are in ZIP order, and pieces keep their numbers from the list" {
+  mailing = mailing_of(small_list)
+  expect mailing.list.pieces.map(piece => mailing.tray_number(piece))
+    == [5, 7, 7, 8, 3, 4, 1, 1, 1, 2, 5, 5, 6, 3, 3, 3, 5, 5]
+}
+
+// That's 18 × 0.504 − 6.954.
+expect mailing_of(small_list).saving() == 2.118
+
+test "every journey ends at the tray that holds the piece" (job: SmallJob) {
+  mailing = job.mailing()
+  for piece in mailing.list.pieces {
+    tray = mailing.plan.trays[mailing.tray_number(piece) - 1]
+    expect tray.pieces.has(piece)
+    expect mailing.journey(piece.zip).last()?.destination == tray.destination
+  }
+}
