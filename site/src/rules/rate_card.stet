@@ -74,9 +74,22 @@ pub fn RateCard.destination(self, level: Level, zip: Zip) -> Destination {
   match level {
     :zip => :zip(zip)
     :prefix => :prefix(prefix_of(zip))
-    :region => if @regions.get(prefix_of(zip)) is some(name) { :region(name) } else { :no_region }
+    :region => @region_of(prefix_of(zip))
     :mixed => :anywhere
   }
+}
+
+// The group that a group's leftovers join.
+pub fn RateCard.broader(self, destination: Destination) -> Destination {
+  match destination {
+    :zip(zip) => :prefix(prefix_of(zip))
+    :prefix(prefix) => @region_of(prefix)
+    else => :anywhere
+  }
+}
+
+fn RateCard.region_of(self, prefix: Prefix) -> Destination {
+  if @regions.get(prefix) is some(name) { :region(name) } else { :no_region }
 }
 
 // Whether a group of this size is put in trays at its level. Pieces that are in no region have
