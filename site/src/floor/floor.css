@@ -1,0 +1,1 @@
+.lanes { display: grid; gap: 0.6rem; min-width: 0; }

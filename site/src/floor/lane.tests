@@ -1,0 +1,27 @@
+import test_tabs { css }
+import ../pages { open_job }
+
+with test_tabs
+
+test "each lane has its own terms" {
+  tab = open_job()
+  expect tab.texts(css(".lane h2"))
+    == ["5-digit $0.301", "3-digit $0.352", "Regional $0.413", "Mixed $0.504"]
+  expect tab.texts(css("#lane-zip header p"))
+    == ["Full ZIP codes", "Minimum 4", "A tray holds 3", "14 of 18 left over"]
+}
+
+test "the mail begins in a pile for each ZIP code" {
+  tab = open_job()
+  expect tab.texts(css("#lane-zip .bracket")) == ["430xx", "432xx", "441xx", "452xx"]
+  expect tab.texts(css("#lane-zip .name")) == ["04", "01", "15", "01", "07", "02"]
+  expect tab.texts(css(".pile .count")) == ["3", "3", "4", "3", "2", "3"]
+  expect tab.texts(css("#lane-zip .accepted .name")) == ["15"]
+}
+
+test "piles and the minimum are drawn to one scale" {
+  tab = open_job(list: "43215 x 8, 44101 x 2")
+  expect tab.attribute(css("#lane-zip .accepted .mail"), "style") == "height: 100%;"
+  expect tab.attribute(css("#lane-zip .accepted .minimum"), "style") == "bottom: 50%;"
+  expect tab.attribute(css("#lane-zip .pile:not(.accepted) .mail"), "style") == "height: 25%;"
+}

@@ -1,0 +1,15 @@
+// Helpers for the page tests.
+import json
+import test_tabs { BrowserTab, css, open_blank_tab }
+import ./rules/helpers { small_form, small_list }
+
+// Opens the page with the small rate card, whose answers can be worked out by hand.
+pub fn open_job(list: Str = small_list) -> BrowserTab {
+  tab = open_blank_tab()
+  tab.store(:local, "list", json.encode(Text(list)))
+  tab.store(:local, "rate-card", json.encode(small_form()))
+  tab.visit("/")
+  tab
+}
+
+pub fn totals(tab: BrowserTab) -> List<Text> { tab.texts(css(".totals dd")) }
