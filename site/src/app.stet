@@ -1,11 +1,13 @@
 import icons { Icon }
+import widgets/tooltips
+import ./floor/controls
 import ./floor/floor { Floor }
 import ./job
 import ./rules/mailing { Mailing }
 import ./rules/wording { dollars }
 
 view Page() {
-  <div class="app">
+  <div class="app" on.keydown={controls.press_key(event)}>
     <header class="masthead">
       <Icon name={icons.mails}/>
       <hgroup>
@@ -17,6 +19,7 @@ view Page() {
     <main>
       if job.sorted is some(mailing) { <Floor mailing={mailing}/> }
     </main>
+    <tooltips.Tooltips/>
   </div>
 }
 

@@ -13,3 +13,5 @@ pub fn open_job(list: Str = small_list) -> BrowserTab {
 }
 
 pub fn totals(tab: BrowserTab) -> List<Text> { tab.texts(css(".totals dd")) }
+
+pub fn step_title(tab: BrowserTab) -> Text { tab.texts(css(".caption h2")).join("") }

@@ -7,6 +7,7 @@
   border: 1px solid var(--border);
   border-radius: var(--radius);
   overflow: hidden;
+  scroll-margin-block: 10rem 0.6rem;
 }
 .level-zip { --well-height: 5.2rem; }
 .level-prefix { --pile-width: 2.6rem; }
