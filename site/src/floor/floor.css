@@ -1,2 +1,6 @@
-.floor { position: relative; display: grid; align-items: start; gap: 0.3rem 0.8rem; }
-.lanes { display: grid; gap: 0.6rem; min-width: 0; }
+.floor { display: grid; grid-template-columns: minmax(0, 1fr) 16.5rem; align-items: start; gap: 0.3rem 0.9rem; }
+.lanes { position: relative; display: grid; gap: 0.6rem; }
+
+@media (max-width: 72rem) {
+  .floor { grid-template-columns: minmax(0, 1fr); }
+}

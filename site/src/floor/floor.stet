@@ -2,16 +2,16 @@
 import ../rules/lanes { lane_at }
 import ../rules/mailing { Mailing }
 import ../rules/rate_card { Destination, Level }
+import ../rules/steps { Step }
+import ../rules/tracking { Place, place_of }
 import ./controls { Controls }
+import ./following { Following }
 import ./lane { LaneView }
 import ./playback
 
 pub view Floor(mailing: Mailing) {
-  // A crowded lane leaves out some piles, but never the one that's going into a tray.
-  live wanted: List<Destination> = match mailing.plan.trays.get(playback.step.filled - 1) {
-    some(tray) => [tray.destination]
-    none => []
-  }
+  live pinned = following.followed.map(piece => place_of(piece, mailing, playback.step))
+  live wanted = piles_in_use(mailing, playback.step, @pinned)
 
   task keep_level_in_view {
     restart on playback.step.level
@@ -27,8 +27,19 @@ pub view Floor(mailing: Mailing) {
         <LaneView
           lane={lane_at(mailing, level, playback.step, wanted: @wanted)}
           card={mailing.card}
+          pinned={@pinned}
+          on.pick={following.follow_from(value, mailing)}
         />
       }
     </div>
+    <Following mailing={mailing}/>
   </div>
+}
+
+// A crowded lane leaves out some piles, but not the followed piece's, or the one being trayed.
+fn piles_in_use(mailing: Mailing, step: Step, pinned: Place?) -> List<Destination> {
+  var piles = List<Destination>()
+  if pinned is some(:pile(destination)) { piles.push(destination) }
+  if step.fills_tray { piles.push(mailing.plan.trays[step.filled - 1].destination) }
+  piles
 }

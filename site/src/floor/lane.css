@@ -1,6 +1,6 @@
 .lane {
   --pile-width: 1.3rem;
-  --well-height: 3.9rem;
+  --well-height: clamp(3.6rem, 9vh, 6rem);
   display: grid;
   grid-template-columns: 10.5rem minmax(0, 1fr) 15.5rem;
   background: var(--card);
@@ -9,7 +9,7 @@
   overflow: hidden;
   scroll-margin-block: 10rem 0.6rem;
 }
-.level-zip { --well-height: 5.2rem; }
+.level-zip { --well-height: clamp(4.5rem, 13vh, 8.5rem); }
 .level-prefix { --pile-width: 2.6rem; }
 .level-region, .level-mixed { --pile-width: 5rem; }
 
@@ -37,7 +37,7 @@ header .leftovers { display: flex; align-items: center; gap: 0.15rem; margin-top
 .bracket, .name { overflow: hidden; font-size: 0.66rem; line-height: 1.4; text-align: center; text-overflow: ellipsis; white-space: nowrap; }
 .bracket { border-top: 1px solid var(--faint); color: var(--muted-foreground); }
 
-.pile { --paper: var(--kraft); display: grid; grid-template-columns: 100%; width: var(--pile-width); }
+.pile { --paper: var(--kraft); display: grid; grid-template-columns: 100%; gap: 0; width: var(--pile-width); }
 .pile.accepted { --paper: var(--level); }
 .well { position: relative; height: var(--well-height); margin-top: 1rem; }
 .outline, .mail { position: absolute; inset: auto 1px 0; border-radius: 2px 2px 0 0; }
@@ -60,7 +60,7 @@ header .leftovers { display: flex; align-items: center; gap: 0.15rem; margin-top
 .unreached .name { color: var(--muted-foreground); }
 
 .trays { display: grid; grid-template-columns: repeat(auto-fill, 4.4rem); align-content: center; gap: 0.4rem; padding: 0.5rem 0.7rem; border-inline-start: 1px dashed var(--border); }
-.tray { position: relative; display: grid; grid-template-columns: 100%; }
+.tray { position: relative; display: grid; grid-template-columns: 100%; gap: 0; }
 .letters {
   height: 0.65rem;
   border-radius: 2px 2px 0 0;
@@ -84,6 +84,13 @@ header .leftovers { display: flex; align-items: center; gap: 0.15rem; margin-top
 }
 .filled .tub { border: 1px solid var(--level); background: var(--level); color: var(--card); }
 .tag { overflow: hidden; border-radius: 2px; background: var(--card); color: var(--foreground); font-weight: 700; text-overflow: ellipsis; }
+
+.pin { position: absolute; z-index: 2; top: calc(100% - 1.2rem); left: 50%; display: grid; place-items: center; width: 1.15rem; height: 1.15rem; translate: -50%; border-radius: 50%; background: var(--stamp); color: var(--card); box-shadow: 0 0 0 1.5px var(--card); }
+.pin :global(svg) { width: 0.8rem; height: 0.8rem; }
+.tray .pin { top: -0.15rem; left: calc(100% - 0.4rem); }
+.pinned .name { border-radius: 0 0 3px 3px; background: var(--stamp); color: var(--card); font-weight: 700; }
+/* A low pile's count moves up, to clear the pin. */
+.pinned .count { bottom: max(100%, 1.3rem); }
 
 @media (max-width: 56rem) {
   .lane { grid-template-columns: minmax(0, 1fr); }

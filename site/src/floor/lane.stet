@@ -2,9 +2,11 @@
 import icons { Icon }
 import ../rules/lanes { Cluster, Lane, Pile, Slot }
 import ../rules/rate_card { RateCard }
-import ../rules/wording { dollars, name_of, piece_count }
+import ../rules/tracking { Place }
+import ../rules/wording { dollars, name_of, piece_count, verdict }
 
-pub view LaneView(lane: Lane, card: RateCard) {
+// `pinned` is where the piece that's being followed is.
+pub view LaneView(lane: Lane, card: RateCard, pinned: Place?, on.pick: Place) {
   level = lane.level
 
   <section
@@ -16,7 +18,7 @@ pub view LaneView(lane: Lane, card: RateCard) {
     <Terms lane={lane} card={card}/>
     <div class="piles">
       for cluster in lane.clusters key "{cluster.broader}" {
-        <ClusterView cluster={cluster} scale={lane.scale}/>
+        <ClusterView cluster={cluster} scale={lane.scale} pinned={pinned} on.pick={on.pick(value)}/>
       }
       if lane.arrived == 0 { <p class="note">"Nothing falls this far."</p> }
       if lane.hidden_piles > 0 {
@@ -24,7 +26,14 @@ pub view LaneView(lane: Lane, card: RateCard) {
       }
     </div>
     <div class="trays">
-      for slot in lane.slots { <TrayView slot={slot} capacity={card.capacity(level)}/> }
+      for slot in lane.slots {
+        <TrayView
+          slot={slot}
+          capacity={card.capacity(level)}
+          is_pinned={pinned == :tray(slot.number)}
+          on.click={on.pick(:tray(slot.number))}
+        />
+      }
       if lane.slots.is_empty() { <p class="note">"No trays at this level."</p> }
       if lane.hidden_slots > 0 {
         <p class="note">"and {lane.hidden_slots.with_noun("other tray", "other trays")}"</p>
@@ -54,26 +63,32 @@ view Terms(lane: Lane, card: RateCard) {
   </header>
 }
 
-view ClusterView(cluster: Cluster, scale: Int) {
+view ClusterView(cluster: Cluster, scale: Int, pinned: Place?, on.pick: Place) {
   <div class="cluster">
     <div class="shelf">
       for pile in cluster.piles key "{pile.group.destination}" {
-        <PileView pile={pile} scale={scale}/>
+        place = Place.pile(pile.group.destination)
+        <PileView pile={pile} scale={scale} is_pinned={pinned == place} on.click={on.pick(place)}/>
       }
     </div>
     if cluster.broader != :anywhere { <span class="bracket">{name_of(cluster.broader)}</span> }
   </div>
 }
 
-view PileView(pile: Pile, scale: Int) {
+view PileView(pile: Pile, scale: Int, is_pinned: Bool, ...button) {
   group = pile.group
 
-  <div
-    class="pile stage-{pile.stage.name}"
+  <button
+    class="plain pile stage-{pile.stage.name}"
     class.accepted={group.is_accepted}
     class.cut={pile.count > scale}
+    class.pinned={is_pinned}
+    aria-label="Pile {name_of(group.destination)}, {piece_count(pile.count)}"
+    data-tip={verdict(group)}
+    ...
   >
     <span class="well">
+      if is_pinned { <Pin/> }
       <span class="outline" style.height="{percent(group.size, scale)}%"></span>
       <span class="mail" style.height="{percent(pile.count, scale)}%">
         if pile.count > 0 { <span class="count">{pile.count.with_commas()}</span> }
@@ -90,13 +105,21 @@ view PileView(pile: Pile, scale: Int) {
         {name_of(group.destination)}
       }
     </span>
-  </div>
+  </button>
 }
 
-view TrayView(slot: Slot, capacity: Int) {
+view TrayView(slot: Slot, capacity: Int, is_pinned: Bool, ...button) {
   count = if slot.is_filled { slot.size } else { 0 }
 
-  <div id="tray-{slot.number}" class="tray" class.filled={slot.is_filled}>
+  <button
+    id="tray-{slot.number}"
+    class="plain tray"
+    class.filled={slot.is_filled}
+    class.pinned={is_pinned}
+    data-tip="Tray {slot.number} takes {piece_count(slot.size)}."
+    ...
+  >
+    if is_pinned { <Pin/> }
     <span class="letters" style.width="{percent(count, capacity)}%"></span>
     <span class="tub">
       if slot.is_filled {
@@ -106,7 +129,11 @@ view TrayView(slot: Slot, capacity: Int) {
         "Tray {slot.number}"
       }
     </span>
-  </div>
+  </button>
+}
+
+view Pin() {
+  <span class="pin"><Icon name={icons.map_pin}/></span>
 }
 
 fn percent(part: Int, whole: Int) -> F64 { F64(min(part, whole) * 1000 / whole) / 10.0 }

@@ -30,6 +30,10 @@ pub fn Mailing.new(list: MailingList, card: RateCard) -> Mailing {
 
 pub fn Mailing.tray_number(self, piece: Piece) -> Int { @tray_numbers[piece.number - 1] }
 
+pub fn Mailing.level_of(self, piece: Piece) -> Level {
+  @plan.trays[@tray_number(piece) - 1].destination.level()
+}
+
 pub fn Mailing.group(self, destination: Destination) -> Group {
   size = @plan.group_sizes.get(destination) else 0
   minimum = @card.minimum(destination.level())

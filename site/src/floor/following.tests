@@ -1,0 +1,46 @@
+import test_tabs { css }
+import ../pages { open_job }
+
+with test_tabs
+
+test "a piece is followed from pile to pile, and into its tray" {
+  tab = open_job()
+  for name in ["04", "430xx"] {
+    expect tab.texts(css(".pinned .name")) == [name]
+    tab.click("Next level")
+  }
+
+  expect tab.texts(css(".pinned .name")) == ["Columbus"]
+  expect tab.is_visible("It will go in tray 5.") and tab.texts(css(".stamp")) == ["Rate to come"]
+  tab.click("Next tray")
+  expect tab.texts(css(".pinned .load")) == ["#5 · 5"] and tab.count(css(".pin")) == 1
+  expect tab.texts(css(".stamp")) == ["$0.413"]
+  expect tab.texts(css(".journey p")) == [
+    "43004 has 3 pieces, 1 short of the minimum of 4.",
+    "So it fell a level, which adds $0.051.",
+    "430xx has 3 pieces, 2 short of the minimum of 5.",
+    "So it fell a level, which adds $0.061.",
+    "Columbus has 6 pieces, which meets the minimum of 6.",
+    "It's in tray 5.",
+  ]
+
+  tab.click("Back to the start")
+  expect tab.texts(css(".outcome")) == ["So it will fall a level, which adds $0.051."]
+}
+
+test "a click on a pile or a tray follows one of its pieces" {
+  tab = open_job()
+  tab.click("Pile 44107, 2 pieces")
+  expect tab.texts(css(".envelope strong")) == ["44107"]
+  tab.click(css("#tray-8"))
+  expect tab.is_visible("Piece #4")
+}
+
+test "a piece is found by typing, which sets off no shortcut" {
+  tab = open_job()
+  tab.type("Find a piece", "plt")
+  expect tab.is_visible("No piece matches that.") and tab.is_disabled("Back a step")
+  tab.type("Find a piece", "4321")
+  tab.press("enter")
+  expect tab.is_visible("Piece #7") and tab.value("Find a piece") == ""
+}

@@ -1,0 +1,50 @@
+// Finding one piece, and where it is at a step.
+import text_search
+import ./mailing { Mailing }
+import ./mailing_list { MailingList }
+import ./presort { Piece }
+import ./rate_card { Destination }
+import ./steps { Step }
+
+const max_matches = 8
+
+pub type Place = pile(Destination) | tray(Int)
+
+pub fn place_of(piece: Piece, mailing: Mailing, step: Step) -> Place {
+  tray = mailing.tray_number(piece)
+  if tray <= step.filled { return :tray(tray) }
+  :pile(mailing.card.destination(step.level, piece.zip))
+}
+
+// For a pile, this is the piece that leaves it last, so it's there whenever the pile has any mail.
+pub fn piece_from(place: Place, mailing: Mailing) -> Piece? {
+  trays = mailing.plan.trays
+  match place {
+    :tray(number) => (try trays.get(number - 1)).pieces.first()
+    :pile(destination) => trays
+      .flat_map(tray => tray.pieces)
+      .last_where(piece => mailing.card.destination(destination.level(), piece.zip) == destination)
+  }
+}
+
+// Finds a piece by its number, as in "#12", by the start of its ZIP code, or by its address. Pieces
+// that have nothing but a ZIP code look alike, so only the first for each code is offered.
+pub fn find_pieces(list: MailingList, query: Str) -> List<Piece> {
+  wanted = query.trim()
+  if wanted.strip_prefix("#") is some(number) {
+    return list.pieces.filter(piece => piece.number == number.replace(",", "").to_int())
+  }
+
+  var found = List<Piece>(), offered = Set<Int>()
+  for piece in list.pieces {
+    if found.size == max_matches { break }
+    if list.addresses.get(piece.number) is some(address) {
+      if text_search.contains(address, wanted) { found.push(piece) }
+    } else if not offered.has(piece.zip) and piece.zip.zero_pad(5).starts_with(wanted) {
+      offered.add(piece.zip)
+      found.push(piece)
+    }
+  }
+
+  found
+}

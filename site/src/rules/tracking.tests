@@ -1,0 +1,21 @@
+import ./helpers { SmallJob, mailing_of, small_list }
+import ./steps { steps_of }
+
+fn numbers_for(query: Str) -> List<Int> {
+  find_pieces(mailing_of(small_list).list, query).map(piece => piece.number)
+}
+
+expect numbers_for("441") == [5, 14]
+expect numbers_for("43004") == [1, 17]
+expect numbers_for(" ann ") == [1]
+expect numbers_for("#18") == [18]
+expect numbers_for(each("#0", "#19", "#", "999")).is_empty()
+
+test "the piece that's picked from a place is in that place" (job: SmallJob) {
+  mailing = job.mailing()
+  piece = mailing.list.pieces.first() else return
+  for step in steps_of(mailing) {
+    place = place_of(piece, mailing, step)
+    expect piece_from(place, mailing).map(picked => place_of(picked, mailing, step)) == place
+  }
+}
