@@ -5,6 +5,7 @@ import ../rules/rate_card { Destination, Level }
 import ../rules/steps { Step }
 import ../rules/tracking { Place, place_of }
 import ./controls { Controls }
+import ./flights { Flights }
 import ./following { Following }
 import ./lane { LaneView }
 import ./playback
@@ -22,7 +23,7 @@ pub view Floor(mailing: Mailing) {
 
   <div class="floor">
     <Controls mailing={mailing}/>
-    <div class="lanes">
+    <div id="lanes" class="lanes">
       for level in Level.all {
         <LaneView
           lane={lane_at(mailing, level, playback.step, wanted: @wanted)}
@@ -31,6 +32,7 @@ pub view Floor(mailing: Mailing) {
           on.pick={following.follow_from(value, mailing)}
         />
       }
+      <Flights mailing={mailing}/>
     </div>
     <Following mailing={mailing}/>
   </div>

@@ -4,6 +4,7 @@ import ../rules/lanes { Cluster, Lane, Pile, Slot }
 import ../rules/rate_card { RateCard }
 import ../rules/tracking { Place }
 import ../rules/wording { dollars, name_of, piece_count, verdict }
+import ./flights { id_of }
 
 // `pinned` is where the piece that's being followed is.
 pub view LaneView(lane: Lane, card: RateCard, pinned: Place?, on.pick: Place) {
@@ -79,6 +80,7 @@ view PileView(pile: Pile, scale: Int, is_pinned: Bool, ...button) {
   group = pile.group
 
   <button
+    id={id_of(:pile(group.destination))}
     class="plain pile stage-{pile.stage.name}"
     class.accepted={group.is_accepted}
     class.cut={pile.count > scale}
@@ -112,7 +114,7 @@ view TrayView(slot: Slot, capacity: Int, is_pinned: Bool, ...button) {
   count = if slot.is_filled { slot.size } else { 0 }
 
   <button
-    id="tray-{slot.number}"
+    id={id_of(:tray(slot.number))}
     class="plain tray"
     class.filled={slot.is_filled}
     class.pinned={is_pinned}
