@@ -35,6 +35,19 @@ body::before { content: ""; display: block; height: 6px; background: var(--airma
 .totals dt { color: var(--muted-foreground); font-size: 0.75rem; }
 .totals dd { margin: 0; font-size: clamp(1.05rem, 2vw, 1.35rem); font-weight: 700; line-height: 1.2; font-variant-numeric: tabular-nums; }
 
+.app [role="tablist"] { overflow-x: auto; }
+.app [role="tabpanel"] { margin: 0; padding: 0; }
+.app [role="tabpanel"] > :is(.alert, .empty) { margin-block: 1rem 0; }
+
+/* Every screen but the floor is a heading with its buttons, and then a column of panels. */
+.screen { display: grid; grid-template-columns: minmax(0, 1fr); gap: 1rem; padding-top: 1.1rem; }
+.screen > header { display: flex; flex-wrap: wrap; align-items: center; gap: 0.5rem; }
+.screen > header:not(:first-child) { margin-top: 0.8rem; }
+.screen hgroup { flex: 1 1 22rem; }
+.screen h2 { margin: 0; font-size: 1.4rem; }
+.panel { min-width: 0; padding: 1rem; border: 1px solid var(--border); border-radius: var(--radius); background: var(--card); }
+.panel > h3 { margin: 0 0 0.7rem; }
+
 @media (prefers-reduced-motion: reduce) {
   .app * { transition: none !important; }
 }

@@ -1,13 +1,19 @@
+// The page's frame: the totals, the tabs, and whichever screen is showing.
 import icons { Icon }
+import widgets/dialog
+import widgets/tabs
+import widgets/toasts
 import widgets/tooltips
 import ./floor/controls
 import ./floor/floor { Floor }
+import ./inputs/list_editor { ListEditor }
 import ./job
 import ./rules/mailing { Mailing }
 import ./rules/wording { dollars }
+import ./screens { Screen }
 
 view Page() {
-  <div class="app" on.keydown={controls.press_key(event)}>
+  <div class="app" on.keydown={if screens.current == :floor { controls.press_key(event) }}>
     <header class="masthead">
       <Icon name={icons.mails}/>
       <hgroup>
@@ -17,10 +23,32 @@ view Page() {
       if job.sorted is some(mailing) { <Totals mailing={mailing}/> }
     </header>
     <main>
-      if job.sorted is some(mailing) { <Floor mailing={mailing}/> }
+      <tabs.Tabs
+        id="screens"
+        aria-label="Screens"
+        items={Screen.all}
+        selected={screens.current}
+        on.select={screens.show(value)}
+      >
+        view label(screen) { {screen.title} }
+      </tabs.Tabs>
+      <tabs.Panel id="screens">
+        if screens.current != :list { <SkippedWarning/> }
+        <CurrentScreen/>
+      </tabs.Panel>
     </main>
     <tooltips.Tooltips/>
+    <toasts.ToastList/>
+    <dialog.ConfirmDialog/>
   </div>
+}
+
+view CurrentScreen() {
+  match (screens.current, job.sorted) {
+    (:list, _) => <ListEditor/>
+    (_, none) => <NothingToSort/>
+    (:floor, some(mailing)) => <Floor mailing={mailing}/>
+  }
 }
 
 view Totals(mailing: Mailing) {
@@ -30,4 +58,25 @@ view Totals(mailing: Mailing) {
     <div><dt>"Postage"</dt><dd>{dollars(mailing.plan.postage)}</dd></div>
     <div><dt>"Presort saves"</dt><dd>{dollars(mailing.saving())}</dd></div>
   </dl>
+}
+
+view SkippedWarning() {
+  count = job.list.skipped.size
+
+  if count > 0 {
+    <p class="alert warning">
+      <span>
+        "This mailing leaves out {count.with_noun("entry", "entries")} of the list. "
+        <button class="link" on.click={screens.show(:list)}>"See why"</button>
+      </span>
+    </p>
+  }
+}
+
+view NothingToSort() {
+  <div class="empty">
+    <Icon name={icons.inbox}/>
+    <p>"There's no mail to sort yet."</p>
+    <button class="primary" on.click={screens.show(:list)}>"Paste a list"</button>
+  </div>
 }

@@ -20,3 +20,5 @@ pub live sorted: Mailing? = if @list.pieces.is_empty() {
 } else {
   @reading.card.map(card => Mailing(@list, card))
 }
+
+pub fn set_list(text: Str) { @saved_list.set(text) }

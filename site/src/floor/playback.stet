@@ -1,6 +1,7 @@
 // How far the clerk has stepped through the presort.
 import ../job
 import ../rules/steps { Move, Step, position_after, steps_of }
+import ../screens
 
 const tray_pause = 1300ms
 const level_pause = 2500ms
@@ -35,7 +36,7 @@ fn advance() {
 }
 
 task play {
-  run while @is_playing
+  run while @is_playing and screens.current == :floor
 
   loop {
     await sleep(if @step.fills_tray { tray_pause } else { level_pause })

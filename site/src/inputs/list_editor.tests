@@ -1,0 +1,75 @@
+import test_tabs { css, open_tab, wait }
+import ../pages { open_job, step_title, totals }
+
+with test_tabs
+
+const field = "ZIP codes or addresses"
+
+test "a new list is sorted at once, and is kept through a reload" {
+  tab = open_job()
+  tab.click("Mailing list")
+  tab.type(field, "43215 x 4\n44101")
+  expect tab.is_visible("5 pieces for 2 ZIP codes")
+  tab.reload()
+  expect totals(tab) == ["5", "3", "$1.708", "$0.812"]
+}
+
+test "what was left out is listed, and the other screens warn of it" {
+  tab = open_job(list: "43215\n2134\nPO Box 44101")
+  expect tab.has_text(css(".alert"), "This mailing leaves out 2 entries of the list.")
+  tab.click("See why")
+  expect tab.texts(css(".skipped strong")) == ["Line 2: 2134", "Line 3: PO Box 44101"]
+  tab.type(field, "02134")
+  tab.click("Sorting floor")
+  expect tab.count(css(".alert")) == 0
+}
+
+test "the clerk's own list is cleared only after a question" {
+  tab = open_job(list: "43215")
+  tab.click("Mailing list")
+  tab.click("Clear")
+  tab.click("Cancel")
+  expect tab.value(field) == "43215"
+  tab.click("Clear")
+  tab.click("Clear it")
+  tab.click("Sorting floor")
+  expect tab.is_visible("There's no mail to sort yet.") and totals(tab).is_empty()
+  tab.click("Paste a list")
+  tab.click("Use the sample list")
+  expect totals(tab)[0] == "2,376"
+}
+
+test "a text file can be opened, and any other leaves the list alone" {
+  tab = open_tab("/")
+  tab.click("Mailing list")
+  tab.add_file("list.csv", "text/csv", "\u{feff}43215\r\nAnn,Kent,44240\r\n".bytes)
+  tab.add_file("list.xlsx", "application/zip", [0x50, 0xff, 0xfe])
+  tab.type(css("input[type=file]"), "list.csv")
+  wait(1s)
+  tab.type(css("input[type=file]"), "list.xlsx")
+  wait(1s)
+  expect tab.is_visible("That file isn't plain text. Save it as UTF-8 CSV.")
+  expect tab.is_visible("2 pieces for 2 ZIP codes")
+}
+
+test "a list that's changed in another tab, in mid-play, starts the floor over" {
+  tab = open_job()
+  tab.click("Pile 44101, 3 pieces")
+  tab.click("Next level")
+  tab.click("Play")
+  other = open_tab("/")
+  other.click("Mailing list")
+  other.type(field, "45202 x 4")
+  tab.show()
+  wait(5s)
+  expect step_title(tab) == "Gather 4 pieces by full ZIP code"
+  expect tab.is_visible("Piece #1") and tab.is_visible("Play")
+}
+
+test "a list is still sorted when there's no room to save it" {
+  tab = open_job()
+  tab.click("Mailing list")
+  tab.set_storage_full(true)
+  tab.type(field, "43215 x 7")
+  expect totals(tab)[0] == "7"
+}

@@ -1,0 +1,10 @@
+// Which of the page's screens is showing.
+
+pub table Screen | title: Str {
+  list           | "Mailing list"
+  floor          | "Sorting floor"
+}
+
+pub var current = Screen.floor
+
+pub fn show(screen: Screen) { @current = screen }
