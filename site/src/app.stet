@@ -6,6 +6,7 @@ import widgets/toasts
 import widgets/tooltips
 import ./floor/controls
 import ./floor/floor { Floor }
+import ./inputs/card_editor { CardEditor }
 import ./inputs/list_editor { ListEditor }
 import ./job
 import ./rules/mailing { Mailing }
@@ -46,6 +47,7 @@ view Page() {
 view CurrentScreen() {
   match (screens.current, job.sorted) {
     (:list, _) => <ListEditor/>
+    (:card, _) => <CardEditor/>
     (_, none) => <NothingToSort/>
     (:floor, some(mailing)) => <Floor mailing={mailing}/>
   }
@@ -76,7 +78,12 @@ view SkippedWarning() {
 view NothingToSort() {
   <div class="empty">
     <Icon name={icons.inbox}/>
-    <p>"There's no mail to sort yet."</p>
-    <button class="primary" on.click={screens.show(:list)}>"Paste a list"</button>
+    if job.reading.card is none {
+      <p>"Nothing can be sorted while the rate card has a mistake."</p>
+      <button class="primary" on.click={screens.show(:card)}>"Mend the rate card"</button>
+    } else {
+      <p>"There's no mail to sort yet."</p>
+      <button class="primary" on.click={screens.show(:list)}>"Paste a list"</button>
+    }
   </div>
 }

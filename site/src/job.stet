@@ -1,6 +1,6 @@
 // The job in hand. Only what the clerk typed is kept, and all the rest is worked out from that.
 import storage
-import ./rules/card_form { read_card }
+import ./rules/card_form { Field, read_card }
 import ./rules/mailing { Mailing }
 import ./rules/mailing_list { read_list }
 import ./sample
@@ -22,3 +22,16 @@ pub live sorted: Mailing? = if @list.pieces.is_empty() {
 }
 
 pub fn set_list(text: Str) { @saved_list.set(text) }
+
+pub fn enter(field: Field, text: Str) { @saved_form.change(it => it.enter(field, text)) }
+
+pub fn use_sample_card() { @saved_form.set(sample.form) }
+
+// Returns the new row's id.
+pub fn insert_region(at: Size, name: Str = "", prefixes: Str = "") -> Int {
+  @saved_form.change(it => it.insert_region(at, name: name, prefixes: prefixes))
+}
+
+pub fn remove_region(id: Int) {
+  @saved_form.change(it => it.regions.retain(row => row.id != id))
+}

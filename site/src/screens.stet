@@ -2,6 +2,7 @@
 
 pub table Screen | title: Str {
   list           | "Mailing list"
+  card           | "Rate card"
   floor          | "Sorting floor"
 }
 

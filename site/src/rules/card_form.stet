@@ -19,7 +19,24 @@ pub type Field = rate(Level) | minimum(Level) | capacity(Level) | name(Int) | pr
 // There's a card only if there are no mistakes.
 pub data Reading { card: RateCard? = none, mistakes: Map<Field, Text> = Map() }
 
-pub fn CardForm.unused_id(self) -> Int { (@regions.map(row => row.id).max() else 0) + 1 }
+pub fn CardForm.enter(edit self, field: Field, text: Str) {
+  match field {
+    :rate(level) => @terms[Int(level)].rate = text
+    :minimum(level) => @terms[Int(level)].minimum = text
+    :capacity(level) => @terms[Int(level)].capacity = text
+    :name(id) => if @row_for(id) is some(at) { @regions[at].name = text }
+    :prefixes(id) => if @row_for(id) is some(at) { @regions[at].prefixes = text }
+  }
+}
+
+fn CardForm.row_for(self, id: Int) -> Size? { @regions.find_where(row => row.id == id) }
+
+// Returns the new row's id.
+pub fn CardForm.insert_region(edit self, at: Size, name: Str = "", prefixes: Str = "") -> Int {
+  id = (@regions.map(row => row.id).max() else 0) + 1
+  @regions.insert(min(at, @regions.size), RegionRow { id, name, prefixes })
+  id
+}
 
 pub fn read_card(form: CardForm) -> Reading {
   var reading = Reading {}

@@ -49,7 +49,7 @@ test "a region needs a name of its own, or two would be pooled" {
 
 test "a blank row is ignored" {
   var form = small_form()
-  form.regions.push(RegionRow { id: form.unused_id() })
+  expect form.insert_region(0) == 3
   expect read_card(form).card == small_card()
 }
 

@@ -2,7 +2,7 @@
 import ./mailing_list { MailingList }
 import ./presort { Piece, Plan, presort }
 import ./rate_card { Count, Destination, Level, RateCard, Usd }
-import ./zip { Zip }
+import ./zip { Prefix, Zip, prefix_of }
 
 // The pieces that reached a level and had this destination in common there.
 pub data Group { destination: Destination, size: Int, minimum: Count, is_accepted: Bool }
@@ -55,6 +55,15 @@ pub fn Mailing.journey(self, zip: Zip) -> List<Group> {
   }
 
   groups
+}
+
+pub fn Mailing.prefixes_in_no_region(self) -> List<Prefix> {
+  var strays = List<Prefix>()
+  for prefix in Set.of(@list.pieces.map(piece => prefix_of(piece.zip))) {
+    if not @card.regions.has(prefix) { strays.push(prefix) }
+  }
+
+  strays.sorted()
 }
 
 // What the presort saves, against sending every piece at the mixed rate.
