@@ -9,6 +9,7 @@ import ./floor/floor { Floor }
 import ./inputs/card_editor { CardEditor }
 import ./inputs/list_editor { ListEditor }
 import ./job
+import ./results/postage { Postage }
 import ./rules/mailing { Mailing }
 import ./rules/wording { dollars }
 import ./screens { Screen }
@@ -50,6 +51,7 @@ view CurrentScreen() {
     (:card, _) => <CardEditor/>
     (_, none) => <NothingToSort/>
     (:floor, some(mailing)) => <Floor mailing={mailing}/>
+    (:postage, some(mailing)) => <Postage mailing={mailing}/>
   }
 }
 

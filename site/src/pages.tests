@@ -15,3 +15,9 @@ pub fn open_job(list: Str = small_list) -> BrowserTab {
 pub fn totals(tab: BrowserTab) -> List<Text> { tab.texts(css(".totals dd")) }
 
 pub fn step_title(tab: BrowserTab) -> Text { tab.texts(css(".caption h2")).join("") }
+
+// The rows of the table that's in `selector`, each with " | " between its cells.
+pub fn rows(tab: BrowserTab, selector: Str, columns: Size) -> List<Text> {
+  cells = tab.texts(css("{selector} tbody tr > *"))
+  cells.chunks(columns).list().map(row => row.join(" | "))
+}

@@ -32,6 +32,18 @@ pub fn verdict(group: Group) -> Text {
   }
 }
 
+// A piece's whole journey, in few enough words for a table's cell.
+pub fn reasons(journey: [Group]) -> Text {
+  discounts = journey.filter(group => group.level() != :mixed)
+  discounts.map(short_verdict).join(" ")
+}
+
+fn short_verdict(group: Group) -> Text {
+  if group.destination == :no_region { return "It's in no region." }
+  if group.is_accepted { return "{name_of(group.destination)} met its minimum." }
+  "{name_of(group.destination)} was {group.shortfall().with_commas()} short."
+}
+
 expect dollars(1234.05) == "$1,234.050"
 expect dollars(-0.007) == "−$0.007"
 expect piece_count(1200) == "1,200 pieces"

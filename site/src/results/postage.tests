@@ -1,0 +1,41 @@
+import test_tabs { css, wait }
+import ../pages { open_job, rows, step_title }
+
+with test_tabs
+
+test "the statement has a line for each level, even one with no mail" {
+  tab = open_job(list: "43215 x 7, 44101 x 3, 44107 x 2, 45202")
+  tab.click("Postage")
+  expect rows(tab, ".statement", 5) == [
+    "5-digit | 3 | 7 | $0.301 | $2.107",
+    "3-digit | 2 | 5 | $0.352 | $1.760",
+    "Regional | 0 | 0 | $0.413 | $0.000",
+    "Mixed | 1 | 1 | $0.504 | $0.504",
+  ]
+  expect tab.texts(css(".bill strong")) == ["$4.371"]
+  expect tab.is_visible("That's $2.181 less than sending it all at the mixed rate.")
+  expect tab.count(css(".shares span")) == 3
+  expect tab.attribute(css(".shares .level-prefix"), "style") == "flex-grow: 5;"
+}
+
+test "a piece is found in the table, with its reasons, and followed from there" {
+  tab = open_job()
+  tab.click("Postage")
+  expect rows(tab, ".pieces", 7).size == 18
+  tab.type(css(".pieces input[type=search]"), "44107")
+  wait(1s)
+  expect rows(tab, ".pieces", 7) == [
+    "#5 | 44107 | 3 | 3-digit | $0.352 | 44107 was 2 short. 441xx met its minimum. | Follow",
+    "#6 | 44107 | 4 | 3-digit | $0.352 | 44107 was 2 short. 441xx met its minimum. | Follow",
+  ]
+  tab.click("Follow piece 6")
+  expect step_title(tab) == "14 leftovers fall to the 3-digit level"
+  expect tab.is_visible("Piece #6") and tab.is_visible("It will go in tray 4.")
+}
+
+test "the manifest can be downloaded" {
+  tab = open_job()
+  tab.click("Postage")
+  tab.click("Download in tray order")
+  expect tab.downloads().map(file => file.name) == ["presort.csv"]
+}
