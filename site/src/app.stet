@@ -9,6 +9,7 @@ import ./floor/floor { Floor }
 import ./inputs/card_editor { CardEditor }
 import ./inputs/list_editor { ListEditor }
 import ./job
+import ./results/misses { Misses }
 import ./results/postage { Postage }
 import ./rules/mailing { Mailing }
 import ./rules/wording { dollars }
@@ -52,6 +53,7 @@ view CurrentScreen() {
     (_, none) => <NothingToSort/>
     (:floor, some(mailing)) => <Floor mailing={mailing}/>
     (:postage, some(mailing)) => <Postage mailing={mailing}/>
+    (:misses, some(mailing)) => <Misses mailing={mailing}/>
   }
 }
 

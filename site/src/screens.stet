@@ -5,6 +5,7 @@ pub table Screen | title: Str {
   card           | "Rate card"
   floor          | "Sorting floor"
   postage        | "Postage"
+  misses         | "Near misses"
 }
 
 pub var current = Screen.floor
