@@ -51,3 +51,8 @@ body::before { content: ""; display: block; height: 6px; background: var(--airma
 @media (prefers-reduced-motion: reduce) {
   .app * { transition: none !important; }
 }
+
+@media print {
+  html, body { background: none; }
+  body::before, .masthead, .app [role="tablist"] { display: none; }
+}

@@ -11,6 +11,7 @@ import ./inputs/list_editor { ListEditor }
 import ./job
 import ./results/misses { Misses }
 import ./results/postage { Postage }
+import ./results/tray_labels { TrayLabels }
 import ./rules/mailing { Mailing }
 import ./rules/wording { dollars }
 import ./screens { Screen }
@@ -52,6 +53,7 @@ view CurrentScreen() {
     (:card, _) => <CardEditor/>
     (_, none) => <NothingToSort/>
     (:floor, some(mailing)) => <Floor mailing={mailing}/>
+    (:labels, some(mailing)) => <TrayLabels mailing={mailing}/>
     (:postage, some(mailing)) => <Postage mailing={mailing}/>
     (:misses, some(mailing)) => <Misses mailing={mailing}/>
   }

@@ -4,6 +4,7 @@ pub table Screen | title: Str {
   list           | "Mailing list"
   card           | "Rate card"
   floor          | "Sorting floor"
+  labels         | "Tray labels"
   postage        | "Postage"
   misses         | "Near misses"
 }
