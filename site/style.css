@@ -31,9 +31,12 @@ body::before { content: ""; display: block; height: 6px; background: var(--airma
 .masthead h1 { margin: 0; font-size: 1.65rem; line-height: 1.1; }
 .masthead p { margin: 0; font-size: 0.85rem; }
 
-.totals { display: flex; flex-wrap: wrap; gap: 0.3rem clamp(1.1rem, 3vw, 2.2rem); margin: 0; }
+.totals { display: flex; flex-wrap: wrap; gap: 0.3rem clamp(1.1rem, 3vw, 2.2rem); min-width: min(20rem, 100%); min-height: 2.4rem; margin: 0; }
 .totals dt { color: var(--muted-foreground); font-size: 0.75rem; }
 .totals dd { margin: 0; font-size: clamp(1.05rem, 2vw, 1.35rem); font-weight: 700; line-height: 1.2; font-variant-numeric: tabular-nums; }
+.tenth { font-size: 0.68em; }
+
+:is(.screen > header, .controls) button:not(.primary, .ghost) { border: 1px solid var(--faint); }
 
 .app [role="tablist"] { overflow-x: auto; }
 .app [role="tabpanel"] { margin: 0; padding: 0; }
@@ -45,7 +48,7 @@ body::before { content: ""; display: block; height: 6px; background: var(--airma
 .screen > header:not(:first-child) { margin-top: 0.8rem; }
 .screen hgroup { flex: 1 1 22rem; }
 .screen h2 { margin: 0; font-size: 1.4rem; }
-.panel { min-width: 0; padding: 1rem; border: 1px solid var(--border); border-radius: var(--radius); background: var(--card); }
+.panel { --background: var(--card); min-width: 0; padding: 1rem; border: 1px solid var(--border); border-radius: var(--radius); background: var(--card); }
 .panel > h3 { margin: 0 0 0.7rem; }
 
 @media (prefers-reduced-motion: reduce) {

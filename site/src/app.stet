@@ -4,6 +4,7 @@ import widgets/dialog
 import widgets/tabs
 import widgets/toasts
 import widgets/tooltips
+import ./amount { Amount }
 import ./floor/controls
 import ./floor/floor { Floor }
 import ./inputs/card_editor { CardEditor }
@@ -13,19 +14,12 @@ import ./results/misses { Misses }
 import ./results/postage { Postage }
 import ./results/tray_labels { TrayLabels }
 import ./rules/mailing { Mailing }
-import ./rules/wording { dollars }
+import ./sample
 import ./screens { Screen }
 
 view Page() {
   <div class="app" on.keydown={if screens.current == :floor { controls.press_key(event) }}>
-    <header class="masthead">
-      <Icon name={icons.mails}/>
-      <hgroup>
-        <h1>"Presorting a Mailing"</h1>
-        <p>"The more local the tray, the cheaper the postage."</p>
-      </hgroup>
-      if job.sorted is some(mailing) { <Totals mailing={mailing}/> }
-    </header>
+    <Masthead/>
     <main>
       <tabs.Tabs
         id="screens"
@@ -59,13 +53,30 @@ view CurrentScreen() {
   }
 }
 
+view Masthead() {
+  <header class="masthead">
+    <Icon name={icons.mails}/>
+    <hgroup>
+      <h1>"Presorting a Mailing"</h1>
+      <p>
+        "The more local the tray, the cheaper the postage. "
+        if job.list_text == sample.list {
+          "This mailing is a sample. "
+          <button class="link" on.click={screens.show(:list)}>"Paste your own"</button>
+        }
+      </p>
+    </hgroup>
+    <dl class="totals">
+      if job.sorted is some(mailing) { <Totals mailing={mailing}/> }
+    </dl>
+  </header>
+}
+
 view Totals(mailing: Mailing) {
-  <dl class="totals">
-    <div><dt>"Pieces"</dt><dd>{mailing.list.pieces.size.with_commas()}</dd></div>
-    <div><dt>"Trays"</dt><dd>{mailing.plan.trays.size.with_commas()}</dd></div>
-    <div><dt>"Postage"</dt><dd>{dollars(mailing.plan.postage)}</dd></div>
-    <div><dt>"Presort saves"</dt><dd>{dollars(mailing.saving())}</dd></div>
-  </dl>
+  <div><dt>"Pieces"</dt><dd>{mailing.list.pieces.size.with_commas()}</dd></div>
+  <div><dt>"Trays"</dt><dd>{mailing.plan.trays.size.with_commas()}</dd></div>
+  <div><dt>"Postage"</dt><dd><Amount amount={mailing.plan.postage}/></dd></div>
+  <div><dt>"Presort saves"</dt><dd><Amount amount={mailing.saving()}/></dd></div>
 }
 
 view SkippedWarning() {

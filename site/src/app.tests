@@ -1,4 +1,4 @@
-import test_tabs { open_tab }
+import test_tabs { css, open_tab }
 import ./pages { open_job, totals }
 
 with test_tabs
@@ -10,4 +10,13 @@ test "the page opens with the sample, already presorted" {
 
 test "a saved job takes the sample's place" {
   expect totals(open_job()) == ["18", "8", "$6.954", "$2.118"]
+}
+
+test "every screen fits a phone" {
+  tab = open_tab("/")
+  tab.resize(360, 740)
+  for screen in Screen.all {
+    tab.click(css("[role=tab]", text: screen.title))
+    expect not tab.overflows_horizontally(css("html"))
+  }
 }

@@ -21,7 +21,7 @@ p { margin: 0; }
 .play { min-width: 6rem; }
 
 .progress { display: grid; grid-template-columns: minmax(0, 1fr) 15.5rem; align-items: center; gap: 0.5rem; }
-.progress input { width: 100%; min-height: 0; height: 1.2rem; margin: 0; --primary: var(--level); }
+.progress input { width: 100%; min-height: 0; height: 1.2rem; margin: 0; }
 .progress p { color: var(--muted-foreground); font-size: 0.78rem; text-align: end; font-variant-numeric: tabular-nums; }
 
 @media (max-width: 56rem) {

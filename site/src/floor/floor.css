@@ -1,4 +1,4 @@
-.floor { display: grid; grid-template-columns: minmax(0, 1fr) 16.5rem; align-items: start; gap: 0.3rem 0.9rem; }
+.floor { display: grid; grid-template-columns: minmax(0, 1fr) 15rem; align-items: start; gap: 0.3rem 0.9rem; }
 .lanes { position: relative; display: grid; gap: 0.6rem; }
 
 @media (max-width: 72rem) {

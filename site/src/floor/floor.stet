@@ -11,12 +11,17 @@ import ./lane { LaneView }
 import ./playback
 
 pub view Floor(mailing: Mailing) {
+  var is_new = true
   live pinned = following.followed.map(piece => place_of(piece, mailing, playback.step))
   live wanted = piles_in_use(mailing, playback.step, @pinned)
 
   task keep_level_in_view {
     restart on playback.step.level
 
+    // The page opens at its top, even on a phone, where the first lane doesn't all fit.
+    is_opening = @is_new and playback.position == 0
+    @is_new = false
+    if is_opening { return }
     await next_draw()
     Window.scroll_into_view("lane-{playback.step.level.name}")
   }

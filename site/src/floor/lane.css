@@ -1,8 +1,8 @@
 .lane {
-  --pile-width: 1.3rem;
+  --pile-width: clamp(1.24rem, 4.4vw - 2.3rem, 2rem);
   --well-height: clamp(3.6rem, 9vh, 6rem);
   display: grid;
-  grid-template-columns: 10.5rem minmax(0, 1fr) 15.5rem;
+  grid-template-columns: 10.2rem minmax(0, 1fr) 13.6rem;
   background: var(--card);
   border: 1px solid var(--border);
   border-radius: var(--radius);
@@ -10,8 +10,8 @@
   scroll-margin-block: 10rem 0.6rem;
 }
 .level-zip { --well-height: clamp(4.5rem, 13vh, 8.5rem); }
-.level-prefix { --pile-width: 2.6rem; }
-.level-region, .level-mixed { --pile-width: 5rem; }
+.level-prefix { --pile-width: clamp(2.5rem, 3.5vw, 3.6rem); }
+.level-region, .level-mixed { --pile-width: min(5rem, 17vw); }
 
 header {
   display: flex;
@@ -29,11 +29,11 @@ h2 { display: flex; justify-content: space-between; gap: 0.5rem; margin: 0 0 0.2
 .minimum-key::after { content: ""; display: inline-block; width: 1.6rem; margin: 0 0 0.25em 0.5em; border-top: 1px dashed var(--foreground); }
 header .leftovers { display: flex; align-items: center; gap: 0.15rem; margin-top: auto; font-size: 0.72rem; color: var(--foreground); }
 
-.piles { display: flex; flex-wrap: wrap; align-content: center; align-items: start; gap: 0 0.3rem; padding: 0.3rem 0.7rem; }
+.piles { display: flex; flex-wrap: wrap; align-content: center; align-items: start; gap: 0 clamp(0.3rem, 0.4vw, 0.5rem); padding: 0.3rem 0.7rem; }
 .level-prefix .piles { column-gap: 0.8rem; }
 .note { align-self: center; margin: 0; padding: 0.25rem; font-size: 0.8rem; color: var(--muted-foreground); grid-column: 1 / -1; }
 .cluster { display: grid; max-width: 100%; }
-.shelf { display: flex; flex-wrap: wrap; justify-content: center; }
+.shelf { display: flex; flex-wrap: wrap; margin-inline: auto; }
 .bracket, .name { overflow: hidden; font-size: 0.66rem; line-height: 1.4; text-align: center; text-overflow: ellipsis; white-space: nowrap; }
 .bracket { border-top: 1px solid var(--faint); color: var(--muted-foreground); }
 
@@ -59,7 +59,7 @@ header .leftovers { display: flex; align-items: center; gap: 0.15rem; margin-top
 .unreached .minimum { border-color: var(--faint); }
 .unreached .name { color: var(--muted-foreground); }
 
-.trays { display: grid; grid-template-columns: repeat(auto-fill, 4.4rem); align-content: center; gap: 0.4rem; padding: 0.5rem 0.7rem; border-inline-start: 1px dashed var(--border); }
+.trays { display: grid; grid-template-columns: repeat(auto-fill, 3.95rem); align-content: center; gap: 0.3rem; padding: 0.5rem; border-inline-start: 1px dashed var(--border); }
 .tray { position: relative; display: grid; grid-template-columns: 100%; gap: 0; }
 .letters {
   height: 0.65rem;
@@ -72,11 +72,11 @@ header .leftovers { display: flex; align-items: center; gap: 0.15rem; margin-top
   grid-template-columns: 100%;
   align-content: center;
   height: 2.5rem;
-  padding: 0 0.2rem;
+  padding: 0 0.12rem;
   border: 1px dashed var(--faint);
   border-radius: 1px 1px 9px 9px;
   color: var(--muted-foreground);
-  font-size: 0.68rem;
+  font-size: 0.66rem;
   line-height: 1.4;
   text-align: center;
   white-space: nowrap;

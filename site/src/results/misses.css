@@ -1,3 +1,4 @@
+.misses { display: grid; grid-template-columns: minmax(0, 1fr); gap: 0.75rem; }
 label { width: 16rem; }
 .explanation { max-width: 46rem; margin: 0; }
 .gauge { display: inline-flex; align-items: center; gap: 0.6rem; }

@@ -2,6 +2,7 @@
 import browser
 import icons { Icon }
 import extra/data_table { Column, FilterOption, column }
+import ../amount { Amount }
 import ../rules/mailing { Mailing }
 import ../rules/rate_card { Level }
 import ../rules/statement { level_lines, manifest, piece_lines }
@@ -60,7 +61,7 @@ view Statement(mailing: Mailing) {
   <div class="panel statement">
     <div class="bill">
       <p>"Total postage for {piece_count(mailing.list.pieces.size)}"</p>
-      <strong>{dollars(mailing.plan.postage)}</strong>
+      <strong><Amount amount={mailing.plan.postage}/></strong>
       <p>"That's {dollars(mailing.saving())} less than sending it all at the mixed rate."</p>
       <div class="shares" role="img" aria-label="Each level's share of the pieces">
         for line in @lines if line.pieces > 0 {

@@ -62,8 +62,11 @@ fn gathering_caption(mailing: Mailing, level: Level) -> Caption {
       + "the minimum of {card.minimum(level).with_commas()}."
   }
 
-  above = level.previous()
-    else return Caption { title: "Gather {piece_count(pieces)} by full ZIP code", detail: outcome }
+  above = level.previous() else return Caption {
+    title: "Gather {piece_count(pieces)} by full ZIP code",
+    detail: "{outcome} A pile that reaches the dashed line is trayed, and the rest fall.",
+  }
+
   rise = card.rate(level) - card.rate(above)
   price = if rise == 0 { "the same" } else { "{dollars(rise)} more" }
   Caption {

@@ -23,7 +23,9 @@ test "the steps end once nothing is left to fall" {
 test "a caption gives the numbers behind its step" {
   mailing = mailing_of(small_list)
   details = steps_of(mailing).map(step => step.caption(mailing).detail)
-  expect details[0] == "Of 6 piles, 1 meets the minimum of 4."
+  expect details[0]
+    == "Of 6 piles, 1 meets the minimum of 4. "
+      + "A pile that reaches the dashed line is trayed, and the rest fall."
   expect details[3] == "A piece costs $0.051 more here. Of 4 piles, 1 meets the minimum of 5."
   expect details[5]
     == "441xx has 5 pieces, which meets the minimum of 5. This tray takes 1, at $0.352 a piece."
