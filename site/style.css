@@ -36,7 +36,7 @@ body::before { content: ""; display: block; height: 6px; background: var(--airma
 .totals dd { margin: 0; font-size: clamp(1.05rem, 2vw, 1.35rem); font-weight: 700; line-height: 1.2; font-variant-numeric: tabular-nums; }
 .tenth { font-size: 0.68em; }
 
-:is(.screen > header, .controls) button:not(.primary, .ghost) { border: 1px solid var(--faint); }
+:is(.screen > header, .controls) button:not(.primary, .ghost, .link) { border: 1px solid var(--faint); }
 
 .app [role="tablist"] { overflow-x: auto; }
 .app [role="tabpanel"] { margin: 0; padding: 0; }

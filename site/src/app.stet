@@ -8,7 +8,7 @@ import ./amount { Amount }
 import ./floor/controls
 import ./floor/floor { Floor }
 import ./inputs/card_editor { CardEditor }
-import ./inputs/list_editor { ListEditor }
+import ./inputs/list_editor { ListEditor, start_own_list }
 import ./job
 import ./results/misses { Misses }
 import ./results/postage { Postage }
@@ -62,7 +62,7 @@ view Masthead() {
         "The more local the tray, the cheaper the postage. "
         if job.list_text == sample.list {
           "This mailing is a sample. "
-          <button class="link" on.click={screens.show(:list)}>"Paste your own"</button>
+          <button class="link" on.click={start_own_list()}>"Paste your own"</button>
         }
       </p>
     </hgroup>

@@ -5,6 +5,7 @@ import ../rules/mailing { Mailing }
 import ../rules/presort { postage_of }
 import ../rules/steps { Move }
 import ../rules/wording { dollars }
+import ../screens
 import ./playback
 
 type Command = move(Move) | play
@@ -33,7 +34,13 @@ pub view Controls(mailing: Mailing) {
   <section class="controls level-{playback.step.level.name}" aria-label="Steps">
     <div class="caption" role="status">
       <h2>{@caption.title}</h2>
-      <p>{@caption.detail}</p>
+      <p>
+        {@caption.detail}
+        if playback.is_finished {
+          <strong>" Every piece is in a tray. "</strong>
+          <button class="link" on.click={screens.show(:labels)}>"See the labels"</button>
+        }
+      </p>
     </div>
     <Buttons/>
     <Progress mailing={mailing}/>

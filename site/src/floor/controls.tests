@@ -61,3 +61,12 @@ test "the slider and the keys move too" {
   tab.type("Step", "7")
   expect step_title(tab) == "Tray 5 of 8: Columbus"
 }
+
+test "the last step leads on to the labels" {
+  tab = open_job(list: "43215 x 4")
+  tab.click("Next tray")
+  expect not tab.is_visible("See the labels")
+  tab.click("Next tray")
+  tab.click("See the labels")
+  expect tab.count(css(".tray-label")) == 2
+}

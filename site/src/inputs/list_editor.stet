@@ -7,9 +7,28 @@ import ../job
 import ../rules/mailing_list { Skipped, max_pieces }
 import ../rules/wording { piece_count }
 import ../sample
+import ../screens
 
 const max_skipped_shown = 50
 const max_file_megabytes = 10
+const line_height = 22
+
+// The sample is cleared first, or the clerk's list would be added to it.
+pub fn start_own_list() {
+  if job.list_text == sample.list { job.set_list("") }
+  screens.show(:list)
+  Window.focus("list")
+}
+
+fn go_to_line(number: Int) {
+  var lines = job.list_text.lines()
+  lines.truncate(number)
+  Window.focus("list")
+  Window.place_caret("list", lines.join("\n"))
+
+  // Placing the caret doesn't scroll to it. This leaves a few lines showing above.
+  Window.scroll("list", 0, max(number - 5, 0) * line_height)
+}
 
 action replace_list(text: Text, question: Text, accept: Text) {
   skip if running
@@ -68,9 +87,11 @@ pub view ListEditor() {
     </header>
     <div class="editor">
       <textarea
+        id="list"
         aria-label="ZIP codes or addresses"
         placeholder="43215"
         spellcheck="false"
+        style.line-height="{line_height}px"
         value={job.list_text}
         on.input={job.set_list(value)}
       ></textarea>
@@ -97,7 +118,12 @@ view SkippedEntries(entries: [Skipped]) {
     <ul>
       for at, entry in entries[..min(entries.size, max_skipped_shown)] key at {
         <li>
-          <strong>"Line {entry.line.with_commas()}: {entry.text}"</strong>
+          <strong>
+            <button class="link" on.click={go_to_line(entry.line)}>
+              "Line {entry.line.with_commas()}"
+            </button>
+            ": {entry.text}"
+          </strong>
           <p>{entry.problem.advice}</p>
         </li>
       }

@@ -73,3 +73,19 @@ test "a list is still sorted when there's no room to save it" {
   tab.type(field, "43215 x 7")
   expect totals(tab)[0] == "7"
 }
+
+test "a pasted list takes the sample's place" {
+  tab = open_tab("/")
+  tab.click("Paste your own")
+  expect tab.is_focused(field)
+  tab.paste(field, "43215")
+  expect totals(tab)[0] == "1"
+}
+
+test "a line's number takes the caret to its end" {
+  tab = open_job(list: "43215\n4410\n45202")
+  tab.click("See why")
+  tab.click("Line 2")
+  tab.press("7")
+  expect tab.value(field) == "43215\n44107\n45202"
+}
