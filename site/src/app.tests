@@ -20,3 +20,10 @@ test "every screen fits a phone" {
     expect not tab.overflows_horizontally(css("html"))
   }
 }
+
+test "random use never panics, from whichever screen it starts" {
+  set_time_limit(120s)
+  tab = open_job()
+  tab.click(css("[role=tab]", text: Screen.all[each(0..6)].title))
+  tab.run_random_steps(40)
+}

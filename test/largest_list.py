@@ -1,0 +1,138 @@
+#!/usr/bin/env python3
+"""Runs lists of 50,000 pieces through the built page in Chromium, and visits every screen.
+
+The page's totals have to match ones that are worked out here. Times are printed, but not judged.
+"""
+import collections
+import functools
+import http.server
+import json
+import os
+import queue
+import random
+import shutil
+import signal
+import subprocess
+import sys
+import tempfile
+import threading
+
+PIECES = 50_000
+MILLS = [372, 407, 433, 468]
+
+# This page loads the job into storage, works the real page in a frame, and posts what it saw.
+DRIVER = """<!doctype html><body><script type="module">
+const job = await (await fetch("/job")).json();
+for (const key in job) localStorage.setItem(key, JSON.stringify(job[key]));
+const frame = Object.assign(document.createElement("iframe"), { width: 1400, height: 900 });
+const all = selector => [...frame.contentDocument.querySelectorAll(selector)];
+const press = text => all("button, [role=tab]").find(it => it.textContent == text).click();
+const report = { ms: {} };
+
+async function time(name, shown, act = () => press(name)) {
+  const start = performance.now();
+  act();
+  do await new Promise(done => setTimeout(done, 5)); while (!all(shown)[0]?.offsetHeight);
+  report.ms[name] = Math.round(performance.now() - start);
+}
+
+function type_a_space() {
+  const [field] = all("textarea");
+  field.value += " ";
+  field.dispatchEvent(new Event("input", { bubbles: true }));
+}
+
+try {
+  await time("load", ".lane", () => { frame.src = "/"; document.body.append(frame); });
+  await time("Next level", "#lane-prefix .count, .tray.filled");
+  await time("Tray labels", ".tray-label");
+  await time("Postage", ".pieces td");
+  await time("Near misses", ".misses");
+  await time("Rate card", ".region");
+  await time("Mailing list", "textarea");
+  await time("keystroke", "textarea", type_a_space);
+  report.totals = all(".totals dd").slice(0, 3).map(it => it.textContent);
+} catch (error) {
+  report.totals = String(error);
+}
+fetch("/report", { method: "POST", body: JSON.stringify(report) });
+</script>"""
+
+
+def expected_totals(codes, minimum, capacity):
+    groupings = [lambda code: code, lambda code: code[:3], lambda code: code[0], lambda _: ""]
+    waiting, trays, mills = codes, 0, 0
+    for group_of, rate, least in zip(groupings, MILLS, [minimum] * 3 + [1]):
+        sizes = collections.Counter(map(group_of, waiting))
+        trayed = [size for size in sizes.values() if size >= least]
+        trays += sum(-(-size // capacity) for size in trayed)
+        mills += sum(trayed) * rate
+        waiting = [code for code in waiting if sizes[group_of(code)] < least]
+    return [f"{len(codes):,}", f"{trays:,}", f"${mills // 1000:,}.{mills % 1000:03}"]
+
+
+def saved_job(lines, minimum, capacity):
+    terms = [{"rate": f"0.{rate}", "minimum": str(minimum), "capacity": str(capacity)} for rate in MILLS]
+    regions = [{"id": n, "name": f"Area {n}", "prefixes": f"{n}00-{n}99"} for n in range(10)]
+    return {"list": "\n".join(lines), "rate-card": {"terms": terms, "regions": regions}}
+
+
+class Handler(http.server.SimpleHTTPRequestHandler):
+    def do_GET(self):
+        if self.path not in ("/driver", "/job"):
+            return super().do_GET()
+        self.send_response(200)
+        self.send_header("Content-Type", "text/html")
+        self.end_headers()
+        self.wfile.write((DRIVER if self.path == "/driver" else json.dumps(self.server.job)).encode())
+
+    def do_POST(self):
+        body = self.rfile.read(int(self.headers["Content-Length"]))
+        self.send_response(204)
+        self.end_headers()
+        self.server.reports.put(json.loads(body))
+
+    def log_message(self, *_):
+        pass
+
+
+def run_in_browser(chromium, server):
+    with tempfile.TemporaryDirectory(ignore_cleanup_errors=True) as profile:
+        flags = ["--headless", "--no-sandbox", "--disable-background-networking"]
+        address = f"http://127.0.0.1:{server.server_port}/driver"
+        command = [chromium, *flags, f"--user-data-dir={profile}", address]
+        browser = subprocess.Popen(command, stderr=subprocess.DEVNULL, start_new_session=True)
+        try:
+            return server.reports.get(timeout=120)
+        finally:
+            os.killpg(browser.pid, signal.SIGKILL)
+            browser.wait()
+
+
+def main():
+    chromium = os.environ.get("CHROME") or os.environ.get("CHROME_PATH") or shutil.which("chromium")
+    if not chromium:
+        with open(os.environ["SKIP_FILE"], "w") as file:
+            file.write("Chromium isn't installed.")
+        return
+
+    handler = functools.partial(Handler, directory=os.environ["SITE"])
+    server = http.server.ThreadingHTTPServer(("127.0.0.1", 0), handler)
+    server.reports = queue.Queue()
+    threading.Thread(target=server.serve_forever, daemon=True).start()
+
+    random.seed(1)
+    around_ohio = [f"{int(random.gauss(44_000, random.choice([40, 900]))):05}" for _ in range(PIECES)]
+    all_different = [f"{code:05}" for code in random.sample(range(100_000), PIECES)]
+    for name, address, codes, minimum, capacity in [
+        ("addresses around Ohio", "Ann Lee, 9 Elm St, Kent OH ", around_ohio, 150, 200),
+        ("a pile and a tray for each piece", "", all_different, 2, 1),
+    ]:
+        server.job = saved_job([address + code for code in codes], minimum, capacity)
+        report, expected = run_in_browser(chromium, server), expected_totals(codes, minimum, capacity)
+        print(f"{name}: {report}")
+        if report["totals"] != expected:
+            sys.exit(f"The totals should be {expected}.")
+
+
+main()
