@@ -13,7 +13,7 @@ import ./playback
 pub view Floor(mailing: Mailing) {
   var is_new = true
   live pinned = following.followed.map(piece => place_of(piece, mailing, playback.step))
-  live wanted = piles_in_use(mailing, playback.step, @pinned)
+  live wanted = places_in_use(mailing, playback.step, @pinned)
 
   task keep_level_in_view {
     restart on playback.step.level
@@ -43,10 +43,10 @@ pub view Floor(mailing: Mailing) {
   </div>
 }
 
-// A crowded lane leaves out some piles, but not the followed piece's, or the one being trayed.
-fn piles_in_use(mailing: Mailing, step: Step, pinned: Place?) -> List<Destination> {
-  var piles = List<Destination>()
-  if pinned is some(:pile(destination)) { piles.push(destination) }
-  if step.fills_tray { piles.push(mailing.plan.trays[step.filled - 1].destination) }
-  piles
+// A crowded lane leaves things out, but not the followed piece, or the pile that's being trayed.
+fn places_in_use(mailing: Mailing, step: Step, pinned: Place?) -> List<Place> {
+  var places = List<Place>()
+  if pinned is some(place) { places.push(place) }
+  if step.fills_tray { places.push(:pile(mailing.plan.trays[step.filled - 1].destination)) }
+  places
 }

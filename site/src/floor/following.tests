@@ -44,3 +44,9 @@ test "a piece is found by typing, which sets off no shortcut" {
   tab.press("enter")
   expect tab.is_visible("Piece #7") and tab.value("Find a piece") == ""
 }
+
+test "the followed piece stays in sight among many trays" {
+  tab = open_job(list: "43215 x 45")
+  tab.click("Finish")
+  expect tab.texts(css(".pinned .load")) == ["#1 · 3"] and tab.is_visible("and 11 other trays")
+}

@@ -82,6 +82,7 @@ header .leftovers { display: flex; align-items: center; gap: 0.15rem; margin-top
   white-space: nowrap;
   transition: background 0.3s;
 }
+.filled .letters { min-width: 2px; }
 .filled .tub { border: 1px solid var(--level); background: var(--level); color: var(--card); }
 .tag { overflow: hidden; border-radius: 2px; background: var(--card); color: var(--foreground); font-weight: 700; text-overflow: ellipsis; }
 

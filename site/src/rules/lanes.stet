@@ -2,6 +2,7 @@
 import ./mailing { Group, Mailing }
 import ./rate_card { Destination, Level }
 import ./steps { Step }
+import ./tracking { Place }
 
 // A lane has room to draw only so many piles and trays.
 const max_piles = 60
@@ -30,13 +31,13 @@ pub data Lane {
   leftovers: Int,
 }
 
-// The piles for `wanted` are drawn however small they are.
-pub fn lane_at(mailing: Mailing, level: Level, step: Step, wanted: [Destination] = []) -> Lane {
+// The piles and trays in `wanted` are drawn however crowded the lane is.
+pub fn lane_at(mailing: Mailing, level: Level, step: Step, wanted: [Place] = []) -> Lane {
   groups = mailing.groups(level)
   piles = largest(groups, wanted).map(group => pile_at(mailing, group, step))
   clusters = piles.group_by(pile => mailing.card.broader(pile.group.destination))
   slots = slots_at(mailing, level, step)
-  shown_slots = latest_page(slots)
+  shown_slots = latest_page(slots, wanted)
   Lane {
     level,
     is_reached: step.has_reached(level),
@@ -50,8 +51,8 @@ pub fn lane_at(mailing: Mailing, level: Level, step: Step, wanted: [Destination]
   }
 }
 
-fn largest(groups: [Group], wanted: [Destination]) -> List<Group> {
-  var kept = groups.sorted_by(group => (not wanted.has(group.destination), -group.size))
+fn largest(groups: [Group], wanted: [Place]) -> List<Group> {
+  var kept = groups.sorted_by(group => (not wanted.has(:pile(group.destination)), -group.size))
   kept.truncate(max_piles)
   destinations = Set.of(kept.map(group => group.destination))
   groups.filter(group => destinations.has(group.destination))
@@ -88,9 +89,10 @@ fn slots_at(mailing: Mailing, level: Level, step: Step) -> List<Slot> {
   slots
 }
 
-// Returns the page of slots that has the tray which was filled last.
-fn latest_page(slots: [Slot]) -> List<Slot> {
+// Returns the page of slots that has the tray which was filled last, and any that's wanted.
+fn latest_page(slots: [Slot], wanted: [Place]) -> List<Slot> {
   latest = slots.find_last_where(slot => slot.is_filled) else 0
   start = latest - latest % max_slots
-  slots[start..min(start + max_slots, slots.size)]
+  page = slots[start..min(start + max_slots, slots.size)]
+  slots.filter(slot => page.has(slot) or wanted.has(:tray(slot.number)))
 }

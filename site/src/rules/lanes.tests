@@ -21,12 +21,12 @@ test "piles stand with those that they would be pooled with" {
   expect (lane.arrived, lane.leftovers) == (14, 9)
 }
 
-test "a crowded lane shows its largest piles, the wanted one, and its latest trays" {
+test "a crowded lane shows its largest piles, its latest trays, and whatever is wanted" {
   mailing = mailing_of(List.filled_by(100, at => "{43000 + at}").join(" ") + " 44101 x 45")
-  lane = lane_at(mailing, :zip, steps_of(mailing)[13], wanted: [:zip(43099)])
+  lane = lane_at(mailing, :zip, steps_of(mailing)[13], wanted: [:pile(:zip(43099)), :tray(2)])
   shown = piles_of(lane).map(pile => pile.group.destination)
   expect shown.size == 60 and lane.hidden_piles == 41
   expect shown[58..] == [:zip(43099), :zip(44101)]
-  expect lane.slots.map(slot => slot.number) == [13, 14, 15] and lane.hidden_slots == 12
+  expect lane.slots.map(slot => slot.number) == [2, 13, 14, 15] and lane.hidden_slots == 11
   expect lane.scale == 12
 }
