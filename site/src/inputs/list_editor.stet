@@ -4,7 +4,7 @@ import uploads
 import widgets/dialog
 import widgets/toasts
 import ../job
-import ../rules/mailing_list { Skipped, max_pieces }
+import ../rules/mailing_list { Skipped, lines_of, max_pieces }
 import ../rules/wording { piece_count }
 import ../sample
 import ../screens
@@ -21,7 +21,7 @@ pub fn start_own_list() {
 }
 
 fn go_to_line(number: Int) {
-  var lines = job.list_text.lines()
+  var lines = lines_of(job.list_text)
   lines.truncate(number)
   Window.focus("list")
   Window.place_caret("list", lines.join("\n"))

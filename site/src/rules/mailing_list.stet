@@ -29,7 +29,7 @@ pub type MailingList {
 // A line is either one address, or any number of codes, each with an optional count such as "x 40".
 pub fn read_list(text: Str) -> MailingList {
   var list = MailingList {}
-  for index, line in text.lines() {
+  for index, line in lines_of(text) {
     words = words_of(line)
     if words.all(word => word == "x" or word.bytes.any(byte => byte.is_digit())) {
       list.read_codes(index + 1, line)
@@ -45,6 +45,11 @@ pub fn MailingList.in_zip_order(self) -> List<Piece> {
   claim is_permutation(result, @pieces)
 
   @pieces.sorted_by(piece => piece.zip)
+}
+
+// Some spreadsheets end each line with a carriage return alone.
+pub fn lines_of(text: Str) -> List<Text> {
+  text.replace("\r\n", "\n").replace("\r", "\n").lines().map(line => Text(line))
 }
 
 fn words_of(line: Str) -> List<Text> {

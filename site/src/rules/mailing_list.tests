@@ -7,6 +7,8 @@ test "codes may be on their own lines, or share one" {
     == [43215, 44101, 2134, 45202, 43215]
 }
 
+expect zips("Ann, Kent 44240\rBo, Ada 45810") == [44240, 45810]
+
 test "a count repeats a code" {
   text = each("43215 x 2 44101", "43215x2, 44101", "43215 X2\n44101", "43215 × 2; 44101 x 1")
   expect zips(text) == [43215, 43215, 44101] and problems(text).is_empty()
