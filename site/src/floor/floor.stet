@@ -47,6 +47,9 @@ pub view Floor(mailing: Mailing) {
 fn places_in_use(mailing: Mailing, step: Step, pinned: Place?) -> List<Place> {
   var places = List<Place>()
   if pinned is some(place) { places.push(place) }
-  if step.fills_tray { places.push(:pile(mailing.plan.trays[step.filled - 1].destination)) }
+  if step.fills_tray {
+    places.push(:pile(mailing.plan.trays[step.filled - 1].destination))
+  }
+
   places
 }
