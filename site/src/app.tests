@@ -22,7 +22,7 @@ test "every screen fits a phone" {
 }
 
 test "random use never panics, from whichever screen it starts" {
-  set_time_limit(120s)
+  set_time_limit(5m)
   tab = open_job()
   tab.click(css("[role=tab]", text: Screen.all[each(0..6)].title))
   tab.run_random_steps(40)

@@ -15,6 +15,8 @@ test "a piece is followed from pile to pile, and into its tray" {
   tab.click("Next tray")
   expect tab.texts(css(".pinned .load")) == ["#5 · 5"] and tab.count(css(".pin")) == 1
   expect tab.texts(css(".stamp")) == ["$0.413"]
+  expect tab.texts(css(".journey h3"))
+    == ["5-digit, at $0.301", "3-digit, at $0.352", "Regional, at $0.413"]
   expect tab.texts(css(".journey p")) == [
     "43004 has 3 pieces, 1 short of the minimum of 4.",
     "So it fell a level, which adds $0.051.",

@@ -25,3 +25,10 @@ test "piles and the minimum are drawn to one scale" {
   expect tab.attribute(css("#lane-zip .accepted .minimum"), "style") == "bottom: 50%;"
   expect tab.attribute(css("#lane-zip .pile:not(.accepted) .mail"), "style") == "height: 25%;"
 }
+
+test "a pile that's still to come has its outline, and its verdict as a tooltip" {
+  tab = open_job(list: "43215 x 8, 44101 x 2")
+  expect tab.attribute(css("#lane-prefix .outline"), "style") == "height: 40%;"
+  expect tab.attribute(css("#lane-prefix .pile"), "data-tip")
+    == "441xx has 2 pieces, 3 short of the minimum of 5."
+}

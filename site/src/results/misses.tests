@@ -13,6 +13,7 @@ test "each near miss has what it paid, and what topping it up would do" {
   tab.type(css("#margin"), "25")
   expect rows(tab, ".misses", 8)[2..]
     == ["452xx | 3-digit | 3 of 5 | 2 | Mixed | $0.456 | Costs $0.248 | Follow"]
+  expect tab.attribute(css(".level-prefix .track span"), "style") == "width: 60%;"
   tab.click("Follow a piece of 452xx")
   expect tab.texts(css(".pinned .name")) == ["452xx"]
 }

@@ -38,4 +38,6 @@ test "the manifest can be downloaded" {
   tab.click("Postage")
   tab.click("Download in tray order")
   expect tab.downloads().map(file => file.name) == ["presort.csv"]
+  lines = tab.downloads()[0].body.utf8_lossy().replace("\"", "").lines().map(line => Text(line))
+  expect lines.size == 19 and lines[18].starts_with("8,4,45202,,Mixed,0.504,")
 }
