@@ -56,6 +56,6 @@ body::before { content: ""; display: block; height: 6px; background: var(--airma
 }
 
 @media print {
-  html, body { background: none; }
+  html, body { background: none; color-scheme: light; }
   body::before, .masthead, .app [role="tablist"] { display: none; }
 }

@@ -18,6 +18,6 @@
 @media print {
   .screen > header { display: none; }
   .sheet { grid-template-columns: 1fr 1fr; }
-  .tray-label { border-color: black; }
+  .tray-label { border-color: black; background: white; color: black; }
   .level, .serial { border-bottom: 2px solid black; background: none; color: black; }
 }
