@@ -41,6 +41,8 @@ pub fn Destination.level(self) -> Level {
 }
 
 pub fn RateCard.rate(self, level: Level) -> Rate {
+  claim result == [@zip.rate, @prefix.rate, @region.rate, @mixed_rate][Int(level)]
+
   match level {
     :zip => @zip.rate
     :prefix => @prefix.rate
@@ -50,6 +52,8 @@ pub fn RateCard.rate(self, level: Level) -> Rate {
 }
 
 pub fn RateCard.capacity(self, level: Level) -> Count {
+  claim result == [@zip.capacity, @prefix.capacity, @region.capacity, @mixed_capacity][Int(level)]
+
   match level {
     :zip => @zip.capacity
     :prefix => @prefix.capacity
@@ -60,6 +64,8 @@ pub fn RateCard.capacity(self, level: Level) -> Count {
 
 // The mixed level is no discount, so it takes even a single piece.
 pub fn RateCard.minimum(self, level: Level) -> Count {
+  claim result == [@zip.minimum, @prefix.minimum, @region.minimum, 1][Int(level)]
+
   match level {
     :zip => @zip.minimum
     :prefix => @prefix.minimum
@@ -70,6 +76,13 @@ pub fn RateCard.minimum(self, level: Level) -> Count {
 
 pub fn RateCard.destination(self, level: Level, zip: Zip) -> Destination {
   claim result.level() == level
+  claim match result {
+    :zip(code) => level == :zip and code == zip
+    :prefix(prefix) => level == :prefix and prefix == zip / 100
+    :region(name) => level == :region and @regions.get(zip / 100) == name
+    :no_region => level == :region and not @regions.has(zip / 100)
+    :anywhere => level == :mixed
+  }
 
   match level {
     :zip => :zip(zip)
@@ -81,6 +94,13 @@ pub fn RateCard.destination(self, level: Level, zip: Zip) -> Destination {
 
 // The group that a group's leftovers join.
 pub fn RateCard.broader(self, destination: Destination) -> Destination {
+  claim Int(result.level()) == min(Int(destination.level()) + 1, Int(Level.mixed))
+  claim every zip: Zip {
+    if @destination(destination.level(), zip) == destination {
+      @destination(result.level(), zip) == result
+    }
+  }
+
   match destination {
     :zip(zip) => :prefix(prefix_of(zip))
     :prefix(prefix) => @region_of(prefix)
