@@ -62,15 +62,21 @@ fn MailingList.read_address(edit self, line: Int, text: Str, words: [Text]) {
   before = words.get(words.size - 2) else ""
   match read_zip(words[words.size - 1]) {
     some(_) if read_zip(before) is not none => @skip(line, text, :several_zips)
-    some(zip) if not numbered_things.has(before) => {
+    some(zip) if not comes_before_number(before) => {
       if @add(line, text, zip, 1) { @addresses[@pieces.size] = text }
     }
     else => @skip(line, text, :no_final_zip)
   }
 }
 
+// The word may be punctuated, as "p.o.box", "apt." and "box#" are.
+fn comes_before_number(word: Str) -> Bool {
+  plain = word.replace(".", " ").replace(":", " ")
+  word.ends_with("#") or numbered_things.has(plain.words().list().last() else "")
+}
+
 fn MailingList.read_codes(edit self, line: Int, text: Str) {
-  words = words_of(words_of(text).join(" ").replace("x", " x "))
+  words = code_words(text)
   var start: Size = 0
   while start < words.size {
     end = end_of_entry(words, start)
@@ -79,12 +85,29 @@ fn MailingList.read_codes(edit self, line: Int, text: Str) {
   }
 }
 
-// In "43215 x 1,200", the 200 stays with its entry, so that the count isn't read as 1.
+// Each x is a word of its own. A comma is kept only in a place like "43215 x, 44101", where it's
+// the one sign that a count may be missing, and that the clerk may not want 44,101 pieces.
+fn code_words(line: Str) -> List<Text> {
+  var words = List<Text>()
+  for cell in line.replace(";", ",").split(',') {
+    in_cell = words_of(words_of(cell).join(" ").replace("x", " x "))
+    if words.last() == "x" and read_zip(in_cell.first() else "") is not none { words.push(",") }
+    words.append(in_cell)
+  }
+
+  words
+}
+
+// What follows an x stays with it, so that a count is never read as a ZIP code. So does the 200 in
+// "43215 x 1,200", so that the count isn't read as 1.
 fn end_of_entry(words: [Text], start: Size) -> Size {
-  if words.get(start + 1) != "x" { return start + 1 }
-  var end = min(start + 3, words.size)
-  while words.get(end)?.size == 3 { end += 1 }
-  end
+  for at in start + 1..words.size {
+    is_by_x = words[at] == "x" or words[at - 1] is "x" | ","
+    is_thousands = at > start + 1 and words[at].size == 3
+    if not is_by_x and not is_thousands { return at }
+  }
+
+  words.size
 }
 
 fn MailingList.read_entry(edit self, line: Int, words: [Text]) {

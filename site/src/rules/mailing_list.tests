@@ -42,6 +42,26 @@ test "what can't be read adds no piece, and is reported" {
   for (text, problem) in cases { expect (zips(text).size, problems(text)) == (0, [problem]) }
 }
 
+test "a ZIP code isn't taken for a count that's missing" {
+  text = each("43215 x, 44101", "43215x;44101", "\"43215 x\",\"44101\"", "43215 x,, 44101")
+  expect zips(text).size == 0 and problems(text) == [:bad_count]
+}
+
+// Three columns of a spreadsheet are still read, if the count can't be a ZIP code.
+expect zips("43215,x,2") == [43215, 43215]
+
+test "a stray count isn't taken for a ZIP code" {
+  expect zips("43215 x 2 x 10000").is_empty() and problems("43215 x 2 x 10000") == [:bad_count]
+  expect zips("43215\nx 10000") == [43215] and problems("43215\nx 10000") == [:not_a_zip]
+}
+
+test "a box's number isn't taken for a ZIP code, however the box is punctuated" {
+  text = each("P.O.Box 43215", "Apt. 43215", "Box: 43215", "PO Box # 43215", "Box# 43215")
+  expect zips(text).is_empty() and problems(text) == [:no_final_zip]
+}
+
+expect zips(each("Ann, Sault Ste. Marie 49783", "Ann, Sault Ste.Marie 49783")) == [49783]
+
 test "a slip doesn't spoil the rest of its line" {
   list = read_list("\n43215, 441, 45202")
   expect list.pieces.size == 2
