@@ -19,22 +19,62 @@ pub table Problem | advice: Str {
 
 pub data Skipped { line: Int, text: Text, problem: Problem }
 
+type Copies = Int where it >= 1
+type Meaning = address(Zip) | codes(Zip, Copies) | unreadable(Problem)
+
+// An entry is an address, or a code with its count.
+data Entry { line: Int, text: Text, meaning: Meaning }
+
 pub type MailingList {
   pub readonly pieces: List<Piece> = [],
   // The pieces that were given as whole addresses, by their numbers.
   pub readonly addresses: Map<Int, Text> = Map(),
   pub readonly skipped: List<Skipped> = [],
 }
+  // The pieces are numbered from 1, so a piece's number is enough to find it.
+  claim every at, piece in @pieces { piece.number == at + 1 }
+  claim @pieces.size <= 50_000
 
-// A line is either one address, or any number of codes, each with an optional count such as "x 40".
+spec fn zips_asked_by(entry: Entry) -> [Zip] {
+  match entry.meaning {
+    :address(zip) => [zip]
+    :codes(zip, count) => range_list(0, count).map(_ => zip)
+    :unreadable(_) => []
+  }
+}
+
+// An entry gives all the pieces that it asks for, or none if there's no room for them all.
+spec fn zips_given_by(entries: [Entry]) -> [Zip] {
+  last = entries.last() else return []
+  earlier = zips_given_by(entries[..entries.size - 1])
+  asked = zips_asked_by(last)
+  if earlier.size + asked.size <= 50_000 { earlier + asked } else { earlier }
+}
+
+// A report for each entry that gives no piece, and for no other.
+spec fn reports_on(entries: [Entry]) -> [Skipped] {
+  last = entries.last() else return []
+  earlier = entries[..entries.size - 1]
+  if zips_given_by(entries).size > zips_given_by(earlier).size { return reports_on(earlier) }
+  problem: Problem = if last.meaning is :unreadable(why) { why } else { :too_many }
+  reports_on(earlier) + [Skipped { line: last.line, text: last.text, problem }]
+}
+
 pub fn read_list(text: Str) -> MailingList {
+  // Each entry either gives its pieces, in the list's order, or is reported as left out.
+  claim result.pieces.map(piece => piece.zip) == zips_given_by(entries_of(text))
+  claim result.skipped == reports_on(entries_of(text))
+
   var list = MailingList {}
-  for index, line in lines_of(text) {
-    words = words_of(line)
-    if words.all(word => word == "x" or word.bytes.any(byte => byte.is_digit())) {
-      list.read_codes(index + 1, line)
-    } else {
-      list.read_address(index + 1, line.trim(), words)
+  entries = entries_of(text)
+  for at, entry in entries {
+    invariant list.pieces.map(piece => piece.zip) == zips_given_by(entries[..at])
+    invariant list.skipped == reports_on(entries[..at])
+
+    match entry.meaning {
+      :address(zip) => if list.add(entry, zip, 1) { list.addresses[list.pieces.size] = entry.text }
+      :codes(zip, count) => _ = list.add(entry, zip, count)
+      :unreadable(problem) => list.skip(entry, problem)
     }
   }
 
@@ -58,14 +98,34 @@ fn words_of(line: Str) -> List<Text> {
   plain.words().list().map(word => Text(word))
 }
 
-fn MailingList.read_address(edit self, line: Int, text: Str, words: [Text]) {
+fn entries_of(text: Str) -> List<Entry> {
+  // No line that has a word in it is passed over.
+  claim every index, line in lines_of(text) {
+    code_words(line).is_empty() or any entry in result { entry.line == index + 1 }
+  }
+
+  var entries = List<Entry>()
+  for index, line in lines_of(text) { entries.append(entries_on(index + 1, line)) }
+  entries
+}
+
+// A line is either one address, or any number of codes, each with an optional count such as "x 40".
+fn entries_on(line: Int, text: Str) -> List<Entry> {
+  words = words_of(text)
+  if words.all(word => word == "x" or word.bytes.any(byte => byte.is_digit())) {
+    runs_of(code_words(text))
+      .map(run => Entry { line, text: run.join(" "), meaning: read_code(run) })
+  } else {
+    [Entry { line, text: text.trim(), meaning: read_address(words) }]
+  }
+}
+
+fn read_address(words: [Text]) -> Meaning {
   before = words.get(words.size - 2) else ""
   match read_zip(words[words.size - 1]) {
-    some(_) if read_zip(before) is not none => @skip(line, text, :several_zips)
-    some(zip) if not comes_before_number(before) => {
-      if @add(line, text, zip, 1) { @addresses[@pieces.size] = text }
-    }
-    else => @skip(line, text, :no_final_zip)
+    some(_) if read_zip(before) is not none => :unreadable(:several_zips)
+    some(zip) if not comes_before_number(before) => :address(zip)
+    else => :unreadable(:no_final_zip)
   }
 }
 
@@ -75,14 +135,19 @@ fn comes_before_number(word: Str) -> Bool {
   word.ends_with("#") or numbered_things.has(plain.words().list().last() else "")
 }
 
-fn MailingList.read_codes(edit self, line: Int, text: Str) {
-  words = code_words(text)
-  var start: Size = 0
+// Splits a line's words into a run for each entry.
+fn runs_of(words: [Text]) -> List<List<Text>> {
+  // No word is dropped, or read twice.
+  claim result.flat_map(run => run) == words
+
+  var runs = List<List<Text>>(), start: Size = 0
   while start < words.size {
     end = end_of_entry(words, start)
-    @read_entry(line, words[start..end])
+    runs.push(words[start..end])
     start = end
   }
+
+  runs
 }
 
 // Each x is a word of its own. A comma is kept only in a place like "43215 x, 44101", where it's
@@ -110,28 +175,26 @@ fn end_of_entry(words: [Text], start: Size) -> Size {
   words.size
 }
 
-fn MailingList.read_entry(edit self, line: Int, words: [Text]) {
-  (text, code) = (words.join(" "), words[0])
+fn read_code(words: [Text]) -> Meaning {
+  code = words[0]
   zip = read_zip(code) else {
     is_short = code.size == 4 and code.parse_digits(10) is not none
-    return @skip(line, text, if is_short { :four_digits } else { :not_a_zip })
+    return :unreadable(if is_short { :four_digits } else { :not_a_zip })
   }
 
-  count = count_in(words) else return @skip(line, text, :bad_count)
-  _ = @add(line, text, zip, count)
+  :codes(zip, count_in(words) else return :unreadable(:bad_count))
 }
 
-fn count_in(entry: [Text]) -> Int? {
+fn count_in(entry: [Text]) -> Copies? {
   if entry.size == 1 { return 1 }
   [_, _, digits] = entry else return none
-  count = try digits.parse_digits(10)
-  if count >= 1 { count } else { none }
+  Copies.of(try digits.parse_digits(10))
 }
 
 // Returns false if there's no room for that many.
-fn MailingList.add(edit self, line: Int, text: Str, zip: Zip, count: Int) -> Bool {
+fn MailingList.add(edit self, entry: Entry, zip: Zip, count: Copies) -> Bool {
   if count > max_pieces - @pieces.size {
-    @skip(line, text, :too_many)
+    @skip(entry, :too_many)
     return false
   }
 
@@ -139,6 +202,6 @@ fn MailingList.add(edit self, line: Int, text: Str, zip: Zip, count: Int) -> Boo
   true
 }
 
-fn MailingList.skip(edit self, line: Int, text: Str, problem: Problem) {
-  @skipped.push(Skipped { line, text, problem })
+fn MailingList.skip(edit self, entry: Entry, problem: Problem) {
+  @skipped.push(Skipped { line: entry.line, text: entry.text, problem })
 }

@@ -82,3 +82,56 @@ test "any codes read back as they were written" (codes: List<Zip>) {
 test "pieces are numbered from 1, whatever is pasted" (text: Text) {
   for at, piece in read_list("43215 {text}\n{text} 44101").pieces { expect piece.number == at + 1 }
 }
+
+type Times = Int where 1 <= it <= 3
+type Gap = space | comma | semicolon | tab | line_feed | carriage_return | blank_line
+
+type Typed =
+  | code(Zip)
+  | plus_four(Zip)
+  | counted(Zip, Times)
+  | address(Zip)
+  | short_code
+  | zero_count(Zip)
+  | huge_count(Zip)
+  | box(Zip)
+
+table spelling_of(gap: Gap) -> Str {
+  :space           => " "
+  :comma           => ", "
+  :semicolon       => ";"
+  :tab             => "\t"
+  :line_feed       => "\n"
+  :carriage_return => "\r "
+  :blank_line      => "\r\n\r\n"
+}
+
+// What the clerk writes, the codes that it should give, and what should be said of it.
+fn written(typed: Typed) -> (Text, List<Int>, Problem?) {
+  match typed {
+    :code(zip) => (zip.zero_pad(5), [zip], none)
+    :plus_four(zip) => ("{zip.zero_pad(5)}-0042", [zip], none)
+    :counted(zip, times) => ("{zip.zero_pad(5)} x {times}", List.filled(times, Int(zip)), none)
+    :address(zip) => ("Ann, 12345 Elm St, Kent {zip.zero_pad(5)}", [zip], none)
+    :short_code => ("2134", [], :four_digits)
+    :zero_count(zip) => ("{zip.zero_pad(5)} x 0", [], :bad_count)
+    :huge_count(zip) => ("{zip.zero_pad(5)} x 50001", [], :too_many)
+    :box(zip) => ("PO Box {zip.zero_pad(5)}", [], :no_final_zip)
+  }
+}
+
+test "in any mix, each entry gives its pieces or is reported" (entries: List<(Typed, Gap)>) {
+  var text = "", codes = List<Int>(), reports = List<Skipped>()
+  for (typed, gap) in entries {
+    (entry, given, mistake) = written(typed)
+    margin = if typed is :address(_) | :box(_) { "\n" } else { "" }
+    text.add(margin)
+    line = text.replace("\r\n", "\n").bytes.count(byte => byte is '\r' | '\n') + 1
+    text.add("{entry}{margin}{spelling_of(gap)}")
+    codes.append(given)
+    if mistake is some(problem) { reports.push(Skipped { line, text: entry, problem }) }
+  }
+
+  expect zips(text) == codes
+  expect read_list(text).skipped == reports
+}

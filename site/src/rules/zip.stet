@@ -11,6 +11,8 @@ pub fn prefix_of(zip: Zip) -> Prefix {
 
 // Reads five digits, or a ZIP+4, whose last four digits play no part in the sort.
 pub fn read_zip(text: Str) -> Zip? {
+  claim if result is some(zip) { text.size >= 5 and text.bytes[..5].parse_digits(10) == zip }
+
   (code, add_on) = text.cut('-')
   if add_on is some(last_four) {
     _ = try read_digits(last_four, 4)
@@ -25,6 +27,11 @@ pub fn read_prefix(text: Str) -> Prefix? { Prefix.of(try read_digits(text, 3)) }
 
 fn read_digits(text: Str, count: Int) -> Int? {
   if text.size == count { text.parse_digits(10) } else { none }
+}
+
+pub proof fn codes_read_back(zip: Zip, prefix: Prefix) {
+  claim read_zip(zip.zero_pad(5)) == zip
+  claim read_prefix(prefix.zero_pad(3)) == prefix
 }
 
 expect read_zip("02134") == 2134
