@@ -58,3 +58,21 @@ test "any four rates give a card or a mistake" (rates: [Rate; 4]) {
   for at, rate in rates { form.terms[at].rate = "{rate}" }
   expect wrong_fields(form).is_empty() == (rates[0] <= rates[1] <= rates[2] <= rates[3])
 }
+
+test "any ranges of prefixes read back as they were written" (ends: List<(Prefix, Prefix)>) {
+  ranges = ends.map(((a, b)) => (min(a, b), max(a, b)))
+  dash = each("-", " – ")
+  written = ranges.map(((low, high)) => {
+    if low == high { low.zero_pad(3) } else { "{low.zero_pad(3)}{dash}{high.zero_pad(3)}" }
+  })
+
+  found = Set.of(read_prefixes(written.join(", ")) else [])
+  for prefix in 0..=999 {
+    expect found.has(prefix) == ranges.any(((low, high)) => low <= prefix <= high)
+  }
+}
+
+test "any figure may have spaces, a dollar sign or commas" (rate: Rate, count: Count) {
+  expect read_rate(" ${rate} ") == rate
+  expect read_count(" {count.with_commas()} ") == count
+}
