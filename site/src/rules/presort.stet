@@ -1,6 +1,7 @@
 // The presort itself: four passes over the mail, each taking what the one before it left.
 import ./presort_spec {
-  are_earned, contents, earned_level, left_over, meet_minimums, minimums_join, qualifies,
+  are_counted, are_earned, contents, count_for, earned_level, left_over, meet_minimums,
+  minimums_join, qualifies,
 }
 import ./rate_card { Count, Destination, Level, RateCard, Usd }
 import ./zip { Zip }
@@ -34,6 +35,9 @@ pub fn presort(pieces: [Piece], card: RateCard) -> Plan {
   claim result.postage.units
     == pieces.sum(piece => card.rate(earned_level(piece, pieces, card)).units)
 
+  // Every reason for a fall, and every near miss, rests on these sizes.
+  claim are_counted(result.group_sizes, pieces, card)
+
   by_zip = sort_level(pieces, card, :zip)
   by_prefix = sort_level(by_zip.leftovers, card, :prefix)
   by_region = sort_level(by_prefix.leftovers, card, :region)
@@ -57,6 +61,16 @@ pub fn presort(pieces: [Piece], card: RateCard) -> Plan {
   proof minimums_join(by_zip.trays + by_prefix.trays, by_region.trays, card)
   proof minimums_join(by_zip.trays + by_prefix.trays + by_region.trays, mixed.trays, card)
   proof presort_spec.postage_adds_up(trays, pieces, card)
+  prove every destination: Destination {
+    presort_spec.group_size(destination, pieces, card) == count_for(
+      destination,
+      presort_spec.waiting_at(destination.level(), pieces, card),
+      card,
+      destination.level(),
+    )
+  } by {
+    presort_spec.group_is_of_those_waiting(destination, pieces, card)
+  }
 
   Plan {
     group_sizes: sizes_of([by_zip, by_prefix, by_region, mixed]),
@@ -70,6 +84,14 @@ pub fn Tray.postage(self, card: RateCard) -> Usd { card.rate(@destination.level(
 pub fn postage_of(trays: [Tray], card: RateCard) -> Usd { trays.sum(tray => tray.postage(card)) }
 
 fn sizes_of(passes: [Pass]) -> Map<Destination, Int> {
+  claim every destination: Destination {
+    if result.get(destination) is some(size) {
+      any pass in passes { pass.groups.get(destination)?.size == size }
+    } else {
+      every pass in passes { not pass.groups.has(destination) }
+    }
+  }
+
   var sizes = Map<Destination, Int>()
   for pass in passes {
     for destination, group in pass.groups { sizes[destination] = group.size }
@@ -80,6 +102,15 @@ fn sizes_of(passes: [Pass]) -> Map<Destination, Int> {
 
 fn sort_level(waiting: [Piece], card: RateCard, level: Level) -> Pass {
   claim identical(result.leftovers, left_over(waiting, card, level))
+  claim every destination: Destination {
+    size = count_for(destination, waiting, card, level)
+    if result.groups.get(destination) is some(group) {
+      destination.level() == level and size > 0 and group.size == size
+    } else {
+      size == 0
+    }
+  }
+
   claim every piece: Piece {
     contents(result.trays).count_of(piece) + result.leftovers.count_of(piece)
       == waiting.count_of(piece)

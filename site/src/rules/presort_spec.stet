@@ -34,6 +34,47 @@ pub spec fn are_earned(trays: [Tray], mailing: [Piece], card: RateCard) -> Bool 
   }
 }
 
+// Whether a piece falls as far as this group's level, and joins this group there.
+pub spec fn reaches(
+  piece: Piece,
+  destination: Destination,
+  mailing: [Piece],
+  card: RateCard,
+) -> Bool {
+  card.destination(destination.level(), piece.zip) == destination
+    and Int(earned_level(piece, mailing, card)) >= Int(destination.level())
+}
+
+pub spec fn group_size(destination: Destination, mailing: [Piece], card: RateCard) -> Int {
+  mailing.count(piece => reaches(piece, destination, mailing, card))
+}
+
+// Each group that any piece reaches is there with its size, and no other is.
+pub spec fn are_counted(sizes: Map<Destination, Int>, mailing: [Piece], card: RateCard) -> Bool {
+  every destination: Destination {
+    size = group_size(destination, mailing, card)
+    sizes.has(destination) == (size > 0) and (sizes.get(destination) else 0) == size
+  }
+}
+
+pub spec fn count_for(
+  destination: Destination,
+  waiting: [Piece],
+  card: RateCard,
+  level: Level,
+) -> Int {
+  waiting.count(piece => card.destination(level, piece.zip) == destination)
+}
+
+pub spec fn waiting_at(level: Level, mailing: [Piece], card: RateCard) -> [Piece] {
+  match level {
+    :zip => mailing
+    :prefix => left_over(mailing, card, :zip)
+    :region => left_over(left_over(mailing, card, :zip), card, :prefix)
+    :mixed => left_over(left_over(left_over(mailing, card, :zip), card, :prefix), card, :region)
+  }
+}
+
 pub spec fn pieces_labeled(trays: [Tray], destination: Destination) -> Int {
   trays.sum(tray => if tray.destination == destination { tray.pieces.size } else { 0 })
 }
@@ -70,4 +111,13 @@ pub proof fn postage_adds_up(trays: [Tray], mailing: [Piece], card: RateCard) {
 
 pub proof fn mixed_takes_all(waiting: [Piece], card: RateCard) {
   claim left_over(waiting, card, :mixed).is_empty()
+}
+
+pub proof fn group_is_of_those_waiting(destination: Destination, mailing: [Piece], card: RateCard) {
+  claim group_size(destination, mailing, card) == count_for(
+    destination,
+    waiting_at(destination.level(), mailing, card),
+    card,
+    destination.level(),
+  )
 }
