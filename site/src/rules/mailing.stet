@@ -1,6 +1,7 @@
 // A list that has been presorted, and the questions that the page asks about it.
 import ./mailing_list { MailingList }
-import ./presort { Piece, Plan, presort }
+import ./presort { Piece, Plan, Tray, presort }
+import ./presort_spec { are_counted, are_earned, contents, earned_level, meet_minimums }
 import ./rate_card { Count, Destination, Level, RateCard, Usd }
 import ./zip { Prefix, Zip, prefix_of }
 
@@ -17,20 +18,70 @@ pub type Mailing {
   // The number of each piece's tray, in the list's order.
   tray_numbers: List<Int>,
 }
+  // Every piece of the list is in exactly one tray, and that's the tray that's noted for it.
+  claim is_permutation(contents(@plan.trays), @list.pieces)
+  claim @tray_numbers.size == @list.pieces.size and are_noted(@plan.trays, @tray_numbers)
 
-pub fn Mailing.new(list: MailingList, card: RateCard) -> Mailing {
-  plan = presort(list.in_zip_order(), card)
-  var tray_numbers = List.filled(list.pieces.size, 0)
-  for index, tray in plan.trays {
-    for piece in tray.pieces { tray_numbers[piece.number - 1] = index + 1 }
+  // No tray is empty, or exceeds its capacity.
+  claim every tray in @plan.trays {
+    1 <= tray.pieces.size <= @card.capacity(tray.destination.level())
   }
 
-  Mailing { list, card, plan, tray_numbers }
+  // A discount applies just when its group meets the minimum.
+  claim are_earned(@plan.trays, @list.pieces, @card)
+  claim meet_minimums(@plan.trays, @card)
+  claim are_counted(@plan.group_sizes, @list.pieces, @card)
+
+  // The postage is exactly the sum of each piece's rate.
+  claim @plan.postage.units
+    == @list.pieces.sum(piece => @card.rate(earned_level(piece, @list.pieces, @card)).units)
+
+pub fn Mailing.new(list: MailingList, card: RateCard) -> Mailing {
+  in_order = list.in_zip_order()
+  plan = presort(in_order, card)
+  proof presort_spec.order_is_ignored(in_order, list.pieces, card)
+  proof presort_spec.numbers_are_unique(plan.trays, list.pieces)
+  Mailing { list, card, tray_numbers: tray_numbers_of(plan.trays, list.pieces.size), plan }
 }
 
-pub fn Mailing.tray_number(self, piece: Piece) -> Int { @tray_numbers[piece.number - 1] }
+fn tray_numbers_of(trays: [Tray], pieces: Size) -> List<Int> {
+  proved require presort_spec.share_no_number(trays)
+  claim result.size == pieces and are_noted(trays, result)
+
+  var numbers = List.filled(pieces, 0)
+  for at, tray in trays {
+    invariant are_noted(trays[..at], numbers)
+
+    for done, piece in tray.pieces {
+      invariant are_noted(trays[..at], numbers)
+      invariant every other in tray.pieces[..done] { numbers.get(other.number - 1) == at + 1 }
+
+      numbers[piece.number - 1] = at + 1
+    }
+  }
+
+  numbers
+}
+
+spec fn are_noted(trays: [Tray], tray_numbers: [Int]) -> Bool {
+  every at, tray in trays {
+    every piece in tray.pieces { tray_numbers.get(piece.number - 1) == at + 1 }
+  }
+}
+
+pub fn Mailing.tray_number(self, piece: Piece) -> Int {
+  // This tray holds the piece, and no other does.
+  claim if @list.pieces.has(piece) {
+    1 <= result <= @plan.trays.size
+      and every at, tray in @plan.trays { tray.pieces.has(piece) == (at + 1 == result) }
+  }
+
+  @tray_numbers[piece.number - 1]
+}
 
 pub fn Mailing.level_of(self, piece: Piece) -> Level {
+  claim if @list.pieces.has(piece) { result == earned_level(piece, @list.pieces, @card) }
+
   @plan.trays[@tray_number(piece) - 1].destination.level()
 }
 
@@ -67,4 +118,9 @@ pub fn Mailing.prefixes_in_no_region(self) -> List<Prefix> {
 }
 
 // What the presort saves, against sending every piece at the mixed rate.
-pub fn Mailing.saving(self) -> Usd { @card.rate(:mixed) * @list.pieces.size - @plan.postage }
+pub fn Mailing.saving(self) -> Usd {
+  // Presorting never costs the clerk more than leaving the mail unsorted would.
+  claim result >= 0
+
+  @card.rate(:mixed) * @list.pieces.size - @plan.postage
+}

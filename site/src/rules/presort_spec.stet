@@ -121,3 +121,76 @@ pub proof fn group_is_of_those_waiting(destination: Destination, mailing: [Piece
     destination.level(),
   )
 }
+
+// So the rules can be stated of the list as it was pasted, though it's sorted by ZIP code first.
+pub proof fn order_is_ignored(first: [Piece], second: [Piece], card: RateCard) {
+  require is_permutation(first, second)
+  claim every piece: Piece {
+    earned_level(piece, first, card) == earned_level(piece, second, card)
+  }
+
+  claim every destination: Destination {
+    group_size(destination, first, card) == group_size(destination, second, card)
+  }
+
+  level_ignores_order(first, second, card, :zip)
+  level_ignores_order(
+    waiting_at(:prefix, first, card),
+    waiting_at(:prefix, second, card),
+    card,
+    :prefix,
+  )
+  level_ignores_order(
+    waiting_at(:region, first, card),
+    waiting_at(:region, second, card),
+    card,
+    :region,
+  )
+}
+
+proof fn level_ignores_order(first: [Piece], second: [Piece], card: RateCard, level: Level) {
+  require is_permutation(first, second)
+  claim every piece: Piece {
+    qualifies(piece, first, card, level) == qualifies(piece, second, card, level)
+  }
+
+  claim is_permutation(left_over(first, card, level), left_over(second, card, level))
+}
+
+// No two trays have a piece with the same number.
+pub spec fn share_no_number(trays: [Tray]) -> Bool {
+  every later, tray in trays {
+    every earlier in 0..later {
+      every piece in tray.pieces {
+        every other in trays[earlier].pieces { other.number != piece.number }
+      }
+    }
+  }
+}
+
+pub proof fn numbers_are_unique(trays: [Tray], mailing: [Piece]) {
+  require is_permutation(contents(trays), mailing)
+  require every at, piece in mailing { piece.number == at + 1 }
+  claim share_no_number(trays)
+
+  permutation_distinct(contents(trays), mailing, piece => piece.number)
+  distinct_trays(trays)
+}
+
+proof fn distinct_trays(trays: [Tray]) {
+  require contents(trays).all_distinct(piece => piece.number)
+  claim share_no_number(trays)
+
+  if trays.last() is some(last) {
+    earlier = trays[..trays.size - 1]
+    prove identical(contents(trays), contents(earlier) + last.pieces)
+    distinct_trays(earlier)
+    prove every piece in last.pieces {
+      every other in contents(earlier) { other.number != piece.number }
+    }
+
+    prove every tray in earlier {
+      every other in tray.pieces { contents(earlier).has(other) }
+    }
+  }
+}
