@@ -1,7 +1,9 @@
 // A list that has been presorted, and the questions that the page asks about it.
 import ./mailing_list { MailingList }
 import ./presort { Piece, Plan, Tray, presort }
-import ./presort_spec { are_counted, are_earned, contents, earned_level, meet_minimums }
+import ./presort_spec {
+  are_counted, are_earned, contents, earned_level, group_size, meet_minimums, reaches,
+}
 import ./rate_card { Count, Destination, Level, RateCard, Usd }
 import ./zip { Prefix, Zip, prefix_of }
 
@@ -85,19 +87,62 @@ pub fn Mailing.level_of(self, piece: Piece) -> Level {
   @plan.trays[@tray_number(piece) - 1].destination.level()
 }
 
+pub spec fn Mailing.bears_out(self, group: Group) -> Bool {
+  group.size == group_size(group.destination, @list.pieces, @card)
+    and group.minimum == @card.minimum(group.destination.level())
+    and group.is_accepted == (group.destination != :no_region and group.size >= group.minimum)
+}
+
 pub fn Mailing.group(self, destination: Destination) -> Group {
+  claim result.destination == destination and @bears_out(result)
+
+  // The group is accepted just when its pieces get this level's rate.
+  claim every piece in @list.pieces {
+    if reaches(piece, destination, @list.pieces, @card) {
+      result.is_accepted == (earned_level(piece, @list.pieces, @card) == destination.level())
+    }
+  } by {
+    presort_spec.stops_where_accepted(piece, destination, @list.pieces, @card)
+  }
+
   size = @plan.group_sizes.get(destination) else 0
   minimum = @card.minimum(destination.level())
   Group { destination, size, minimum, is_accepted: @card.accepts(destination, size) }
 }
 
 pub fn Mailing.groups(self, level: Level) -> List<Group> {
+  // These are the level's groups that any piece reaches, once each.
+  claim every group in result {
+    group.level() == level and group.size > 0 and @bears_out(group)
+  }
+
+  claim result.all_distinct(group => group.destination)
+  claim every destination: Destination {
+    if destination.level() == level and group_size(destination, @list.pieces, @card) > 0 {
+      any group in result { group.destination == destination }
+    }
+  }
+
   destinations = @plan.group_sizes.keys().filter(destination => destination.level() == level)
   destinations.map(destination => @group(destination))
 }
 
 // The groups that a piece for this ZIP code is in, one after another. The last one is trayed.
 pub fn Mailing.journey(self, zip: Zip) -> List<Group> {
+  claim every at, group in result {
+    Int(group.level()) == at
+      and group.destination == @card.destination(group.level(), zip)
+      and @bears_out(group)
+  }
+
+  // A piece's journey ends at the level that it pays for, and each group before that was refused.
+  claim every piece in @list.pieces {
+    if piece.zip == zip {
+      result.size == Int(earned_level(piece, @list.pieces, @card)) + 1
+        and every at, group in result { group.is_accepted == (at == result.size - 1) }
+    }
+  }
+
   var groups = List<Group>()
   for level in Level.all {
     group = @group(@card.destination(level, zip))

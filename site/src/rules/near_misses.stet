@@ -1,6 +1,7 @@
 // The groups that narrowly missed a discount, and what it would be worth to top them up.
 import ./mailing { Group, Mailing }
-import ./rate_card { Level, Usd }
+import ./presort_spec { earned_level, group_size, reaches }
+import ./rate_card { Destination, Level, Usd }
 
 pub type Percent = Int where 1 <= it <= 100
 
@@ -14,11 +15,59 @@ pub data NearMiss {
   change_if_topped_up: Usd,
 }
 
+// The group has mail, and misses its minimum by less than the margin plus one piece.
+spec fn is_near(destination: Destination, mailing: Mailing, margin: Percent) -> Bool {
+  size = group_size(destination, mailing.list.pieces, mailing.card)
+  minimum = mailing.card.minimum(destination.level())
+  destination != :no_region and 0 < size < minimum and (minimum - size - 1) * 100 < minimum * margin
+}
+
+spec fn says_what_was_paid(miss: NearMiss, mailing: Mailing) -> Bool {
+  (pieces, card, group) = (mailing.list.pieces, mailing.card, miss.group)
+  rise = card.rate(miss.paid_at).units - card.rate(group.level()).units
+  miss.extra_paid.units == rise * group.size and every piece in pieces {
+    if reaches(piece, group.destination, pieces, card) {
+      miss.paid_at == earned_level(piece, pieces, card)
+    }
+  }
+}
+
 // The margin is a share of the minimum, and is rounded up so that one piece short always counts.
 // The nearest misses come first.
 pub fn near_misses(mailing: Mailing, margin: Percent) -> List<NearMiss> {
+  // Every group that's near is listed with its true figures, and no other is.
+  claim every miss in result {
+    is_near(miss.group.destination, mailing, margin) and mailing.bears_out(miss.group)
+  }
+
+  claim every destination: Destination {
+    if is_near(destination, mailing, margin) {
+      any miss in result { miss.group.destination == destination }
+    }
+  }
+
+  claim every miss in result { says_what_was_paid(miss, mailing) }
+
   var misses = List<NearMiss>()
-  for group in Level.all.flat_map(level => mailing.groups(level)) {
+  groups = Level.all.flat_map(level => mailing.groups(level))
+  prove every group in groups { group.size > 0 and mailing.bears_out(group) }
+  prove every destination: Destination {
+    if is_near(destination, mailing, margin) {
+      any group in groups { group.destination == destination }
+    }
+  }
+
+  for at, group in groups {
+    invariant every miss in misses {
+      is_near(miss.group.destination, mailing, margin) and mailing.bears_out(miss.group)
+    }
+
+    invariant every done in groups[..at] {
+      if is_near(done.destination, mailing, margin) {
+        any miss in misses { miss.group == done }
+      }
+    }
+
     if group.is_accepted or group.destination == :no_region { continue }
     if group.shortfall() <= (group.minimum * margin).ceil_div(100) {
       misses.push(weigh(group, mailing))
@@ -29,9 +78,29 @@ pub fn near_misses(mailing: Mailing, margin: Percent) -> List<NearMiss> {
 }
 
 fn weigh(group: Group, mailing: Mailing) -> NearMiss {
+  proved require mailing.bears_out(group)
+  claim result.group == group and says_what_was_paid(result, mailing)
+
   chain = chain_from(group, mailing)
   paid_at =
     (chain.first_where(it => it.is_accepted) else panic("the mixed level takes all")).level()
+  prove every piece in mailing.list.pieces {
+    every link in chain {
+      if reaches(piece, link.destination, mailing.list.pieces, mailing.card) {
+        link.is_accepted == (earned_level(piece, mailing.list.pieces, mailing.card) == link.level())
+      }
+    }
+  } by {
+    presort_spec.stops_where_accepted(piece, link.destination, mailing.list.pieces, mailing.card)
+  }
+
+  prove every piece in mailing.list.pieces {
+    at = Int(earned_level(piece, mailing.list.pieces, mailing.card)) - Int(group.level())
+    if reaches(piece, group.destination, mailing.list.pieces, mailing.card) and at < chain.size {
+      chain[at].is_accepted
+    }
+  }
+
   NearMiss {
     group,
     paid_at,
@@ -41,10 +110,27 @@ fn weigh(group: Group, mailing: Mailing) -> NearMiss {
   }
 }
 
+spec fn leads_on_from(group: Group, chain: [Group], mailing: Mailing) -> Bool {
+  every at, link in chain {
+    Int(link.level()) == Int(group.level()) + at
+      and mailing.bears_out(link)
+      and every piece in mailing.list.pieces {
+        if mailing.card.destination(group.level(), piece.zip) == group.destination {
+          mailing.card.destination(link.level(), piece.zip) == link.destination
+        }
+      }
+  }
+}
+
 // A group, and each broader one that it's part of. Adding pieces to it can affect no others.
 fn chain_from(group: Group, mailing: Mailing) -> List<Group> {
+  proved require mailing.bears_out(group)
+  claim leads_on_from(group, result, mailing)
+
   var chain: List<Group> = [group], destination = group.destination
   while destination != :anywhere {
+    invariant leads_on_from(group, chain, mailing) and chain.last()?.destination == destination
+
     destination = mailing.card.broader(destination)
     chain.push(mailing.group(destination))
   }

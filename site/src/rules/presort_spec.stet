@@ -194,3 +194,23 @@ proof fn distinct_trays(trays: [Tray]) {
     }
   }
 }
+
+// Of the groups that a piece reaches, the one that meets its minimum is the one that trays it.
+pub proof fn stops_where_accepted(
+  piece: Piece,
+  destination: Destination,
+  mailing: [Piece],
+  card: RateCard,
+) {
+  require mailing.has(piece) and reaches(piece, destination, mailing, card)
+  claim (earned_level(piece, mailing, card) == destination.level())
+    == (destination != :no_region
+      and group_size(destination, mailing, card) >= card.minimum(destination.level()))
+
+  level = destination.level()
+  group_is_of_those_waiting(destination, mailing, card)
+  prove (earned_level(piece, mailing, card) == level)
+      == qualifies(piece, waiting_at(level, mailing, card), card, level) by {
+    cases level
+  }
+}
