@@ -214,3 +214,29 @@ pub proof fn stops_where_accepted(
     cases level
   }
 }
+
+// If some trays hold just the pieces of one kind, then their sizes add up to the count of that
+// kind.
+pub proof fn count_by_tray(
+  trays: [Tray],
+  mailing: [Piece],
+  is_picked: fn(Tray) -> Bool,
+  is_counted: fn(Piece) -> Bool,
+) {
+  require is_permutation(contents(trays), mailing)
+  require every tray in trays {
+    every piece in tray.pieces { is_counted(piece) == is_picked(tray) }
+  }
+
+  claim trays.filter(is_picked).sum(tray => tray.pieces.size) == mailing.count(is_counted)
+
+  count_contents(trays, is_picked, is_counted)
+}
+
+proof fn count_contents(trays: [Tray], is_picked: fn(Tray) -> Bool, is_counted: fn(Piece) -> Bool) {
+  require every tray in trays {
+    every piece in tray.pieces { is_counted(piece) == is_picked(tray) }
+  }
+
+  claim trays.filter(is_picked).sum(tray => tray.pieces.size) == contents(trays).count(is_counted)
+}
