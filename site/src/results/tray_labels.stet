@@ -47,7 +47,7 @@ view TrayLabel(label: Label, total: Int) {
     <p class="level">{level.title}</p>
     <p class="serial">"Tray {label.number} of {total}"</p>
     <h3>{name_of(label.destination)}</h3>
-    <p>{label.codes}</p>
+    <p>{label.codes()}</p>
     <p class="right">"Part {label.part} of {label.parts}"</p>
     <p class="foot">"{piece_count(label.pieces)} at {dollars(label.rate)}"</p>
     <p class="foot right">{dollars(label.postage)}</p>

@@ -1,13 +1,16 @@
 // What goes on each tray's label.
 import ./mailing { Mailing }
 import ./presort { Tray }
+import ./presort_spec
 import ./rate_card { Destination, Usd }
+import ./zip { Zip }
 
 // The tray is the `part`th of the `parts` that its group fills.
 pub data Label {
   key number: Int,
   destination: Destination,
-  codes: Text,
+  lowest: Zip,
+  highest: Zip,
   part: Int,
   parts: Int,
   pieces: Int,
@@ -15,14 +18,50 @@ pub data Label {
   postage: Usd,
 }
 
+spec fn describes(label: Label, at: Int, mailing: Mailing) -> Bool {
+  tray = mailing.plan.trays.get(at) else return false
+  label.number == at + 1
+    and label.destination == tray.destination
+    and label.part == trays_for(tray.destination, mailing.plan.trays[..at + 1])
+    and label.pieces == tray.pieces.size
+    and label.rate == mailing.card.rate(tray.destination.level())
+    and label.postage.units == label.rate.units * label.pieces
+    and (any piece in tray.pieces { piece.zip == label.lowest })
+    and (any piece in tray.pieces { piece.zip == label.highest })
+    and every piece in tray.pieces { label.lowest <= piece.zip <= label.highest }
+}
+
+spec fn trays_for(destination: Destination, trays: [Tray]) -> Int {
+  trays.count(tray => tray.destination == destination)
+}
+
 pub fn labels_for(mailing: Mailing) -> List<Label> {
+  // Each tray has one label, which says what's in it.
+  claim result.size == mailing.plan.trays.size and every at, label in result {
+    describes(label, at, mailing)
+      and label.parts == trays_for(label.destination, mailing.plan.trays)
+  }
+
+  // The labels add up to the totals.
+  claim result.sum(label => label.postage.units) == mailing.plan.postage.units
+  claim result.sum(label => label.pieces) == mailing.list.pieces.size
+
+  proof presort_spec.postage_adds_up(mailing.plan.trays, mailing.list.pieces, mailing.card)
+  proof presort_spec.sizes_add_up(mailing.plan.trays)
+
   var labels = List<Label>(), tray_counts = Map<Destination, Int>()
   for at, tray in mailing.plan.trays {
+    invariant labels.size == at and every done, label in labels { describes(label, done, mailing) }
+    invariant every destination: Destination {
+      (tray_counts.get(destination) else 0) == trays_for(destination, mailing.plan.trays[..at])
+    }
+
     tray_counts.get_or_insert(tray.destination, 0) += 1
     labels.push(Label {
       number: at + 1,
       destination: tray.destination,
-      codes: codes_in(tray),
+      lowest: tray.pieces[0].zip,
+      highest: tray.pieces[tray.pieces.size - 1].zip,
       part: tray_counts[tray.destination],
       parts: 0,
       pieces: tray.pieces.size,
@@ -31,12 +70,10 @@ pub fn labels_for(mailing: Mailing) -> List<Label> {
     })
   }
 
-  for edit label in labels { label.parts = tray_counts[label.destination] }
-  labels
+  labels.map(label => Label { ..label, parts: tray_counts[label.destination] })
 }
 
-// A tray is never empty, and its pieces are in ZIP order.
-fn codes_in(tray: Tray) -> Text {
-  (low, high) = (tray.pieces[0].zip, tray.pieces[tray.pieces.size - 1].zip)
-  if low == high { "ZIP {low.zero_pad(5)}" } else { "ZIPs {low.zero_pad(5)} to {high.zero_pad(5)}" }
+pub fn Label.codes(self) -> Text {
+  (low, high) = (@lowest.zero_pad(5), @highest.zero_pad(5))
+  if low == high { "ZIP {low}" } else { "ZIPs {low} to {high}" }
 }

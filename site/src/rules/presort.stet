@@ -1,7 +1,7 @@
 // The presort itself: four passes over the mail, each taking what the one before it left.
 import ./presort_spec {
-  are_counted, are_earned, contents, count_for, earned_level, left_over, meet_minimums,
-  minimums_join, qualifies,
+  are_counted, are_earned, are_in_zip_order, contents, count_for, earned_level, left_over,
+  meet_minimums, minimums_join, qualifies,
 }
 import ./rate_card { Count, Destination, Level, RateCard, Usd }
 import ./zip { Zip }
@@ -37,6 +37,10 @@ pub fn presort(pieces: [Piece], card: RateCard) -> Plan {
 
   // Every reason for a fall, and every near miss, rests on these sizes.
   claim are_counted(result.group_sizes, pieces, card)
+
+  claim if are_in_zip_order(pieces) {
+    every tray in result.trays { are_in_zip_order(tray.pieces) }
+  }
 
   by_zip = sort_level(pieces, card, :zip)
   by_prefix = sort_level(by_zip.leftovers, card, :prefix)
@@ -131,6 +135,11 @@ fn sort_level(waiting: [Piece], card: RateCard, level: Level) -> Pass {
     }
   }
 
+  claim if are_in_zip_order(waiting) {
+    are_in_zip_order(result.leftovers)
+      and every tray in result.trays { are_in_zip_order(tray.pieces) }
+  }
+
   groups = waiting.group_by(piece => card.destination(level, piece.zip))
   prove every destination, group in groups {
     identical(group, waiting.filter(other => card.destination(level, other.zip) == destination))
@@ -138,12 +147,20 @@ fn sort_level(waiting: [Piece], card: RateCard, level: Level) -> Pass {
 
   var trays = List<Tray>()
   for destination, group in groups {
+    invariant if are_in_zip_order(waiting) {
+      every tray in trays { are_in_zip_order(tray.pieces) }
+    }
+
     invariant every piece: Piece {
       is_trayed =
         qualifies(piece, waiting, card, level) and not _rest.has(card.destination(level, piece.zip))
       contents(trays).count_of(piece) == if is_trayed { waiting.count_of(piece) } else { 0 }
     }
 
+    proof presort_spec.filter_keeps_order(
+      waiting,
+      other => card.destination(level, other.zip) == destination,
+    )
     if card.accepts(destination, group.size) {
       trays.append(fill_trays(destination, group, card.capacity(level)))
     }
@@ -167,6 +184,10 @@ fn fill_trays(destination: Destination, group: [Piece], capacity: Count) -> List
 
   claim every tray in result {
     tray.destination == destination and 1 <= tray.pieces.size <= capacity
+  }
+
+  claim if are_in_zip_order(group) {
+    every tray in result { are_in_zip_order(tray.pieces) }
   }
 
   var trays = List<Tray>()

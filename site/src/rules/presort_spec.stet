@@ -5,6 +5,12 @@ import ./rate_card { Destination, Level, RateCard }
 
 pub spec fn contents(trays: [Tray]) -> [Piece] { trays.flat_map(tray => tray.pieces) }
 
+pub spec fn are_in_zip_order(pieces: [Piece]) -> Bool {
+  every later in 0..pieces.size {
+    every earlier in 0..later { pieces[earlier].zip <= pieces[later].zip }
+  }
+}
+
 // Whether enough of the waiting pieces are in this piece's group for it to be trayed at this level.
 pub spec fn qualifies(piece: Piece, waiting: [Piece], card: RateCard, level: Level) -> Bool {
   destination = card.destination(level, piece.zip)
@@ -89,6 +95,10 @@ pub spec fn meet_minimums(trays: [Tray], card: RateCard) -> Bool {
 pub proof fn minimums_join(first: [Tray], second: [Tray], card: RateCard) {
   require meet_minimums(first, card) and meet_minimums(second, card)
   claim meet_minimums(first + second, card)
+}
+
+pub proof fn sizes_add_up(trays: [Tray]) {
+  claim trays.sum(tray => tray.pieces.size) == contents(trays).size
 }
 
 // Adding up tray by tray gives the same as adding up piece by piece.
@@ -239,4 +249,8 @@ proof fn count_contents(trays: [Tray], is_picked: fn(Tray) -> Bool, is_counted: 
   }
 
   claim trays.filter(is_picked).sum(tray => tray.pieces.size) == contents(trays).count(is_counted)
+}
+
+pub proof fn filter_keeps_order(pieces: [Piece], is_kept: fn(Piece) -> Bool) {
+  claim if are_in_zip_order(pieces) { are_in_zip_order(pieces.filter(is_kept)) }
 }
