@@ -2,8 +2,8 @@
 import ./mailing_list { MailingList }
 import ./presort { Piece, Plan, Tray, presort }
 import ./presort_spec {
-  are_counted, are_earned, are_in_zip_order, contents, earned_level, group_size, meet_minimums,
-  reaches,
+  are_counted, are_earned, are_in_level_order, are_in_zip_order, contents, earned_level, group_size,
+  meet_minimums, reaches,
 }
 import ./rate_card { Count, Destination, Level, RateCard, Usd }
 import ./zip { Prefix, Zip, prefix_of }
@@ -38,6 +38,9 @@ pub type Mailing {
   // The postage is exactly the sum of each piece's rate.
   claim @plan.postage.units
     == @list.pieces.sum(piece => @card.rate(earned_level(piece, @list.pieces, @card)).units)
+
+  // The steps fill the trays in this order, from the most local level to the broadest.
+  claim are_in_level_order(@plan.trays)
 
   // A label takes its range of codes from the two ends of its tray.
   claim every tray in @plan.trays { are_in_zip_order(tray.pieces) }

@@ -1,7 +1,7 @@
 // The presort itself: four passes over the mail, each taking what the one before it left.
 import ./presort_spec {
-  are_counted, are_earned, are_in_zip_order, contents, count_for, earned_level, left_over,
-  meet_minimums, minimums_join, qualifies,
+  are_counted, are_earned, are_in_level_order, are_in_zip_order, contents, count_for, earned_level,
+  left_over, meet_minimums, minimums_join, qualifies,
 }
 import ./rate_card { Count, Destination, Level, RateCard, Usd }
 import ./zip { Zip }
@@ -38,6 +38,7 @@ pub fn presort(pieces: [Piece], card: RateCard) -> Plan {
   // Every reason for a fall, and every near miss, rests on these sizes.
   claim are_counted(result.group_sizes, pieces, card)
 
+  claim are_in_level_order(result.trays)
   claim if are_in_zip_order(pieces) {
     every tray in result.trays { are_in_zip_order(tray.pieces) }
   }

@@ -11,6 +11,14 @@ pub spec fn are_in_zip_order(pieces: [Piece]) -> Bool {
   }
 }
 
+pub spec fn are_in_level_order(trays: [Tray]) -> Bool {
+  every later, tray in trays {
+    every earlier in 0..later {
+      Int(trays[earlier].destination.level()) <= Int(tray.destination.level())
+    }
+  }
+}
+
 // Whether enough of the waiting pieces are in this piece's group for it to be trayed at this level.
 pub spec fn qualifies(piece: Piece, waiting: [Piece], card: RateCard, level: Level) -> Bool {
   destination = card.destination(level, piece.zip)

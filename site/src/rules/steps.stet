@@ -11,7 +11,30 @@ pub type Move = first | level_back | back | forward | level_forward | last
 
 pub data Caption { title: Text, detail: Text }
 
+// Every tray of an earlier level has been filled, and none of a later level has.
+pub spec fn Step.fits(self, mailing: Mailing) -> Bool {
+  @filled <= mailing.plan.trays.size and every at, tray in mailing.plan.trays {
+    level = Int(tray.destination.level())
+    if at < @filled { level <= Int(@level) } else { level >= Int(@level) }
+  }
+}
+
+// A step either fills one more tray, or goes on to the next level.
+spec fn Step.follows(self, earlier: Step) -> Bool {
+  if @fills_tray {
+    @level == earlier.level and @filled == earlier.filled + 1
+  } else {
+    Int(@level) == Int(earlier.level) + 1 and @filled == earlier.filled
+  }
+}
+
 pub fn steps_of(mailing: Mailing) -> List<Step> {
+  // The steps begin with no tray filled, and end with them all filled.
+  claim result.first() == Step { level: :zip, filled: 0, fills_tray: false }
+  claim result.last()?.filled == mailing.plan.trays.size
+  claim every at in 1..result.size { result[at].follows(result[at - 1]) }
+  claim every step in result { step.fits(mailing) }
+
   var steps = List<Step>(), filled: Size = 0
   for level in Level.all {
     // A level that no piece reaches has no steps.

@@ -3,6 +3,7 @@ import text_search
 import ./mailing { Mailing }
 import ./mailing_list { MailingList }
 import ./presort { Piece }
+import ./presort_spec { reaches }
 import ./rate_card { Destination }
 import ./steps { Step }
 
@@ -10,7 +11,24 @@ const max_matches = 8
 
 pub type Place = pile(Destination) | tray(Int)
 
+// A piece lies in its group's pile, at the level that's being sorted, until a tray takes it.
+pub spec fn is_at(piece: Piece, place: Place, mailing: Mailing, step: Step) -> Bool {
+  trays = mailing.plan.trays
+  match place {
+    :tray(number) =>
+      number <= step.filled and trays.get(number - 1) is some(tray) and tray.pieces.has(piece)
+    :pile(destination) => destination.level() == step.level
+      and reaches(piece, destination, mailing.list.pieces, mailing.card)
+      and every at, tray in trays { at >= step.filled or not tray.pieces.has(piece) }
+  }
+}
+
 pub fn place_of(piece: Piece, mailing: Mailing, step: Step) -> Place {
+  // At every step, each piece is in exactly one pile or tray, and it's this one.
+  claim if mailing.list.pieces.has(piece) and step.fits(mailing) {
+    every place: Place { is_at(piece, place, mailing, step) == (place == result) }
+  }
+
   tray = mailing.tray_number(piece)
   if tray <= step.filled { return :tray(tray) }
   :pile(mailing.card.destination(step.level, piece.zip))
