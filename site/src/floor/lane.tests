@@ -32,3 +32,18 @@ test "a pile that's still to come has its outline, and its verdict as a tooltip"
   expect tab.attribute(css("#lane-prefix .pile"), "data-tip")
     == "441xx has 2 pieces, 3 short of the minimum of 5."
 }
+
+test "the piles and trays that are drawn hold the whole mailing at every step" {
+  tab = open_job()
+  for step, trayed in [0, 3, 4, 4, 8, 9, 9, 14, 15, 15, 17, 18] {
+    if step > 0 {
+      tab.click(if step % 3 == 0 { "Drop leftovers" } else { "Next tray" })
+    }
+
+    loads = tab.texts(css(".tray .load")).filter_map(load => load.cut_last(' ').1?.to_int())
+    piles = tab.texts(css(".pile .count")).filter_map(count => count.to_int())
+    expect (loads.sum(), piles.sum()) == (trayed, 18 - trayed)
+  }
+
+  expect tab.is_visible("18 of 18 in trays, for $6.954")
+}

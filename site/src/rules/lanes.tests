@@ -1,5 +1,6 @@
 import ./helpers { SmallJob, mailing_of, small_list }
 import ./steps { steps_of }
+import ./tracking { place_of }
 
 fn piles_of(lane: Lane) -> List<Pile> { lane.clusters.flat_map(cluster => cluster.piles) }
 
@@ -29,4 +30,31 @@ test "a crowded lane shows its largest piles, its latest trays, and whatever is 
   expect shown[58..] == [:zip(43099), :zip(44101)]
   expect lane.slots.map(slot => slot.number) == [2, 13, 14, 15] and lane.hidden_slots == 11
   expect lane.scale == 12
+}
+
+test "a lane draws or counts each of its piles and trays once" (job: SmallJob, level: Level) {
+  mailing = job.mailing()
+  trays = mailing.plan.trays.count(tray => tray.destination.level() == level)
+  for step in steps_of(mailing) {
+    lane = lane_at(mailing, level, step)
+    expect Set.of(lane.slots.map(slot => slot.number)).size + lane.hidden_slots == trays
+    expect lane.slots.is_empty() == (trays == 0)
+    expect (piles_of(lane).size, lane.hidden_piles) == (mailing.groups(level).size, 0)
+    expect lane.arrived
+      == mailing.list.pieces.count(piece => Int(mailing.level_of(piece)) >= Int(level))
+    expect lane.leftovers
+      == mailing.list.pieces.count(piece => Int(mailing.level_of(piece)) > Int(level))
+  }
+}
+
+test "the followed piece's place is drawn at every step, however crowded its lane is" {
+  mailing = mailing_of(List.filled_by(70, at => "{10_000 + at * 100}").join(" "))
+  piece = mailing.list.pieces[each(0, 35, 69)]
+  for step in steps_of(mailing) {
+    place = place_of(piece, mailing, step)
+    lane = lane_at(mailing, step.level, step, wanted: [place])
+    piles = piles_of(lane).count(pile => pile.count > 0 and place == :pile(pile.group.destination))
+    trays = lane.slots.count(slot => slot.is_filled and place == :tray(slot.number))
+    expect piles + trays == 1
+  }
 }

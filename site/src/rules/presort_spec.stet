@@ -251,7 +251,11 @@ pub proof fn count_by_tray(
   count_contents(trays, is_picked, is_counted)
 }
 
-proof fn count_contents(trays: [Tray], is_picked: fn(Tray) -> Bool, is_counted: fn(Piece) -> Bool) {
+pub proof fn count_contents(
+  trays: [Tray],
+  is_picked: fn(Tray) -> Bool,
+  is_counted: fn(Piece) -> Bool,
+) {
   require every tray in trays {
     every piece in tray.pieces { is_counted(piece) == is_picked(tray) }
   }

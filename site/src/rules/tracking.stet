@@ -11,6 +11,10 @@ const max_matches = 8
 
 pub type Place = pile(Destination) | tray(Int)
 
+pub spec fn is_trayed(piece: Piece, mailing: Mailing, step: Step) -> Bool {
+  any at, tray in mailing.plan.trays { at < step.filled and tray.pieces.has(piece) }
+}
+
 // A piece lies in its group's pile, at the level that's being sorted, until a tray takes it.
 pub spec fn is_at(piece: Piece, place: Place, mailing: Mailing, step: Step) -> Bool {
   trays = mailing.plan.trays
@@ -19,7 +23,7 @@ pub spec fn is_at(piece: Piece, place: Place, mailing: Mailing, step: Step) -> B
       number <= step.filled and trays.get(number - 1) is some(tray) and tray.pieces.has(piece)
     :pile(destination) => destination.level() == step.level
       and reaches(piece, destination, mailing.list.pieces, mailing.card)
-      and every at, tray in trays { at >= step.filled or not tray.pieces.has(piece) }
+      and not is_trayed(piece, mailing, step)
   }
 }
 
