@@ -1,4 +1,6 @@
-import ./helpers { SmallJob, mailing_of, small_list }
+import ./helpers { SmallJob, mailing_of, small_card, small_list }
+import ./mailing_list { read_list }
+import ./near_misses { near_misses }
 import ./wording { verdict }
 
 test "a journey says why a piece falls at each level" {
@@ -28,4 +30,15 @@ test "every journey ends at the tray that holds the piece" (job: SmallJob) {
     expect tray.pieces.has(piece)
     expect mailing.journey(piece.zip).last()?.destination == tray.destination
   }
+}
+
+test "the largest list, at the dearest rate, is still added up exactly" {
+  var card = small_card()
+  (card.zip.minimum, card.prefix.minimum) = (1_000_000, 1_000_000)
+  (card.mixed_rate, card.mixed_capacity) = (999.999, 1_000_000)
+  mailing = Mailing(read_list("00000 x 25000, 99999 x 25000"), card)
+  expect mailing.plan.trays.size == 1 and mailing.plan.postage == 49_999_950
+
+  // That's 1,000,000 × 0.301, in place of 25,000 × 999.999.
+  expect near_misses(mailing, 100)[0].change_if_topped_up == -24_698_975
 }

@@ -60,16 +60,28 @@ spec fn reports_on(entries: [Entry]) -> [Skipped] {
   reports_on(earlier) + [Skipped { line: last.line, text: last.text, problem }]
 }
 
+spec fn are_addressed_by(entries: [Entry], list: MailingList) -> Bool {
+  every number, address in list.addresses {
+    list.pieces.get(number - 1) is some(piece) and any entry in entries {
+      entry.text == address and entry.meaning == :address(piece.zip)
+    }
+  }
+}
+
 pub fn read_list(text: Str) -> MailingList {
   // Each entry either gives its pieces, in the list's order, or is reported as left out.
   claim result.pieces.map(piece => piece.zip) == zips_given_by(entries_of(text))
   claim result.skipped == reports_on(entries_of(text))
+
+  // An address is never shown with a piece for some other ZIP code.
+  claim are_addressed_by(entries_of(text), result)
 
   var list = MailingList {}
   entries = entries_of(text)
   for at, entry in entries {
     invariant list.pieces.map(piece => piece.zip) == zips_given_by(entries[..at])
     invariant list.skipped == reports_on(entries[..at])
+    invariant are_addressed_by(entries, list)
 
     match entry.meaning {
       :address(zip) => if list.add(entry, zip, 1) { list.addresses[list.pieces.size] = entry.text }

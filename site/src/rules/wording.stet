@@ -48,3 +48,8 @@ expect dollars(1234.05) == "$1,234.050"
 expect dollars(-0.007) == "−$0.007"
 expect piece_count(1200) == "1,200 pieces"
 expect name_of(:zip(2134)) == "02134" and name_of(:prefix(21)) == "021xx"
+
+test "any amount reads back from how it's shown" (mills: i32) {
+  plain = dollars(Usd.units(mills)).replace("$", "").replace(",", "").replace("−", "-")
+  expect Usd.read(plain) == Usd.units(mills)
+}
