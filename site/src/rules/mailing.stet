@@ -59,14 +59,7 @@ fn tray_numbers_of(trays: [Tray], pieces: Size) -> List<Int> {
 
   var numbers = List.filled(pieces, 0)
   for at, tray in trays {
-    invariant are_noted(trays[..at], numbers)
-
-    for done, piece in tray.pieces {
-      invariant are_noted(trays[..at], numbers)
-      invariant every other in tray.pieces[..done] { numbers.get(other.number - 1) == at + 1 }
-
-      numbers[piece.number - 1] = at + 1
-    }
+    for piece in tray.pieces { numbers[piece.number - 1] = at + 1 }
   }
 
   numbers

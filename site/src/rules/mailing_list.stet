@@ -205,6 +205,11 @@ fn count_in(entry: [Text]) -> Copies? {
 
 // Returns false if there's no room for that many.
 fn MailingList.add(edit self, entry: Entry, zip: Zip, count: Copies) -> Bool {
+  claim if result {
+    @pieces.map(piece => piece.zip)
+      == (old @pieces).map(piece => piece.zip) + range_list(0, count).map(_ => zip)
+  }
+
   if count > max_pieces - @pieces.size {
     @skip(entry, :too_many)
     return false

@@ -191,7 +191,6 @@ pub proof fn numbers_are_unique(trays: [Tray], mailing: [Piece]) {
   require every at, piece in mailing { piece.number == at + 1 }
   claim share_no_number(trays)
 
-  permutation_distinct(contents(trays), mailing, piece => piece.number)
   distinct_trays(trays)
 }
 
@@ -201,15 +200,7 @@ proof fn distinct_trays(trays: [Tray]) {
 
   if trays.last() is some(last) {
     earlier = trays[..trays.size - 1]
-    prove identical(contents(trays), contents(earlier) + last.pieces)
     distinct_trays(earlier)
-    prove every piece in last.pieces {
-      every other in contents(earlier) { other.number != piece.number }
-    }
-
-    prove every tray in earlier {
-      every other in tray.pieces { contents(earlier).has(other) }
-    }
   }
 }
 

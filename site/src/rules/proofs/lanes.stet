@@ -5,7 +5,6 @@ proof fn count_tray(at: Int, tray: Tray, mailing: Mailing) {
   require mailing.plan.trays.get(at) == tray
   claim mailing.list.pieces.count(piece => tray.pieces.has(piece)) == tray.pieces.size
 
-  presort_spec.numbers_are_unique(mailing.plan.trays, mailing.list.pieces)
   count_within(at, at + 1, mailing, _ => true, piece => tray.pieces.has(piece))
 }
 

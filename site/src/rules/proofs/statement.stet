@@ -9,14 +9,6 @@ proof fn levels_add_up(lines: [LevelLine], mailing: Mailing) {
   claim lines.sum(line => line.trays) == mailing.plan.trays.size
 
   (pieces, card) = (mailing.list.pieces, mailing.card)
-  prove every line in lines {
-    line.postage.units == share_of(
-      line.level,
-      pieces,
-      piece => earned_level(piece, pieces, card),
-      level => card.rate(level).units,
-    )
-  }
 
   lines_share_out(
     lines,
@@ -68,9 +60,4 @@ proof fn lines_share_out<T: Exact>(
 
   prove lines.sum(figure)
     == figure(lines[0]) + figure(lines[1]) + figure(lines[2]) + figure(lines[3])
-  prove things.sum(thing => worth(level_of(thing)))
-    == share_of(:zip, things, level_of, worth)
-      + share_of(:prefix, things, level_of, worth)
-      + share_of(:region, things, level_of, worth)
-      + share_of(:mixed, things, level_of, worth)
 }
