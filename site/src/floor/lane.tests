@@ -47,3 +47,11 @@ test "the piles and trays that are drawn hold the whole mailing at every step" {
 
   expect tab.is_visible("18 of 18 in trays, for $6.954")
 }
+
+test "a crowded lane counts the piles that it leaves out, and draws the one that's being trayed" {
+  larger = List.filled_by(61, at => "{44100 + at} x 5").join(" ")
+  tab = open_job(list: "{larger} 43299 x 4")
+  expect tab.is_visible("and 2 more piles") and not tab.is_visible("Pile 43299, 4 pieces")
+  tab.click("Next tray")
+  expect tab.is_visible("and 2 more piles") and tab.is_visible("Pile 43299, 1 piece")
+}

@@ -55,6 +55,7 @@ test "removing a region can be undone, even after another is added" {
   tab.click("Add a region")
   tab.click("Undo")
   expect totals(tab)[2] == "$6.954" and tab.count(css(".region")) == 3
+  expect tab.value(in_row("Region 1", "Name")) == "Columbus"
 }
 
 test "two tabs can edit the card in turn, and neither's change is lost" {

@@ -24,6 +24,18 @@ test "what was left out is listed, and the other screens warn of it" {
   expect tab.count(css(".alert")) == 0
 }
 
+test "every other screen warns of even one entry that was left out" {
+  tab = open_job(list: "43215\n2134")
+  tab.click(css("[role=tab]", text: each("Rate card", "Tray labels", "Postage", "Near misses")))
+  expect tab.has_text(css(".alert"), "This mailing leaves out 1 entry of the list.")
+}
+
+test "entries that are too many to list are still counted" {
+  tab = open_job(list: "43215" + " 2134".repeat(53))
+  tab.click("See why")
+  expect tab.count(css(".skipped li")) == 50 and tab.is_visible("And 3 more.")
+}
+
 test "the clerk's own list is cleared only after a question" {
   tab = open_job(list: "43215")
   tab.click("Mailing list")

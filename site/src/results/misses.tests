@@ -10,6 +10,7 @@ test "each near miss has what it paid, and what topping it up would do" {
     "44101 | 5-digit | 3 of 4 | 1 | 3-digit | $0.153 | Costs $0.452 | Follow",
     "45202 | 5-digit | 3 of 4 | 1 | Mixed | $0.609 | Saves $0.308 | Follow",
   ]
+  expect tab.value(css("#margin")) == "10"
   tab.type(css("#margin"), "25")
   expect rows(tab, ".misses", 8)[2..]
     == ["452xx | 3-digit | 3 of 5 | 2 | Mixed | $0.456 | Costs $0.248 | Follow"]

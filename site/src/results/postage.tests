@@ -13,6 +13,7 @@ test "the statement has a line for each level, even one with no mail" {
     "Mixed | 1 | 1 | $0.504 | $0.504",
   ]
   expect tab.texts(css(".bill strong")) == ["$4.371"]
+  expect tab.is_visible("Total postage for 13 pieces")
   expect tab.is_visible("That's $2.181 less than sending it all at the mixed rate.")
   expect tab.count(css(".shares span")) == 3
   expect tab.attribute(css(".shares .level-prefix"), "style") == "flex-grow: 5;"
@@ -22,6 +23,8 @@ test "a piece is found in the table, with its reasons, and followed from there" 
   tab = open_job()
   tab.click("Postage")
   expect rows(tab, ".pieces", 7).size == 18
+  expect rows(tab, ".pieces", 7)[0]
+    .starts_with("#1 | 43004 Ann Lee, Dublin OH 43004 | 5 | Regional")
   tab.type(css(".pieces input[type=search]"), "44107")
   wait(1s)
   expect rows(tab, ".pieces", 7) == [
@@ -38,6 +41,7 @@ test "the manifest can be downloaded" {
   tab.click("Postage")
   tab.click("Download in tray order")
   expect tab.downloads().map(file => file.name) == ["presort.csv"]
+  expect tab.downloads()[0].body.starts_with("\u{feff}")
   lines = tab.downloads()[0].body.utf8_lossy().replace("\"", "").lines().map(line => Text(line))
   expect lines.size == 19 and lines[18].starts_with("8,4,45202,,Mixed,0.504,")
 }

@@ -36,7 +36,7 @@ test "every bad count is reported at once" {
 
 test "a region needs prefixes of its own" {
   var form = small_form()
-  prefixes = each("", "43", "436-434", "434-", "440-442")
+  prefixes = each("", "43", "436-434", "437, 436-434", "434-", "440-442")
   form.regions.push(RegionRow { id: 7, name: "Toledo", prefixes })
   expect wrong_fields(form) == [:prefixes(7)]
 }

@@ -8,6 +8,7 @@ test "codes may be on their own lines, or share one" {
 }
 
 expect zips("Ann, Kent 44240\rBo, Ada 45810") == [44240, 45810]
+expect zips("43215\u{a0}44101\nKent OH\u{a0}44240") == [43215, 44101, 44240]
 
 test "a count repeats a code" {
   text = each("43215 x 2 44101", "43215x2, 44101", "43215 X2\n44101", "43215 × 2; 44101 x 1")
@@ -30,6 +31,9 @@ test "what can't be read adds no piece, and is reported" {
     ("ZIP", :no_final_zip),
     ("12345 Elm St", :no_final_zip),
     ("PO Box 43215", :no_final_zip),
+    ("9 Elm St, Suite 10100", :no_final_zip),
+    ("9 Elm St, Ste 10100", :no_final_zip),
+    ("9 Elm St, Unit 10100", :no_final_zip),
     ("Columbus 43215 x 10000", :no_final_zip),
     ("Codes: 43215 43216", :several_zips),
     ("43215 x", :bad_count),
