@@ -20,23 +20,41 @@ It opens with a made-up Ohio mailing. Its prices aren't the Postal Service's, an
 
 ## The rules that it keeps
 
-These are **proved** of `presort`, in [presort.stet](site/src/rules/presort.stet), for any pieces and any rate card, whenever it returns:
+### Proved
 
-- Every piece ends in exactly one tray.
+These hold for any list and any rate card, of each call that returns. No claim says that a call never panics, or says what a view draws.
+
+**The presort.** These are claims on the type `Mailing`, in [mailing.stet](site/src/rules/mailing.stet), which all the page's results come from.
+
+- Every piece of the list ends in exactly one tray.
 - No tray is empty, or exceeds its level's capacity.
 - A piece goes with its own group, at the most local level where that group meets the minimum. Only the pieces that fell that far count toward it.
 - The trays for a discounted destination hold at least its minimum between them. Pieces in no region never get the regional rate.
 - Total postage is exactly the sum of each piece's rate.
 
-Those claims and the code look up a level's rate, minimum and capacity, and a ZIP code's group, with the same small functions. That those return the right entries is only tested.
+**What goes into it, and what comes out.** The files are in site/src/rules.
 
-All the rest is **only tested**:
+| File | What's proved | Where that stops: these are only tested |
+|-|-|-|
+| mailing_list | Pieces are numbered from 1, and there are at most 50,000. Each entry either gives all its pieces, in order, or is reported as left out. Each line with a word on it has an entry. | Splitting the text into lines, words and entries, and what an entry means. |
+| card_form | A form gives a card just when it's valid, and otherwise has a mistake to show. Each rate, minimum and capacity is read from its own field, and each prefix is in just the region that lists it. A plain figure, such as `0.372` or `150`, reads as itself. | Other spellings, such as `$0.37` and `1,500`, and which spellings are refused. Reading `430-433, 437` as prefixes. Which field a mistake is shown at. |
+| rate_card | A level's rate, minimum and capacity, and a ZIP code's region, are the card's own entries. Falling a level is never cheaper. | |
+| labels | Each tray has one label, with its number, destination, part, count, lowest and highest code, rate and postage. The labels add up to the total postage and pieces. | Their wording, and their batches. |
+| statement | Each piece has one line, with the tray that holds it and the rate that it earned. The lines by level and the lines by piece each add up to the total postage. The download hands the CSV writer each piece's line once, in tray order. | The text that the writer makes of those rows, and the Why column. |
+| mailing | Each group in a piece's journey has its true size and minimum. The journey ends at the level that the piece pays for, and each earlier group was refused. | Putting those reasons into words. |
+| near_misses | The groups listed are just those within the margin, each with the level that it fell to and the extra that it paid. | Their order, and that none is repeated. A top-up's figure, which is compared with sorting the whole mailing again. |
+| steps, tracking | The steps fill the trays one at a time, from none to all. At every step each piece is in exactly one pile or tray, and that's the place found for a followed piece. | The captions, the buttons' moves, searching and the flying envelopes. |
+| lanes | At every step, each pile and tray in a lane has the count of the pieces that are in it. A lane with up to 60 groups has a pile for each. | Which trays a lane has, which piles a crowded one has, and the lane's totals. |
 
-- Reading the list and the rate card, and keeping them through a reload.
-- The steps, the piles, and the counts and reasons in a piece's journey.
-- The labels, the statement and the download.
-- The near misses. A top-up's figure is compared with sorting the whole mailing again.
+### Only tested
+
+- The last column above.
+- That the page passes these functions the current list, card and step, and keeps the list and the card through a reload.
 - What the page shows. Page tests read it back and compare it with answers worked out by hand, and [a script](test/largest_list.py) checks the built page's totals for 50,000 pieces.
+
+### Checked as it runs
+
+Any index, sum or limit on a type that the compiler can't prove safe is checked, so a slip there panics and doesn't give a wrong figure. A test uses the page at random to look for panics.
 
 ## Where the brief was silent
 
@@ -46,11 +64,13 @@ All the rest is **only tested**:
 - A broader level can't be cheaper than a more local one, and a prefix can be in only one region. While the rate card has a mistake, the page shows no results.
 - A near miss is within 10% of its minimum, rounded up to a whole piece. A slider changes that.
 - A repeated code or address is another piece. A code is checked for its shape, and not for whether it exists.
+- A line with words on it is one address. So `Ann 43215, Bo 44101` is one piece, for 44101, since an earlier five digits may be a house number.
+- A number straight after an x is a count, so `43215 x 44101` is 44,101 pieces. `43215 x, 44101` is left out, since its count may be missing.
 - Changing the list or the card starts the steps over.
 - A list can have 50,000 pieces. With that many separate lines, the list's text box takes about two seconds to open or change. A crowded level draws 60 piles and about a dozen trays, and counts the others.
 
 ## The code
 
-In site/src, rules/ has plain functions with no vars or views, and job.stet has what the clerk typed. The screens are in inputs/, floor/ and results/.
+In site/src, rules/ has plain functions with no vars or views, and job.stet has what the clerk typed. The `_spec` files in rules/ define the words that claims use, and they and rules/proofs/ have the lemmas. The screens are in inputs/, floor/ and results/.
 
 The page uses Stet's look, data table, tabs, dialog, toasts, tooltips, shortcuts, combobox, file button and icons. The list is a plain text area and not extra/code_view's `CodeField`, which takes over Tab and Enter to indent code. Instead of line numbers, each entry that's left out has a link to its line.

@@ -1,5 +1,4 @@
-// The words that the claims about reading a rate card are written in. None of this runs on the
-// page.
+// The words that the rate card form's claims are written in. None of this runs on the page.
 import unicode
 import ./card_form { CardForm, RegionRow, read_count, read_prefixes, read_rate }
 import ./rate_card { Level, RateCard }

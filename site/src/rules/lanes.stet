@@ -77,7 +77,6 @@ pub fn lane_at(mailing: Mailing, level: Level, step: Step, wanted: [Place] = [])
 
   groups = mailing.groups(level)
   piles = largest(groups, wanted).map(group => pile_at(mailing, group, step))
-
   slots = slots_at(mailing, level, step)
   shown_slots = latest_page(slots, wanted)
   Lane {

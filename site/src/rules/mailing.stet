@@ -87,6 +87,7 @@ pub fn Mailing.level_of(self, piece: Piece) -> Level {
   @plan.trays[@tray_number(piece) - 1].destination.level()
 }
 
+// The group's size, minimum and verdict are those that the list and the card give.
 pub spec fn Mailing.bears_out(self, group: Group) -> Bool {
   group.size == group_size(group.destination, @list.pieces, @card)
     and group.minimum == @card.minimum(group.destination.level())

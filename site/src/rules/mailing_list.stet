@@ -73,7 +73,7 @@ pub fn read_list(text: Str) -> MailingList {
   claim result.pieces.map(piece => piece.zip) == zips_given_by(entries_of(text))
   claim result.skipped == reports_on(entries_of(text))
 
-  // An address is never shown with a piece for some other ZIP code.
+  // An address goes only with a piece for its own ZIP code.
   claim are_addressed_by(entries_of(text), result)
 
   var list = MailingList {}

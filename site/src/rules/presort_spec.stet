@@ -224,8 +224,7 @@ pub proof fn stops_where_accepted(
   }
 }
 
-// If some trays hold just the pieces of one kind, then their sizes add up to the count of that
-// kind.
+// If some trays hold just the pieces of one kind, their sizes add up to that kind's count.
 pub proof fn count_by_tray(
   trays: [Tray],
   mailing: [Piece],
