@@ -66,6 +66,15 @@ test "a box's number isn't taken for a ZIP code, however the box is punctuated" 
 
 expect zips(each("Ann, Sault Ste. Marie 49783", "Ann, Sault Ste.Marie 49783")) == [49783]
 
+test "a word among several codes doesn't make them one address" {
+  text = each("43215, 44107 and 45202", "43215 x 40, N/A, 44101", "Ann 43215, Bo 44101")
+  expect zips(text).is_empty() and problems(text) == [:several_zips]
+}
+
+test "a column after the ZIP code isn't taken in its place" {
+  expect problems("Ann,9 Elm St,Kent,OH,44240,Gold,10234") == [:several_zips]
+}
+
 test "a slip doesn't spoil the rest of its line" {
   list = read_list("\n43215, 441, 45202")
   expect list.pieces.size == 2
