@@ -148,3 +148,52 @@ test "in any mix, each entry gives its pieces or is reported" (entries: List<(Ty
   expect zips(text) == codes
   expect read_list(text).skipped == reports
 }
+
+const ways_to_write: List<Text> = [
+  "ZIP", "ZIP-0042", "(ZIP)", "ZIP x 1", "Ann ZIP", "Ann Lee ZIP", "Ann Lee, ZIP", "Kent OH ZIP",
+  "Ann Lee, 9 Elm St, Kent ZIP", "Ann Lee, 9 Elm St, Erie PA ZIP-0042", "Ann 9 Elm St Kent OH ZIP",
+  "9 Elm St,Kent,OH,ZIP", "Dr Lee\tPO Box 7\tKent\tOhio\tZIP",
+]
+
+const ways_to_join: List<Text> = [
+  " ", ", ", ";", "\t", " | ", "/", " - ", ". ", " & ", " and ", " and then ", ", N/A, ",
+  ", none, none, ", "\u{b}", "\u{2028}",
+]
+
+fn accounts_for(codes: [Zip], text: Str) -> Bool {
+  list = read_list(text)
+  codes.all(code => {
+    list.pieces.any(piece => piece.zip == code)
+      or list.skipped.any(entry => entry.text.contains(code.zero_pad(5)))
+  })
+}
+
+test "however pieces share a line, each is kept or reported" (drawn: [Zip; 4]) {
+  codes = drawn[..each(2..=4)]
+  for way in ways_to_write {
+    pieces = codes.map(code => way.replace("ZIP", code.zero_pad(5)))
+    lines = ways_to_join.map(joint => pieces.join(joint))
+    expect lines.filter(line => not accounts_for(codes, line)) == []
+  }
+}
+
+test "an address's other long numbers don't cost it its piece" (number: Zip, zip: Zip) {
+  starts: List<Text> = [
+    "NUM Elm St,",
+    "Ann, NUM W 5th Ave., Kent",
+    "Ann, NUM Elm St Apt NUM, Kent",
+    "Ann Lee NUM Lake Shore Euclid OH",
+    "Ann, NUM 1/2 Detroit, Lakewood, Ohio",
+    "Ann Lee, MD, NUM Euclid Ave, Cleveland OH",
+    "Sandra Oh, NUM Elm St, Kent OH",
+    "NUM,Ann,NUM Elm St,Kent,OH,",
+    "NUM\tAnn Lee\tNUM\tElm St\tErie\tPA\t",
+    "CUST-NUM,Ann,Kent,",
+    "Ann, PO Box NUM, Kent",
+    "Ann, PO Box NUM,",
+    "9 Elm St #NUM, Kent",
+  ]
+
+  lines = starts.map(start => "{start.replace("NUM", number.zero_pad(5))} {zip.zero_pad(5)}")
+  expect lines.filter(line => zips(line) != [zip] or not problems(line).is_empty()) == []
+}
