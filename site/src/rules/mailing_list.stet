@@ -1,18 +1,16 @@
 // Reads a pasted mailing list. Whatever can't be read is reported, and is never guessed at.
+import ./address { doubt_about }
 import ./presort { Piece }
 import ./zip { Zip, read_zip }
 
 // The list is sorted again at each keystroke, which is too slow for more than this.
 pub const max_pieces = 50_000
 
-// A number that follows one of these words isn't a ZIP code, even if it has five digits.
-const numbered_things: List<Text> = ["box", "suite", "ste", "apt", "unit", "x"]
-
 pub table Problem | advice: Str {
   not_a_zip       | "A ZIP code has five digits, or nine with its +4."
   four_digits     | "It has only four digits. A spreadsheet may have dropped a leading zero."
   no_final_zip    | "An address has to end with its ZIP code."
-  several_zips    | "An address has one ZIP code. Put a run of codes on a line with no words."
+  several_zips    | "It may have several ZIP codes. Write only codes, or one address with its state."
   bad_count       | "After the x, write a whole number from 1 up, with no comma in it."
   too_many        | "It would take the list past 50,000 pieces."
 }
@@ -128,23 +126,13 @@ fn entries_on(line: Int, text: Str) -> List<Entry> {
     runs_of(code_words(text))
       .map(run => Entry { line, text: run.join(" "), meaning: read_code(run) })
   } else {
-    [Entry { line, text: text.trim(), meaning: read_address(words) }]
+    [Entry { line, text: text.trim(), meaning: read_address(text, words[words.size - 1]) }]
   }
 }
 
-fn read_address(words: [Text]) -> Meaning {
-  before = words.get(words.size - 2) else ""
-  match read_zip(words[words.size - 1]) {
-    some(_) if read_zip(before) is not none => :unreadable(:several_zips)
-    some(zip) if not comes_before_number(before) => :address(zip)
-    else => :unreadable(:no_final_zip)
-  }
-}
-
-// The word may be punctuated, as "p.o.box", "apt." and "box#" are.
-fn comes_before_number(word: Str) -> Bool {
-  plain = word.replace(".", " ").replace(":", " ")
-  word.ends_with("#") or numbered_things.has(plain.words().list().last() else "")
+fn read_address(text: Str, last_word: Str) -> Meaning {
+  zip = read_zip(last_word) else return :unreadable(:no_final_zip)
+  if doubt_about(text) is some(problem) { :unreadable(problem) } else { :address(zip) }
 }
 
 // Splits a line's words into a run for each entry.

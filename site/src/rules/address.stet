@@ -1,0 +1,91 @@
+// Tells an address's ZIP code from the other numbers that look like one.
+import unicode
+import ./mailing_list { Problem }
+import ./zip { read_zip }
+
+// A number that follows one of these words isn't a ZIP code, even if it has five digits.
+const numbered_things = set_of("box suite ste apt unit x")
+
+const kinds_of_street = set_of("""
+  st street ave avenue rd road dr drive blvd boulevard ln lane ct court cir circle pl place way
+  pkwy parkway hwy highway rt rte route pike trl trail ter terrace broadway
+  """)
+
+const states = set_of("""
+  ohio al ak az ar ca co ct de dc fl ga hi id il in ia ks ky la me md ma mi mn ms mo mt ne nv nh nj
+  nm ny nc nd oh ok or pa ri sc sd tn tx ut vt va wa wv wi wy as gu mp pr vi aa ae ap
+  """)
+
+fn set_of(words: Str) -> Set<Text> { Set.of(words.words().list().map(word => Text(word))) }
+
+// The words that lead up to a number that could be a ZIP code, since the one before it. They're in
+// cells, as a spreadsheet would split them. The number is in the last cell, which may have no
+// words.
+data Lead { cells: List<List<Text>> }
+
+fn Lead.words(self) -> List<Text> { @cells.flat_map(cell => cell) }
+fn Lead.last_word(self) -> Text { @words().last() else "" }
+fn Lead.ends_in_state(self) -> Bool { states.has(@last_word()) }
+
+fn Lead.ends_in_numbered_thing(self) -> Bool {
+  @last_word().ends_with("#") or numbered_things.has(@last_word())
+}
+
+// Any other punctuation only parts words, so that a code can't hide in "43215/44101".
+fn is_in_word(char: Char) -> Bool { char is '-' | '#' or unicode.is_word_char(char) }
+
+fn leads_in(line: Str) -> List<Lead> {
+  var leads = List<Lead>(), cells = List<List<Text>>()
+  for cell in unicode.split_where(line.lower_ascii(), char => char is ',' | ';' | '\t') {
+    var words = List<Text>()
+    for word in unicode.split_where(cell, char => not is_in_word(char)) {
+      if read_zip(word.cut('-').0) is not none {
+        leads.push(Lead { cells: cells + [words] })
+        cells.clear()
+        words.clear()
+      } else if word is not ("" | "-") {
+        words.push(word)
+      }
+    }
+
+    cells.push(words)
+  }
+
+  leads
+}
+
+// Says why the code that ends this line can't be trusted to be its one ZIP code, if it can't.
+pub fn doubt_about(line: Str) -> Problem? {
+  leads = leads_in(line)
+  last = leads.last() else panic("the line ends with a code")
+  if last.ends_in_numbered_thing() { return :no_final_zip }
+  for at in 0..leads.size - 1 {
+    if not is_other_number(leads, at) { return :several_zips }
+  }
+
+  none
+}
+
+// An earlier number may be another piece's ZIP code, unless something shows that it isn't.
+fn is_other_number(leads: [Lead], at: Size) -> Bool {
+  (before, after, last) = (leads[at], leads[at + 1], leads[leads.size - 1])
+  if before.ends_in_numbered_thing() { return true }
+
+  // The line has given its state once already, so an address came before this one.
+  if last.ends_in_state() and before.cells.has([last.last_word()]) { return false }
+
+  opens_cell = before.cells.last() == []
+  if opens_cell and is_street(after.cells[0]) { return true }
+
+  // A state marks the real ZIP code, so a record's or a house's number can be passed over. Such a
+  // number begins the line, or has at least a town and a state still to come.
+  ends_address = before.ends_in_state() or (not opens_cell and after.cells[0].is_empty())
+  begins_line = at == 0 and before.words().is_empty()
+  last.ends_in_state() and not ends_address and (begins_line or after.words().size >= 2)
+}
+
+// Words such as "Elm St" need a house number, but "9 Elm St" has its own.
+fn is_street(words: [Text]) -> Bool {
+  end = words.find_last_where(word => kinds_of_street.has(word)) else return false
+  end > 0 and words[..end].all(word => word.to_int() is none)
+}
