@@ -64,6 +64,11 @@ test "a box's number isn't taken for a ZIP code, however the box is punctuated" 
   expect zips(text).is_empty() and problems(text) == [:no_final_zip]
 }
 
+test "a room, a box or a total isn't taken for a ZIP code" {
+  text = each("Ann, PO Box No. 43215", "Ann, POBox 43215", "9 Elm St, Room 10100", "Total: 12000")
+  expect zips(text).is_empty() and problems(text) == [:no_final_zip]
+}
+
 expect zips(each("Ann, Sault Ste. Marie 49783", "Ann, Sault Ste.Marie 49783")) == [49783]
 
 test "a word among several codes doesn't make them one address" {
