@@ -202,3 +202,18 @@ test "an address's other long numbers don't cost it its piece" (number: Zip, zip
   lines = starts.map(start => "{start.replace("NUM", number.zero_pad(5))} {zip.zero_pad(5)}")
   expect lines.filter(line => zips(line) != [zip] or not problems(line).is_empty()) == []
 }
+
+const things_with_numbers = """
+  Box, P.O. Box, PO-Box, POBox, POB, P.O.B., PMB, Lockbox, Drawer, Apt, Apartment, Suite, Ste, Unit,
+  Room, Rm, Building, Bldg, Department, Dept, Lot, Mail Stop, Account, Acct, Customer, Member, Ext,
+  Ref No, Card Number, Total, Count, Qty, Quantity, Pieces
+  """
+
+test "a number that's named as something else is never a ZIP code" (number: Zip) {
+  start = each("", "Ann, 9 Elm St, ", "Ann (")
+  for thing in things_with_numbers.split(',') {
+    marks: List<Text> = [" ", ". ", ": ", " : ", " - ", " # ", " #: ", " No. ", " Number ", "\t"]
+    lines = marks.map(mark => "{start}{thing.trim()}{mark}{number.zero_pad(5)}")
+    expect lines.filter(line => zips(line) != [] or problems(line) != [:no_final_zip]) == []
+  }
+}
