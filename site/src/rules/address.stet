@@ -4,7 +4,10 @@ import ./mailing_list { Problem }
 import ./zip { read_zip }
 
 // A number that follows one of these words isn't a ZIP code, even if it has five digits.
-const numbered_things = set_of("box suite ste apt unit x")
+const numbered_things = set_of("""
+  box pobox pob pmb lockbox drawer apt apartment suite ste unit room rm building bldg department
+  dept lot stop account acct customer member ext no number total count qty quantity pieces x
+  """)
 
 const kinds_of_street = set_of("""
   st street ave avenue rd road dr drive blvd boulevard ln lane ct court cir circle pl place way
@@ -24,11 +27,17 @@ fn set_of(words: Str) -> Set<Text> { Set.of(words.words().list().map(word => Tex
 data Lead { cells: List<List<Text>> }
 
 fn Lead.words(self) -> List<Text> { @cells.flat_map(cell => cell) }
-fn Lead.last_word(self) -> Text { @words().last() else "" }
+
+// This is "box" for "PO-Box" too.
+fn Lead.last_word(self) -> Text {
+  (@words().last() else "").replace("-", " ").words().list().last() else ""
+}
+
 fn Lead.ends_in_state(self) -> Bool { states.has(@last_word()) }
 
 fn Lead.ends_in_numbered_thing(self) -> Bool {
-  @last_word().ends_with("#") or numbered_things.has(@last_word())
+  word = @last_word()
+  word.ends_with("#") or numbered_things.has(word) or @words().ends_with(["p", "o", "b"])
 }
 
 // Any other punctuation only parts words, so that a code can't hide in "43215/44101".
@@ -69,12 +78,12 @@ pub fn doubt_about(line: Str) -> Problem? {
 // An earlier number may be another piece's ZIP code, unless something shows that it isn't.
 fn is_other_number(leads: [Lead], at: Size) -> Bool {
   (before, after, last) = (leads[at], leads[at + 1], leads[leads.size - 1])
-  if before.ends_in_numbered_thing() { return true }
+  opens_cell = before.cells.last() == []
+  if not opens_cell and before.ends_in_numbered_thing() { return true }
 
   // The line has given its state once already, so an address came before this one.
   if last.ends_in_state() and before.cells.has([last.last_word()]) { return false }
 
-  opens_cell = before.cells.last() == []
   if opens_cell and is_street(after.cells[0]) { return true }
 
   // A state marks the real ZIP code, so a record's or a house's number can be passed over. Such a

@@ -9,7 +9,7 @@ pub const max_pieces = 50_000
 pub table Problem | advice: Str {
   not_a_zip       | "A ZIP code has five digits, or nine with its +4."
   four_digits     | "It has only four digits. A spreadsheet may have dropped a leading zero."
-  no_final_zip    | "An address has to end with its ZIP code."
+  no_final_zip    | "End an address with its ZIP code. A number after Box, Room or Total isn't one."
   several_zips    | "It may have several ZIP codes. Write only codes, or one address with its state."
   bad_count       | "After the x, write a whole number from 1 up, with no comma in it."
   too_many        | "It would take the list past 50,000 pieces."
