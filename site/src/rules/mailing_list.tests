@@ -51,6 +51,11 @@ test "a ZIP code isn't taken for a count that's missing" {
   expect zips(text).size == 0 and problems(text) == [:bad_count]
 }
 
+test "a pasted row's next cell isn't taken for a count that's missing" {
+  text = each("43215 x\t44101", "43215\tx\t\t44101")
+  expect (zips(text).size, problems(text)) == (0, [:bad_count])
+}
+
 // Three columns of a spreadsheet are still read, if the count can't be a ZIP code.
 expect zips("43215,x,2") == [43215, 43215]
 
