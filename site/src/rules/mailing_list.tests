@@ -222,3 +222,18 @@ test "a number that's named as something else is never a ZIP code" (number: Zip)
     expect lines.filter(line => zips(line) != [] or problems(line) != [:no_final_zip]) == []
   }
 }
+
+type Cell = entry(Typed) | missing_count(Zip) | times_sign | count(Times) | blank
+
+test "a spreadsheet's row means the same whether it's pasted or opened" (row: [Cell; 4]) {
+  cells = row.map(cell => match cell {
+    :entry(typed) => written(typed).0
+    :missing_count(zip) => "{zip.zero_pad(5)} x"
+    :times_sign => "x"
+    :count(times) => "{times}"
+    :blank => ""
+  })
+
+  meanings = entries_of(cells.join(each("\t", ";"))).map(entry => entry.meaning)
+  expect meanings == entries_of(cells.join(",")).map(entry => entry.meaning)
+}
