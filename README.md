@@ -66,7 +66,7 @@ Any index, sum or limit on a type that the compiler can't prove safe is checked,
 - A repeated code or address is another piece. A code is checked for its shape, and not for whether it exists.
 - A line with words on it is one address. If an earlier number could be a ZIP code too, as in `Ann 43215, Bo 44101`, the line is left out. It's kept if that number is a box's or a unit's, begins a street such as `12345 Elm St`, or stands as a house's or a record's number in an address that ends with its state and ZIP code.
 - Five digits that end an address are its ZIP code, unless they follow a word such as Box, Room, No. or Total. [address.stet](site/src/rules/address.stet) lists those words.
-- A number straight after an x is a count, so `43215 x 44101` is 44,101 pieces. `43215 x, 44101` is left out, since its count may be missing.
+- A number straight after an x is a count, so `43215 x 44101` is 44,101 pieces. With a comma or a tab between them it's left out, since the count may be missing.
 - Changing the list or the card starts the steps over.
 - A list can have 50,000 pieces. With that many separate lines, the list's text box takes about two seconds to open or change. A crowded level draws 60 piles and about a dozen trays, and counts the others.
 

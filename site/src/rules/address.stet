@@ -1,6 +1,6 @@
 // Tells an address's ZIP code from the other numbers that look like one.
 import unicode
-import ./mailing_list { Problem }
+import ./mailing_list { Problem, cells_of }
 import ./zip { read_zip }
 
 // A number that follows one of these words isn't a ZIP code, even if it has five digits.
@@ -45,7 +45,7 @@ fn is_in_word(char: Char) -> Bool { char is '-' | '#' or unicode.is_word_char(ch
 
 fn leads_in(line: Str) -> List<Lead> {
   var leads = List<Lead>(), cells = List<List<Text>>()
-  for cell in unicode.split_where(line.lower_ascii(), char => char is ',' | ';' | '\t') {
+  for cell in cells_of(line.lower_ascii()) {
     var words = List<Text>()
     for word in unicode.split_where(cell, char => not is_in_word(char)) {
       if read_zip(word.cut('-').0) is not none {

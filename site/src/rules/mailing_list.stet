@@ -1,4 +1,5 @@
 // Reads a pasted mailing list. Whatever can't be read is reported, and is never guessed at.
+import unicode
 import ./address { doubt_about }
 import ./presort { Piece }
 import ./zip { Zip, read_zip }
@@ -11,7 +12,7 @@ pub table Problem | advice: Str {
   four_digits     | "It has only four digits. A spreadsheet may have dropped a leading zero."
   no_final_zip    | "End an address with its ZIP code. A number after Box, Room or Total isn't one."
   several_zips    | "It may have several ZIP codes. Write only codes, or one address with its state."
-  bad_count       | "After the x, write a whole number from 1 up, with no comma in it."
+  bad_count       | "Straight after the x, write a whole number from 1 up, with no comma or tab."
   too_many        | "It would take the list past 50,000 pieces."
 }
 
@@ -102,6 +103,11 @@ pub fn lines_of(text: Str) -> List<Text> {
   text.replace("\r\n", "\n").replace("\r", "\n").lines().map(line => Text(line))
 }
 
+// A row has commas or semicolons between its cells in a file, and tabs when it's pasted.
+pub fn cells_of(line: Str) -> List<Str> {
+  unicode.split_where(line, char => char is ',' | ';' | '\t')
+}
+
 fn words_of(line: Str) -> List<Text> {
   var plain = line.lower_ascii().replace("×", "x")
   for separator in [",", ";", "\"", "\u{a0}"] { plain = plain.replace(separator, " ") }
@@ -154,7 +160,7 @@ fn runs_of(words: [Text]) -> List<List<Text>> {
 // the one sign that a count may be missing, and that the clerk may not want 44,101 pieces.
 fn code_words(line: Str) -> List<Text> {
   var words = List<Text>()
-  for cell in line.replace(";", ",").split(',') {
+  for cell in cells_of(line) {
     in_cell = words_of(words_of(cell).join(" ").replace("x", " x "))
     if words.last() == "x" and read_zip(in_cell.first() else "") is not none { words.push(",") }
     words.append(in_cell)
