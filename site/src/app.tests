@@ -3,6 +3,8 @@ import ./pages { open_job, totals }
 
 with test_tabs
 
+const made_up = "These prices are made up."
+
 test "the page opens with the sample, already presorted" {
   // That's 913 × 0.372 + 734 × 0.407 + 466 × 0.433 + 263 × 0.468.
   expect totals(open_tab("/")) == ["2,376", "15", "$963.236", "$148.732"]
@@ -10,6 +12,14 @@ test "the page opens with the sample, already presorted" {
 
 test "a saved job takes the sample's place" {
   expect totals(open_job()) == ["18", "8", "$6.954", "$2.118"]
+}
+
+test "the clerk's own list isn't priced at the sample's rates without a word" {
+  tab = open_tab("/")
+  tab.click("Paste your own")
+  tab.paste("ZIP codes or addresses", "43215 x 200")
+  tab.click("Tray labels")
+  expect totals(tab)[2] == "$74.400" and tab.is_visible(made_up)
 }
 
 test "every screen fits a phone" {
