@@ -1,5 +1,7 @@
+import json
 import test_tabs { css, open_tab }
 import ./pages { open_job, totals }
+import ./rules/helpers { small_form }
 
 with test_tabs
 
@@ -20,6 +22,27 @@ test "the clerk's own list isn't priced at the sample's rates without a word" {
   tab.paste("ZIP codes or addresses", "43215 x 200")
   tab.click("Tray labels")
   expect totals(tab)[2] == "$74.400" and tab.is_visible(made_up)
+}
+
+test "every screen says so just when the rates are the sample's, however that came about" {
+  var other_regions = sample.form, other_rate = sample.form
+  other_regions.regions = small_form().regions
+  other_rate.enter(:rate(:mixed), "0.5")
+  (saved_card, is_made_up) = each(
+    (json.encode(sample.form), true),
+    (json.encode(other_regions), true),
+    (Text("a card that can't be read"), true),
+    (json.encode(other_rate), false),
+    (json.encode(small_form()), false),
+  )
+
+  tab = open_job()
+  tab.store(:local, "rate-card", saved_card)
+  tab.reload()
+  for screen in Screen.all {
+    tab.click(css("[role=tab]", text: screen.title))
+    expect tab.is_visible(made_up) == is_made_up
+  }
 }
 
 test "every screen fits a phone" {
