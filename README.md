@@ -14,7 +14,7 @@ It's written in Stet, whose pages are experimental. It has been tried only in Ch
 It opens with a made-up Ohio mailing. Its prices aren't the Postal Service's, and its labels aren't in the Postal Service's format.
 
 1. **Mailing list.** Paste ZIP codes, counts such as `43215 x 40`, or one-line addresses that end in a ZIP code. What can't be read is listed and left out, and every screen says so.
-2. **Rate card.** Enter each level's rate, tray capacity and minimum, and each region's prefixes.
+2. **Rate card.** Enter each level's rate, tray capacity and minimum, and each region's prefixes. Until you change a rate, every screen warns that your list's prices are made up.
 3. **Sorting floor.** Step by tray (T) or by level (L), go back (with Shift), or play (P). Click a pile or a tray, or search, to follow one piece.
 4. **Tray labels, Postage and Near misses** have the results. You can print the labels, download the pieces in tray order, and see what topping up a near miss would save or cost.
 

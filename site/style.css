@@ -30,6 +30,7 @@ body::before { content: ""; display: block; height: 6px; background: var(--airma
 .masthead hgroup { flex: 1 1 17rem; }
 .masthead h1 { margin: 0; font-size: 1.65rem; line-height: 1.1; }
 .masthead p { margin: 0; font-size: 0.85rem; }
+.masthead strong { color: var(--stamp); }
 
 .totals { display: flex; flex-wrap: wrap; gap: 0.3rem clamp(1.1rem, 3vw, 2.2rem); min-width: min(20rem, 100%); min-height: 2.4rem; margin: 0; }
 .totals dt { color: var(--muted-foreground); font-size: 0.75rem; }

@@ -63,6 +63,9 @@ view Masthead() {
         if job.list_text == sample.list {
           "This mailing is a sample. "
           <button class="link" on.click={start_own_list()}>"Paste your own"</button>
+        } else if job.has_sample_rates {
+          <strong>"These prices are made up. "</strong>
+          <button class="link" on.click={screens.show(:card)}>"Enter your rates"</button>
         }
       </p>
     </hgroup>

@@ -22,6 +22,8 @@ test "the clerk's own list isn't priced at the sample's rates without a word" {
   tab.paste("ZIP codes or addresses", "43215 x 200")
   tab.click("Tray labels")
   expect totals(tab)[2] == "$74.400" and tab.is_visible(made_up)
+  tab.click("Enter your rates")
+  expect tab.is_visible("Enter the rate card")
 }
 
 test "every screen says so just when the rates are the sample's, however that came about" {

@@ -14,6 +14,9 @@ pub live form = @saved_form.value
 pub live list = read_list(@list_text)
 pub live reading = read_card(@form)
 
+// The sample's rates stand in until the clerk enters one, and if the saved card can't be read.
+pub live has_sample_rates = @form.terms.map(it => it.rate) == sample.form.terms.map(it => it.rate)
+
 // There's nothing to show while the list is empty or the rate card has a mistake.
 pub live sorted: Mailing? = if @list.pieces.is_empty() {
   none
