@@ -11,6 +11,11 @@ expect numbers_for(" ann ") == [1]
 expect numbers_for("#18") == [18]
 expect numbers_for(each("#0", "#19", "#", "999")).is_empty()
 
+test "a piece that was pasted as a ZIP+4 is found by it" {
+  list = mailing_of("44101\n43215-1234").list
+  expect find_pieces(list, "43215-1234").map(piece => piece.number) == [2]
+}
+
 test "the piece that's picked from a place is in that place" (job: SmallJob) {
   mailing = job.mailing()
   piece = mailing.list.pieces.first() else return
