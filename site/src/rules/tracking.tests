@@ -1,5 +1,6 @@
 import ./helpers { SmallJob, mailing_of, small_list }
 import ./steps { steps_of }
+import ./zip { Zip }
 
 fn numbers_for(query: Str) -> List<Int> {
   find_pieces(mailing_of(small_list).list, query).map(piece => piece.number)
@@ -14,6 +15,13 @@ expect numbers_for(each("#0", "#19", "#", "999")).is_empty()
 test "a piece that was pasted as a ZIP+4 is found by it" {
   list = mailing_of("44101\n43215-1234").list
   expect find_pieces(list, "43215-1234").map(piece => piece.number) == [2]
+}
+
+test "any piece is found by what was pasted for it, and by its ZIP code" (zip: Zip) {
+  code = zip.zero_pad(5)
+  pasted = "{each("", "Zoë Lee, Kent OH ")}{code}{each("", "-0042", "0042")}"
+  list = mailing_of("{((zip + 1) % 100_000).zero_pad(5)}\n{pasted}").list
+  expect find_pieces(list, each(pasted, code)).map(piece => piece.number) == [2]
 }
 
 test "the piece that's picked from a place is in that place" (job: SmallJob) {
