@@ -6,6 +6,7 @@ import ./presort { Piece }
 import ./presort_spec { reaches }
 import ./rate_card { Destination }
 import ./steps { Step }
+import ./zip { read_zip }
 
 const max_matches = 8
 
@@ -57,12 +58,14 @@ pub fn find_pieces(list: MailingList, query: Str) -> List<Piece> {
     return list.pieces.filter(piece => piece.number == number.replace(",", "").to_int())
   }
 
+  // A piece keeps only the first five digits of a ZIP+4.
+  digits = if read_zip(wanted) is none { wanted } else { wanted.first_bytes(5) }
   var found = List<Piece>(), offered = Set<Int>()
   for piece in list.pieces {
     if found.size == max_matches { break }
     if list.addresses.get(piece.number) is some(address) {
       if text_search.contains(address, wanted) { found.push(piece) }
-    } else if not offered.has(piece.zip) and piece.zip.zero_pad(5).starts_with(wanted) {
+    } else if not offered.has(piece.zip) and piece.zip.zero_pad(5).starts_with(digits) {
       offered.add(piece.zip)
       found.push(piece)
     }
