@@ -1,4 +1,4 @@
-import test_tabs { css, wait }
+import test_tabs { BrowserTab, css, open_tab, wait }
 import ../pages { open_job, step_title }
 
 with test_tabs
@@ -69,4 +69,19 @@ test "the last step leads on to the labels" {
   tab.click("Next tray")
   tab.click("See the labels")
   expect tab.count(css(".tray-label")) == 2
+}
+
+fn is_focus_below_bar(tab: BrowserTab) -> Bool {
+  bar = tab.bounding_box(css(".controls"))
+  tab.bounding_box(css(":focus")).y >= bar.y + bar.height
+}
+
+test "a tray that's tabbed to isn't hidden under the bar" {
+  tab = open_tab("/")
+  tab.resize(800, 620)
+  tab.focus(css("#tray-15"))
+  while not tab.is_focused(css("#tray-7")) {
+    tab.press("shift+tab")
+    expect is_focus_below_bar(tab)
+  }
 }
