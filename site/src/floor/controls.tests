@@ -85,3 +85,15 @@ test "a tray that's tabbed to isn't hidden under the bar" {
     expect is_focus_below_bar(tab)
   }
 }
+
+test "nothing on the floor takes the focus under the bar, in any layout" {
+  set_time_limit(3m)
+  tab = open_job()
+  tab.resize(each(360, 800, 1100, 1366), 540)
+  tab.focus(css("#tray-8"))
+  tab.press("tab")
+  while not tab.is_focused("Step") {
+    expect is_focus_below_bar(tab)
+    tab.press("shift+tab")
+  }
+}
