@@ -4,3 +4,6 @@
 @media (max-width: 72rem) {
   .floor { grid-template-columns: minmax(0, 1fr); }
 }
+
+/* Whatever takes the focus is scrolled clear of the bar that sticks to the top. */
+.lanes :global(button), .floor :global([role="combobox"]) { scroll-margin-top: 11rem; }
