@@ -27,10 +27,10 @@ These hold for any list and any rate card, of each call that returns. No claim s
 **The presort.** These are claims on the type `Mailing`, in [mailing.stet](site/src/rules/mailing.stet), which all the page's results come from.
 
 - Every piece of the list ends in exactly one tray.
-- No tray is empty, or exceeds its level's capacity.
+- No tray is empty, or exceeds its level's capacity. All of a group's trays but its last are full.
 - A piece goes with its own group, at the most local level where that group meets the minimum. Only the pieces that fell that far count toward it.
 - The trays for a discounted destination hold at least its minimum between them. Pieces in no region never get the regional rate.
-- Total postage is exactly the sum of each piece's rate.
+- Total postage is exactly the sum of each piece's rate, and the saving is exactly the sum of each piece's discount.
 
 **What goes into it, and what comes out.** The files are in site/src/rules.
 

@@ -2,8 +2,8 @@
 import ./mailing_list { MailingList }
 import ./presort { Piece, Plan, Tray, presort }
 import ./presort_spec {
-  are_counted, are_earned, are_in_level_order, are_in_zip_order, contents, earned_level, group_size,
-  meet_minimums, reaches,
+  are_counted, are_earned, are_filled_in_turn, are_in_level_order, are_in_zip_order, contents,
+  earned_level, group_size, meet_minimums, reaches,
 }
 import ./rate_card { Count, Destination, Level, RateCard, Usd }
 import ./zip { Prefix, Zip, prefix_of }
@@ -29,6 +29,9 @@ pub type Mailing {
   claim every tray in @plan.trays {
     1 <= tray.pieces.size <= @card.capacity(tray.destination.level())
   }
+
+  // A group's next tray is begun only when its earlier ones are full, so no tray is wasted.
+  claim are_filled_in_turn(@plan.trays, @card)
 
   // A discount applies just when its group meets the minimum.
   claim are_earned(@plan.trays, @list.pieces, @card)
@@ -167,6 +170,11 @@ pub fn Mailing.prefixes_in_no_region(self) -> List<Prefix> {
 pub fn Mailing.saving(self) -> Usd {
   // Presorting never costs the clerk more than leaving the mail unsorted would.
   claim result >= 0
+
+  // It's the sum of each piece's discount.
+  claim result.units == @list.pieces.sum(
+    piece => @card.mixed_rate.units - @card.rate(earned_level(piece, @list.pieces, @card)).units
+  )
 
   @card.rate(:mixed) * @list.pieces.size - @plan.postage
 }

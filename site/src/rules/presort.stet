@@ -1,7 +1,7 @@
 // The presort itself: four passes over the mail, each taking what the one before it left.
 import ./presort_spec {
-  are_counted, are_earned, are_in_level_order, are_in_zip_order, contents, count_for, earned_level,
-  left_over, meet_minimums, minimums_join, qualifies,
+  are_counted, are_earned, are_filled_in_turn, are_in_level_order, are_in_zip_order, contents,
+  count_for, earned_level, left_over, meet_minimums, minimums_join, qualifies,
 }
 import ./rate_card { Count, Destination, Level, RateCard, Usd }
 import ./zip { Zip }
@@ -38,6 +38,7 @@ pub fn presort(pieces: [Piece], card: RateCard) -> Plan {
   // Every reason for a fall, and every near miss, rests on these sizes.
   claim are_counted(result.group_sizes, pieces, card)
 
+  claim are_filled_in_turn(result.trays, card)
   claim are_in_level_order(result.trays)
   claim if are_in_zip_order(pieces) {
     every tray in result.trays { are_in_zip_order(tray.pieces) }
@@ -121,6 +122,7 @@ fn sort_level(waiting: [Piece], card: RateCard, level: Level) -> Pass {
       == waiting.count_of(piece)
   }
 
+  claim are_filled_in_turn(result.trays, card)
   claim meet_minimums(result.trays, card)
   claim every tray in result.trays {
     tray.destination.level() == level
@@ -148,6 +150,16 @@ fn sort_level(waiting: [Piece], card: RateCard, level: Level) -> Pass {
 
   var trays = List<Tray>()
   for destination, group in groups {
+    invariant every tray in trays { not _rest.has(tray.destination) }
+    invariant are_filled_in_turn(trays, card)
+    invariant every tray in trays {
+      every piece in tray.pieces {
+        waiting.has(piece)
+          and qualifies(piece, waiting, card, level)
+          and tray.destination == card.destination(level, piece.zip)
+      }
+    }
+
     invariant if are_in_zip_order(waiting) {
       every tray in trays { are_in_zip_order(tray.pieces) }
     }
@@ -178,6 +190,7 @@ fn sort_level(waiting: [Piece], card: RateCard, level: Level) -> Pass {
 // Each tray is filled before the next is begun.
 fn fill_trays(destination: Destination, group: [Piece], capacity: Count) -> List<Tray> {
   claim identical(contents(result), group)
+  claim every at, tray in result { at == result.size - 1 or tray.pieces.size == capacity }
   claim presort_spec.pieces_labeled(result, destination) == group.size
   claim every tray in result {
     every piece in tray.pieces { group.has(piece) }
@@ -194,6 +207,10 @@ fn fill_trays(destination: Destination, group: [Piece], capacity: Count) -> List
   var trays = List<Tray>()
   var start: Size = 0
   while start < group.size {
+    invariant every at, tray in trays {
+      tray.pieces.size == capacity or (at == trays.size - 1 and start == group.size)
+    }
+
     end = min(start + capacity, group.size)
     trays.push(Tray { destination, pieces: group[start..end] })
     start = end

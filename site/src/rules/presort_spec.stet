@@ -19,6 +19,15 @@ pub spec fn are_in_level_order(trays: [Tray]) -> Bool {
   }
 }
 
+pub spec fn are_filled_in_turn(trays: [Tray], card: RateCard) -> Bool {
+  every later, tray in trays {
+    every earlier in 0..later {
+      trays[earlier].destination != tray.destination
+        or trays[earlier].pieces.size == card.capacity(tray.destination.level())
+    }
+  }
+}
+
 // Whether enough of the waiting pieces are in this piece's group for it to be trayed at this level.
 pub spec fn qualifies(piece: Piece, waiting: [Piece], card: RateCard, level: Level) -> Bool {
   destination = card.destination(level, piece.zip)
