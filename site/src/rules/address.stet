@@ -24,7 +24,7 @@ fn set_of(words: Str) -> Set<Text> { Set.of(words.words().list().map(word => Tex
 // The words that lead up to a number that could be a ZIP code, since the one before it. They're in
 // cells, as a spreadsheet would split them. The number is in the last cell, which may have no
 // words.
-data Lead { cells: List<List<Text>> }
+data Lead { cells: List<List<Text>>, is_first: Bool }
 
 fn Lead.words(self) -> List<Text> { @cells.flat_map(cell => cell) }
 
@@ -33,7 +33,10 @@ fn Lead.last_word(self) -> Text {
   (@words().last() else "").replace("-", " ").words().list().last() else ""
 }
 
-fn Lead.ends_in_state(self) -> Bool { states.has(@last_word()) }
+fn Lead.state(self) -> Text? {
+  word = @last_word()
+  if states.has(word) { word } else { none }
+}
 
 fn Lead.ends_in_numbered_thing(self) -> Bool {
   word = @last_word()
@@ -49,7 +52,7 @@ fn leads_in(line: Str) -> List<Lead> {
     var words = List<Text>()
     for word in unicode.split_where(cell, char => not is_in_word(char)) {
       if read_zip(word.cut('-').0) is not none {
-        leads.push(Lead { cells: cells + [words] })
+        leads.push(Lead { cells: cells + [words], is_first: leads.is_empty() })
         cells.clear()
         words.clear()
       } else if word is not ("" | "-") {
@@ -68,29 +71,29 @@ pub fn doubt_about(line: Str) -> Problem? {
   leads = leads_in(line)
   last = leads.last() else panic("the line ends with a code")
   if last.ends_in_numbered_thing() { return :no_final_zip }
-  for at in 0..leads.size - 1 {
-    if not is_other_number(leads, at) { return :several_zips }
+  state = last.state()
+  for at in 1..leads.size {
+    if not is_other_number(leads[at - 1], leads[at], state) { return :several_zips }
   }
 
   none
 }
 
-// An earlier number may be another piece's ZIP code, unless something shows that it isn't.
-fn is_other_number(leads: [Lead], at: Size) -> Bool {
-  (before, after, last) = (leads[at], leads[at + 1], leads[leads.size - 1])
+// An earlier number may be another piece's ZIP code, unless the words round it show that it isn't.
+// `state` is the one that comes before the line's last code.
+fn is_other_number(before: Lead, after: Lead, state: Text?) -> Bool {
   opens_cell = before.cells.last() == []
   if not opens_cell and before.ends_in_numbered_thing() { return true }
 
   // The line has given its state once already, so an address came before this one.
-  if last.ends_in_state() and before.cells.has([last.last_word()]) { return false }
-
+  if state is some(name) and before.cells.has([name]) { return false }
   if opens_cell and is_street(after.cells[0]) { return true }
 
   // A state marks the real ZIP code, so a record's or a house's number can be passed over. Such a
   // number begins the line, or has at least a town and a state still to come.
-  ends_address = before.ends_in_state() or (not opens_cell and after.cells[0].is_empty())
-  begins_line = at == 0 and before.words().is_empty()
-  last.ends_in_state() and not ends_address and (begins_line or after.words().size >= 2)
+  ends_address = before.state() is not none or (not opens_cell and after.cells[0].is_empty())
+  begins_line = before.is_first and before.words().is_empty()
+  state is not none and not ends_address and (begins_line or after.words().size >= 2)
 }
 
 // Words such as "Elm St" need a house number, but "9 Elm St" has its own.
