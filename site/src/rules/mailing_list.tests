@@ -166,8 +166,24 @@ const ways_to_write: List<Text> = [
 ]
 
 const ways_to_join: List<Text> = [
-  " ", ", ", ";", "\t", " | ", "/", " - ", ". ", " & ", " and ", " and then ", ", N/A, ",
-  ", none, none, ", "\u{b}", "\u{2028}",
+  " ",
+  ", ",
+  ";",
+  "\t",
+  " | ",
+  "/",
+  " - ",
+  ". ",
+  " & ",
+  " and ",
+  " and then ",
+  " or ",
+  " OR ",
+  ", N/A or ",
+  ", N/A, ",
+  ", none, none, ",
+  "\u{b}",
+  "\u{2028}",
 ]
 
 fn accounts_for(codes: [Zip], text: Str) -> Bool {
