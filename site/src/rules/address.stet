@@ -47,8 +47,10 @@ fn Lead.ends_in_numbered_thing(self) -> Bool {
 fn is_in_word(char: Char) -> Bool { char is '-' | '#' or unicode.is_word_char(char) }
 
 fn leads_in(line: Str) -> List<Lead> {
+  // Only in capitals is this word Oregon.
+  plain = line.replace(" or ", " and ").lower_ascii()
   var leads = List<Lead>(), cells = List<List<Text>>()
-  for cell in cells_of(line.lower_ascii()) {
+  for cell in cells_of(plain) {
     var words = List<Text>()
     for word in unicode.split_where(cell, char => not is_in_word(char)) {
       if read_zip(word.cut('-').0) is not none {
@@ -90,9 +92,9 @@ fn is_other_number(before: Lead, after: Lead, state: Text?) -> Bool {
   if opens_cell and is_street(after.cells[0]) { return true }
 
   // A state marks the real ZIP code, so a record's or a house's number can be passed over. Such a
-  // number begins the line, or has at least a town and a state still to come.
+  // number has at least a town and a state after it, or begins the line ahead of another number.
   ends_address = before.state() is not none or (not opens_cell and after.cells[0].is_empty())
-  begins_line = before.is_first and before.words().is_empty()
+  begins_line = before.is_first and before.words().is_empty() and after.state() is none
   state is not none and not ends_address and (begins_line or after.words().size >= 2)
 }
 
