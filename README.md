@@ -9,6 +9,16 @@ It's written in Stet, whose pages are experimental. It has been tried only in Ch
     stet test --thorough --scripts     # runs its tests, which need Chromium and Python
     stet release                       # writes the site to site/dist
 
+## Questions for the owner
+
+Each of these can give a figure that the clerk didn't expect, with no warning.
+
+1. **Does a minimum apply to a group, or to each tray?** Here it's the group. So 201 pieces with trays of 200 fill two trays, and the odd piece keeps the discount. The other rule would drop it a level.
+2. **Should a five-digit count need confirming?** `43215 x 44101` is 44,101 pieces, though the clerk may have left out a count. Refusing it would also refuse `43215 x 12000`. With a comma or a tab after the x, it's left out.
+3. **Should an address have to give its state?** `Ann Lee 02134` is a piece, and so `Invoice 12345` is too. `Ann 43215 Bo Kent OH 44240` is one piece, since 43215 could be a house's number.
+4. **Should the clerk pick a spreadsheet's ZIP column?** A row of just a record number and a code, `10001,43215`, is two pieces. `43215, Ann Lee, Kent OH 44240` is one, since 43215 could be a record's number.
+5. **Should a top-up that can't happen be hidden?** Its figure assumes that the new pieces complete no more local group, as the screen says. In a region with one prefix, and the same minimum at both levels, they always would. Its row can then show a cost where adding them would save money.
+
 ## Using it
 
 It opens with a made-up Ohio mailing. Its prices aren't the Postal Service's, and its labels aren't in the Postal Service's format.
@@ -26,7 +36,7 @@ These hold for any list and any rate card, of each call that returns. No claim s
 
 **The presort.** These are claims on the type `Mailing`, in [mailing.stet](site/src/rules/mailing.stet), which all the page's results come from.
 
-- Every piece of the list ends in exactly one tray.
+- Every piece that was read from the list ends in exactly one tray. Which pieces the pasted text means is only tested.
 - No tray is empty, or exceeds its level's capacity. All of a group's trays but its last are full.
 - A piece goes with its own group, at the most local level where that group meets the minimum. Only the pieces that fell that far count toward it.
 - The trays for a discounted destination hold at least its minimum between them. Pieces in no region never get the regional rate.
@@ -36,7 +46,7 @@ These hold for any list and any rate card, of each call that returns. No claim s
 
 | File | What's proved | Where that stops: these are only tested |
 |-|-|-|
-| mailing_list | Pieces are numbered from 1, and there are at most 50,000. Each entry either gives all its pieces, in order, or is reported as left out. Each line with a word on it has an entry. | Splitting the text into lines, words and entries, and what an entry means. |
+| mailing_list | Pieces are numbered from 1, and there are at most 50,000. Each entry either gives all its pieces, in order, or is reported as left out. Each line with a word on it has an entry. | Splitting the text into lines, words and entries, and what an entry means, including which of an address's numbers is its ZIP code. |
 | card_form | A form gives a card just when it's valid, and otherwise has a mistake to show. Each rate, minimum and capacity is read from its own field, and each prefix is in just the region that lists it. A plain figure, such as `0.372` or `150`, reads as itself. | Other spellings, such as `$0.37` and `1,500`, and which spellings are refused. Reading `430-433, 437` as prefixes. Which field a mistake is shown at. |
 | rate_card | A level's rate, minimum and capacity, and a ZIP code's region, are the card's own entries. Falling a level is never cheaper. | |
 | labels | Each tray has one label, with its number, destination, part, count, lowest and highest code, rate and postage. The labels add up to the total postage and pieces. | Their wording, and their batches. |
@@ -58,7 +68,6 @@ Any index, sum or limit on a type that the compiler can't prove safe is checked,
 
 ## Where the brief was silent
 
-- **A minimum applies to a group, and not to each tray.** A group of 201 with trays of 200 fills two trays, and the odd piece keeps the discount. A tariff that wants each tray to meet the minimum would need a different rule.
 - The most local level always wins. No piece is held back to help a broader group qualify, even where that would be cheaper.
 - Rates are in tenths of a cent, and no total is rounded.
 - A broader level can't be cheaper than a more local one, and a prefix can be in only one region. While the rate card has a mistake, the page shows no results.
@@ -66,7 +75,8 @@ Any index, sum or limit on a type that the compiler can't prove safe is checked,
 - A repeated code or address is another piece. A code is checked for its shape, and not for whether it exists.
 - A line with words on it is one address. If an earlier number could be a ZIP code too, as in `Ann 43215, Bo 44101`, the line is left out. It's kept if that number is a box's or a unit's, begins a street such as `12345 Elm St`, or stands as a house's or a record's number in an address that ends with its state and ZIP code.
 - Five digits that end an address are its ZIP code, unless they follow a word such as Box, Room, No. or Total. [address.stet](site/src/rules/address.stet) lists those words.
-- A number straight after an x is a count, so `43215 x 44101` is 44,101 pieces. With a comma or a tab between them it's left out, since the count may be missing.
+- The browser keeps about 5 MB. A larger list is sorted, with a notice that it wasn't saved, and a reload brings back the list before it.
+- In the download, a ZIP code with a leading zero has a `'` before it, so that a spreadsheet keeps the zero.
 - Changing the list or the card starts the steps over.
 - A list can have 50,000 pieces. With that many separate lines, the list's text box takes about two seconds to open or change. A crowded level draws 60 piles and about a dozen trays, and counts the others.
 
