@@ -121,7 +121,12 @@ fn entries_of(text: Str) -> List<Entry> {
   }
 
   var entries = List<Entry>()
-  for index, line in lines_of(text) { entries.append(entries_on(index + 1, line)) }
+  for index, line in lines_of(text) {
+    on_line = entries_on(index + 1, line)
+    prove code_words(line).is_empty() or on_line.first()?.line == index + 1
+    entries.append(on_line)
+  }
+
   entries
 }
 

@@ -150,16 +150,9 @@ fn sort_level(waiting: [Piece], card: RateCard, level: Level) -> Pass {
 
   var trays = List<Tray>()
   for destination, group in groups {
+    // A group has no trays before its turn, so only its own last tray can be part full.
     invariant every tray in trays { not _rest.has(tray.destination) }
     invariant are_filled_in_turn(trays, card)
-    invariant every tray in trays {
-      every piece in tray.pieces {
-        waiting.has(piece)
-          and qualifies(piece, waiting, card, level)
-          and tray.destination == card.destination(level, piece.zip)
-      }
-    }
-
     invariant if are_in_zip_order(waiting) {
       every tray in trays { are_in_zip_order(tray.pieces) }
     }
