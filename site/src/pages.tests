@@ -1,13 +1,28 @@
 // Helpers for the page tests.
 import json
 import test_tabs { BrowserTab, css, open_blank_tab }
+import ./rules/card_form { CardForm }
 import ./rules/helpers { small_form, small_list }
 
-// Opens the page with the small rate card, whose answers can be worked out by hand.
-pub fn open_job(list: Str = small_list) -> BrowserTab {
+// With the sample card, Toledo is 12 short. Three of its prefixes have filled trays, and the fourth,
+// 458, is 12 short too.
+pub const toledo_list = """
+  43402 x 75
+  43403 x 75
+  43502 x 75
+  43506 x 75
+  43604 x 75
+  43605 x 75
+  45801 x 69
+  45802 x 69
+  """
+
+// Unless it's given another, the page has the small rate card, whose answers can be worked out by
+// hand.
+pub fn open_job(list: Str = small_list, form: CardForm = small_form()) -> BrowserTab {
   tab = open_blank_tab()
   tab.store(:local, "list", json.encode(Text(list)))
-  tab.store(:local, "rate-card", json.encode(small_form()))
+  tab.store(:local, "rate-card", json.encode(form))
   tab.visit("/")
   tab
 }

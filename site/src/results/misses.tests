@@ -1,5 +1,6 @@
 import test_tabs { css }
-import ../pages { open_job, rows }
+import ../pages { open_job, rows, toledo_list, totals }
+import ../sample
 
 with test_tabs
 
@@ -23,4 +24,14 @@ test "a mailing with no near misses says so" {
   tab = open_job(list: "43215 x 4")
   tab.click("Near misses")
   expect tab.is_visible("No group missed by so little.")
+}
+
+test "a group that no new pieces could fill has no figure" {
+  tab = open_job(list: toledo_list, form: sample.form)
+  tab.click("Near misses")
+  expect totals(tab)[2] == "$247.734"
+  expect rows(tab, ".misses", 8) == [
+    "458xx | 3-digit | 138 of 150 | 12 | Mixed | $8.418 | Saves $3.534 | Follow",
+    "Toledo | Regional | 138 of 150 | 12 | Mixed | $4.830 | Can't be topped up | Follow",
+  ]
 }
