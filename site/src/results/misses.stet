@@ -17,7 +17,7 @@ data Row {
   shortfall: Int,
   paid_at: Level,
   extra_paid: Usd,
-  change: Usd,
+  change: Usd?,
 }
 
 Row is fields.Fields
@@ -90,7 +90,7 @@ view MissTable(mailing: Mailing, misses: List<NearMiss>) {
           "shortfall" => "{row.shortfall.with_commas()}"
           "paid_at" => <LevelBadge level={row.paid_at}/>
           "extra_paid" => "{dollars(row.extra_paid)}"
-          "change" => <Change amount={row.change}/>
+          "change" => <Change change={row.change}/>
           else => <FollowButton aria-label="Follow a piece of {row.name}" on.click={follow(row)}/>
         }
       }
@@ -108,10 +108,10 @@ view Gauge(row: Row) {
   </span>
 }
 
-view Change(amount: Usd) {
-  if amount < 0 {
-    <strong class="success">"Saves {dollars(-amount)}"</strong>
-  } else {
-    "Costs {dollars(amount)}"
+view Change(change: Usd?) {
+  match change {
+    none => <span class="muted">"Can't be topped up"</span>
+    some(amount) if amount < 0 => <strong class="success">"Saves {dollars(-amount)}"</strong>
+    some(amount) => "Costs {dollars(amount)}"
   }
 }

@@ -1,7 +1,8 @@
 // The groups that narrowly missed a discount, and what it would be worth to top them up.
 import ./mailing { Group, Mailing }
+import ./presort { Piece }
 import ./presort_spec { earned_level, group_size, reaches }
-import ./rate_card { Destination, Level, Usd }
+import ./rate_card { Destination, Level, RateCard, Usd }
 
 pub type Percent = Int where 1 <= it <= 100
 
@@ -11,8 +12,8 @@ pub data NearMiss {
   // How much more the group's own pieces paid than they would have with the discount.
   extra_paid: Usd,
   // How the whole mailing's postage would change if the missing pieces were added and paid for.
-  // They're taken to reach this group, and not to complete a more local one on the way.
-  change_if_topped_up: Usd,
+  // It's none if, whatever their codes, some of them would earn a more local discount first.
+  change_if_topped_up: Usd?,
 }
 
 // The group has mail, and misses its minimum by less than the margin plus one piece.
@@ -32,6 +33,17 @@ spec fn says_what_was_paid(miss: NearMiss, mailing: Mailing) -> Bool {
   }
 }
 
+// These are as many pieces as the group is missing. With them all added, each falls that far.
+spec fn tops_up(added: [Piece], group: Group, mailing: Mailing) -> Bool {
+  added.size == group.shortfall() and every piece in added {
+    reaches(piece, group.destination, mailing.list.pieces + added, mailing.card)
+  }
+}
+
+spec fn postage_for(pieces: [Piece], card: RateCard) -> Int {
+  pieces.sum(piece => card.rate(earned_level(piece, pieces, card)).units)
+}
+
 // The margin is a share of the minimum, and is rounded up so that one piece short always counts.
 // The nearest misses come first.
 pub fn near_misses(mailing: Mailing, margin: Percent) -> List<NearMiss> {
@@ -47,6 +59,23 @@ pub fn near_misses(mailing: Mailing, margin: Percent) -> List<NearMiss> {
   }
 
   claim every miss in result { says_what_was_paid(miss, mailing) }
+
+  // There's a figure just when some pieces would top the group up.
+  claim every miss in result {
+    (miss.change_if_topped_up is not none)
+      == any added: List<Piece> { tops_up(added, miss.group, mailing) }
+  }
+
+  // Whichever such pieces the clerk adds, the postage changes by exactly that figure.
+  claim every miss in result {
+    every added: List<Piece> {
+      if tops_up(added, miss.group, mailing) {
+        miss.change_if_topped_up is some(change)
+          and mailing.plan.postage.units + change.units
+            == postage_for(mailing.list.pieces + added, mailing.card)
+      }
+    }
+  }
 
   var misses = List<NearMiss>()
   groups = Level.all.flat_map(level => mailing.groups(level))
