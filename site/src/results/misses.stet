@@ -67,7 +67,9 @@ pub view Misses(mailing: Mailing) {
     <p class="muted explanation">
       "“Topping it up” is the change in total postage if you add that one group's missing pieces. "
       "It counts their own postage, and any discount that a broader group would then lose. "
-      "It assumes that the new pieces don't complete a more local group on their way down."
+      "It's for new pieces whose codes let them fall as far as that group. "
+      "“Can't be topped up” means that there are no such codes: "
+      "new pieces would earn a more local discount first."
     </p>
   </div>
 }

@@ -3,6 +3,7 @@ import ./mailing { Group, Mailing }
 import ./presort { Piece }
 import ./presort_spec { earned_level, group_size, reaches }
 import ./rate_card { Destination, Level, RateCard, Usd }
+import ./zip { Prefix }
 
 pub type Percent = Int where 1 <= it <= 100
 
@@ -134,9 +135,47 @@ fn weigh(group: Group, mailing: Mailing) -> NearMiss {
     group,
     paid_at,
     extra_paid: (mailing.card.rate(paid_at) - mailing.card.rate(group.level())) * group.size,
-    change_if_topped_up: postage_along(chain, group.shortfall(), mailing)
-      - postage_along(chain, 0, mailing),
+    change_if_topped_up: if can_top_up(group, mailing) {
+      postage_along(chain, group.shortfall(), mailing) - postage_along(chain, 0, mailing)
+    } else {
+      none
+    },
   }
+}
+
+// A new piece falls as far as a group only if each more local one on its way stays short.
+fn can_top_up(group: Group, mailing: Mailing) -> Bool {
+  match group.destination {
+    :zip(_) => true
+    :prefix(prefix) => group.shortfall() <= room_in_codes(prefix, mailing)
+    :region(name) => group.shortfall() <= room_in_prefixes(name, mailing)
+    :no_region | :anywhere => panic("it has no discount to miss")
+  }
+}
+
+// How many more pieces a group could take, and still miss its minimum.
+fn room_in(destination: Destination, mailing: Mailing) -> Int {
+  max(mailing.group(destination).shortfall() - 1, 0)
+}
+
+// How many new pieces could fall as far as this prefix. Each of its hundred codes counts, whether
+// the list has it or not.
+fn room_in_codes(prefix: Prefix, mailing: Mailing) -> Int {
+  var room = 0
+  for zip in prefix * 100..(prefix + 1) * 100 { room += room_in(:zip(zip), mailing) }
+  room
+}
+
+// How many new pieces could fall as far as this region.
+fn room_in_prefixes(name: Str, mailing: Mailing) -> Int {
+  var room = 0
+  for prefix, region in mailing.card.regions {
+    if region == name {
+      room += min(room_in_codes(prefix, mailing), room_in(:prefix(prefix), mailing))
+    }
+  }
+
+  room
 }
 
 spec fn leads_on_from(group: Group, chain: [Group], mailing: Mailing) -> Bool {
