@@ -52,7 +52,7 @@ These hold for any list and any rate card, of each call that returns. No claim s
 | labels | Each tray has one label, with its number, destination, part, count, lowest and highest code, rate and postage. The labels add up to the total postage and pieces. | Their wording, and their batches. |
 | statement | Each piece has one line, with the tray that holds it and the rate that it earned. The lines by level and the lines by piece each add up to the total postage. The download hands the CSV writer each piece's line once, in tray order. | The text that the writer makes of those rows, and the Why column. |
 | mailing | Each group in a piece's journey has its true size and minimum. The journey ends at the level that the piece pays for, and each earlier group was refused. | Putting those reasons into words. |
-| near_misses | The groups listed are just those within the margin, each with the level that it fell to and the extra that it paid. | Their order, and that none is repeated. A top-up's figure, which is compared with sorting the whole mailing again. |
+| near_misses | The groups listed are just those within the margin, each with the level that it fell to and the extra that it paid. A group has a top-up figure just when there are codes for its missing pieces that would all fall as far as it. Whichever such codes are added, the total postage changes by exactly that figure. | Their order, and that none is repeated. Putting the figure into words, and sorting by it. |
 | steps, tracking | The steps fill the trays one at a time, from none to all. At every step each piece is in exactly one pile or tray, and that's the place found for a followed piece. | The captions, the buttons' moves, searching and the flying envelopes. |
 | lanes | At every step, each pile and tray in a lane has the count of the pieces that are in it. A lane with up to 60 groups has a pile for each. | Which trays a lane has, which piles a crowded one has, and the lane's totals. |
 

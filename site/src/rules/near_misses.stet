@@ -1,9 +1,12 @@
 // The groups that narrowly missed a discount, and what it would be worth to top them up.
+import ./addition_spec { Addition, depth, enclosing, fallen, paid_along, postage_for }
 import ./mailing { Group, Mailing }
 import ./presort { Piece }
-import ./presort_spec { earned_level, group_size, reaches }
+import ./presort_spec { count_for, earned_level, group_size, reaches }
 import ./rate_card { Destination, Level, RateCard, Usd }
-import ./zip { Prefix }
+import ./zip { Prefix, Zip }
+
+part proofs/near_misses
 
 pub type Percent = Int where 1 <= it <= 100
 
@@ -41,8 +44,19 @@ spec fn tops_up(added: [Piece], group: Group, mailing: Mailing) -> Bool {
   }
 }
 
-spec fn postage_for(pieces: [Piece], card: RateCard) -> Int {
-  pieces.sum(piece => card.rate(earned_level(piece, pieces, card)).units)
+spec fn has_top_up(group: Group, mailing: Mailing) -> Bool {
+  opaque
+  any added: List<Piece> { tops_up(added, group, mailing) }
+}
+
+spec fn prices_every_top_up(change: Usd, group: Group, mailing: Mailing) -> Bool {
+  opaque
+  every added: List<Piece> {
+    if tops_up(added, group, mailing) {
+      postage_for(mailing.list.pieces + added, mailing.card)
+        == mailing.plan.postage.units + change.units
+    }
+  }
 }
 
 // The margin is a share of the minimum, and is rounded up so that one piece short always counts.
@@ -63,19 +77,12 @@ pub fn near_misses(mailing: Mailing, margin: Percent) -> List<NearMiss> {
 
   // There's a figure just when some pieces would top the group up.
   claim every miss in result {
-    (miss.change_if_topped_up is not none)
-      == any added: List<Piece> { tops_up(added, miss.group, mailing) }
+    (miss.change_if_topped_up is not none) == has_top_up(miss.group, mailing)
   }
 
   // Whichever such pieces the clerk adds, the postage changes by exactly that figure.
   claim every miss in result {
-    every added: List<Piece> {
-      if tops_up(added, miss.group, mailing) {
-        miss.change_if_topped_up is some(change)
-          and mailing.plan.postage.units + change.units
-            == postage_for(mailing.list.pieces + added, mailing.card)
-      }
-    }
+    if miss.change_if_topped_up is some(change) { prices_every_top_up(change, miss.group, mailing) }
   }
 
   var misses = List<NearMiss>()
@@ -108,8 +115,12 @@ pub fn near_misses(mailing: Mailing, margin: Percent) -> List<NearMiss> {
 }
 
 fn weigh(group: Group, mailing: Mailing) -> NearMiss {
-  proved require mailing.bears_out(group)
+  proved require is_short(group, mailing)
   claim result.group == group and says_what_was_paid(result, mailing)
+  claim (result.change_if_topped_up is not none) == has_top_up(group, mailing)
+  claim if result.change_if_topped_up is some(change) {
+    prices_every_top_up(change, group, mailing)
+  }
 
   chain = chain_from(group, mailing)
   paid_at =
@@ -136,7 +147,7 @@ fn weigh(group: Group, mailing: Mailing) -> NearMiss {
     paid_at,
     extra_paid: (mailing.card.rate(paid_at) - mailing.card.rate(group.level())) * group.size,
     change_if_topped_up: if can_top_up(group, mailing) {
-      postage_along(chain, group.shortfall(), mailing) - postage_along(chain, 0, mailing)
+      change_along(chain, mailing)
     } else {
       none
     },
@@ -145,6 +156,10 @@ fn weigh(group: Group, mailing: Mailing) -> NearMiss {
 
 // A new piece falls as far as a group only if each more local one on its way stays short.
 fn can_top_up(group: Group, mailing: Mailing) -> Bool {
+  proved require is_short(group, mailing)
+  claim result == has_top_up(group, mailing)
+
+  proof room_decides(group, mailing)
   match group.destination {
     :zip(_) => true
     :prefix(prefix) => group.shortfall() <= room_in_codes(prefix, mailing)
@@ -155,27 +170,40 @@ fn can_top_up(group: Group, mailing: Mailing) -> Bool {
 
 // How many more pieces a group could take, and still miss its minimum.
 fn room_in(destination: Destination, mailing: Mailing) -> Int {
+  claim result == room(destination, mailing)
+
   max(mailing.group(destination).shortfall() - 1, 0)
 }
 
 // How many new pieces could fall as far as this prefix. Each of its hundred codes counts, whether
 // the list has it or not.
 fn room_in_codes(prefix: Prefix, mailing: Mailing) -> Int {
-  var room = 0
-  for zip in prefix * 100..(prefix + 1) * 100 { room += room_in(:zip(zip), mailing) }
-  room
+  claim result == most_for_codes(prefix, 100, mailing).size
+
+  var total = 0
+  for at in 0..100 {
+    invariant total == most_for_codes(prefix, at, mailing).size
+
+    total += room_in(:zip(prefix * 100 + at), mailing)
+  }
+
+  total
 }
 
 // How many new pieces could fall as far as this region.
 fn room_in_prefixes(name: Str, mailing: Mailing) -> Int {
-  var room = 0
-  for prefix, region in mailing.card.regions {
-    if region == name {
-      room += min(room_in_codes(prefix, mailing), room_in(:prefix(prefix), mailing))
+  claim result == most_for_region(name, 1000, mailing).size
+
+  var total = 0
+  for prefix in 0..1000 {
+    invariant total == most_for_region(name, prefix, mailing).size
+
+    if mailing.card.regions.get(prefix) == name {
+      total += min(room_in_codes(prefix, mailing), room_in(:prefix(prefix), mailing))
     }
   }
 
-  room
+  total
 }
 
 spec fn leads_on_from(group: Group, chain: [Group], mailing: Mailing) -> Bool {
@@ -194,10 +222,14 @@ spec fn leads_on_from(group: Group, chain: [Group], mailing: Mailing) -> Bool {
 fn chain_from(group: Group, mailing: Mailing) -> List<Group> {
   proved require mailing.bears_out(group)
   claim leads_on_from(group, result, mailing)
+  claim result.first() == group and is_chain(result, mailing)
 
   var chain: List<Group> = [group], destination = group.destination
   while destination != :anywhere {
     invariant leads_on_from(group, chain, mailing) and chain.last()?.destination == destination
+    invariant chain.first() == group and every link in chain {
+      link.destination == enclosing(group.destination, link.level(), mailing.card)
+    }
 
     destination = mailing.card.broader(destination)
     chain.push(mailing.group(destination))
@@ -206,12 +238,30 @@ fn chain_from(group: Group, mailing: Mailing) -> List<Group> {
   chain
 }
 
+// What topping up a chain's first group would do to the postage.
+fn change_along(chain: [Group], mailing: Mailing) -> Usd {
+  proved require is_chain(chain, mailing) and is_short(chain[0], mailing)
+  claim prices_every_top_up(result, chain[0], mailing)
+
+  now = postage_along(chain, 0, mailing)
+  topped_up = postage_along(chain, chain[0].shortfall(), mailing)
+  proof difference_is_exact(now, topped_up, chain, mailing)
+  topped_up - now
+}
+
 // What a chain's groups would pay with more pieces in the first. Once a group stops falling, a
 // broader one that relied on its pieces may miss its own minimum, and that's counted too.
 fn postage_along(chain: [Group], added: Int, mailing: Mailing) -> Usd {
+  proved require is_chain(chain, mailing)
+  claim is_chain_postage(result, added, chain, mailing)
+
+  proof chain_begins(added, chain, mailing)
   var postage: Usd = 0
   var falling = added, fell_before = 0
-  for group in chain {
+  for at, group in chain {
+    invariant stands_at(at, falling - fell_before, postage.units, added, chain, mailing)
+
+    proof chain_goes_on(at, falling - fell_before, postage.units, added, chain, mailing)
     size = group.size - fell_before + falling
     is_accepted = mailing.card.accepts(group.destination, size)
     if is_accepted { postage += mailing.card.rate(group.level()) * size }
