@@ -1,6 +1,7 @@
 import json
-import test_tabs { css, open_tab }
-import ./pages { open_job, totals }
+import test_tabs { BrowserTab, css, open_tab }
+import ./pages { open_job, toledo_list, totals }
+import ./rules/card_form { Field }
 import ./rules/helpers { small_form }
 
 with test_tabs
@@ -45,6 +46,35 @@ test "every screen says so just when the rates are the sample's, however that ca
     tab.click(css("[role=tab]", text: screen.title))
     expect tab.is_visible(made_up) == is_made_up
   }
+}
+
+fn labels_that_warn(tab: BrowserTab) -> Int {
+  tab.texts(css(".tray-label")).count(label => label.contains("Made-up prices"))
+}
+
+fn download_heading(tab: BrowserTab) -> Text {
+  tab.click("Postage")
+  tab.click("Download in tray order")
+  file = tab.downloads().last() else panic("nothing was downloaded")
+  file.body.utf8_lossy().lines()[0].replace("\u{feff}", "").replace("\"", "")
+}
+
+test "printed labels and the download say that prices are made up, until a rate is changed" {
+  var form = sample.form
+  (field, text, warnings, rate): (Field, Text, Int, Text) = each(
+    (:rate(:mixed), "0.468", 4, "Rate (made up)"),
+    (:minimum(:region), "149", 4, "Rate (made up)"),
+    (:rate(:mixed), "0.469", 0, "Rate"),
+  )
+
+  form.enter(field, text)
+  tab = open_job(list: toledo_list, form: form)
+  tab.click("Tray labels")
+  expect tab.count(css(".tray-label")) == 4 and labels_that_warn(tab) == warnings
+  tab.set_printing(true)
+  expect labels_that_warn(tab) == warnings and tab.is_visible("Made-up prices") == (warnings > 0)
+  tab.set_printing(false)
+  expect download_heading(tab) == "Tray,Piece,ZIP code,Address,Level,{rate},Why"
 }
 
 test "every screen fits a phone" {
