@@ -1,8 +1,9 @@
 import json
 import test_tabs { BrowserTab, css, open_tab }
 import ./pages { open_job, toledo_list, totals }
-import ./rules/card_form { Field }
+import ./rules/card_form { CardForm, Field }
 import ./rules/helpers { small_form }
+import ./rules/rate_card { Level }
 
 with test_tabs
 
@@ -75,6 +76,50 @@ test "printed labels and the download say that prices are made up, until a rate 
   expect labels_that_warn(tab) == warnings and tab.is_visible("Made-up prices") == (warnings > 0)
   tab.set_printing(false)
   expect download_heading(tab) == "Tray,Piece,ZIP code,Address,Level,{rate},Why"
+}
+
+type Spelling = plain | dollar_sign | extra_zero | no_zero | spaced
+
+fn spell(mills: Int, spelling: Spelling) -> Text {
+  match spelling {
+    :plain => "0.{mills}"
+    :dollar_sign => "$0.{mills}"
+    :extra_zero => "0.{mills}0"
+    :no_zero => ".{mills}"
+    :spaced => " 0.{mills} "
+  }
+}
+
+// A card whose rates are the sample's, however they're typed, but for at most one. Its minimums,
+// capacities and regions may be anyone's.
+data TypedCard { spellings: [Spelling; 4], changed: Level?, has_sample_terms: Bool }
+
+fn TypedCard.form(self) -> CardForm {
+  var form = if @has_sample_terms { sample.form } else { small_form() }
+  for at, mills in [372, 407, 433, 468] {
+    form.terms[at].rate = spell(mills + Int(@changed == Level.all[at]), @spellings[at])
+  }
+
+  form
+}
+
+test "whatever shows prices says that they're made up just when they are" (card: TypedCard) {
+  is_made_up = card.changed is none
+  tab = open_job(list: "43215 x 4, 44101 x 3, 44107 x 2, 45202", form: card.form())
+  expect tab.is_visible(made_up) == is_made_up
+  tab.click("Tray labels")
+  expect labels_that_warn(tab) == if is_made_up { tab.count(css(".tray-label")) } else { 0 }
+  expect download_heading(tab).contains(",Rate (made up),") == is_made_up
+}
+
+test "the sample's own list says so too, until the clerk types a rate" {
+  tab = open_tab("/")
+  tab.click("Tray labels")
+  expect labels_that_warn(tab) == 15 and download_heading(tab).contains(",Rate (made up),")
+  tab.click("Rate card")
+  tab.type(css(".level-mixed input[inputmode=decimal]"), "0.469")
+  tab.click("Tray labels")
+  expect labels_that_warn(tab) == 0 and download_heading(tab).contains(",Rate,")
 }
 
 test "every screen fits a phone" {
