@@ -24,7 +24,7 @@ Each of these can give a figure that the clerk didn't expect, with no warning.
 It opens with a made-up Ohio mailing. Its prices aren't the Postal Service's, and its labels aren't in the Postal Service's format.
 
 1. **Mailing list.** Paste ZIP codes, counts such as `43215 x 40`, or one-line addresses that end in a ZIP code. What can't be read is listed and left out, and every screen says so.
-2. **Rate card.** Enter each level's rate, tray capacity and minimum, and each region's prefixes. Until you change a rate, every screen warns that your list's prices are made up.
+2. **Rate card.** Enter each level's rate, tray capacity and minimum, and each region's prefixes. Until you change a rate, every screen warns that your list's prices are made up, and so do the labels and the download.
 3. **Sorting floor.** Step by tray (T) or by level (L), go back (with Shift), or play (P). Click a pile or a tray, or search, to follow one piece.
 4. **Tray labels, Postage and Near misses** have the results. You can print the labels, download the pieces in tray order, and see what topping up a near miss would save or cost.
 
@@ -60,6 +60,7 @@ These hold for any list and any rate card, of each call that returns. No claim s
 
 - The last column above.
 - That the page passes these functions the current list, card and step, and keeps the list and the card through a reload.
+- That the screens, the labels and the download say when prices are made up.
 - What the page shows. Page tests read it back and compare it with answers worked out by hand, and [a script](test/largest_list.py) checks the built page's totals for 50,000 pieces.
 
 ### Checked as it runs
@@ -69,6 +70,7 @@ Any index, sum or limit on a type that the compiler can't prove safe is checked,
 ## Where the brief was silent
 
 - The most local level always wins. No piece is held back to help a broader group qualify, even where that would be cheaper.
+- Prices are made up just when all four rates are the sample's amounts, however they're typed and whatever the list. Each label then says "Made-up prices", on screen and on paper, and the download's Rate column is headed "Rate (made up)". The other screens aren't meant for printing, and the browser prints them without their warning.
 - Rates are in tenths of a cent, and no total is rounded.
 - A broader level can't be cheaper than a more local one, and a prefix can be in only one region. While the rate card has a mistake, the page shows no results.
 - A near miss is within 10% of its minimum, rounded up to a whole piece. A slider changes that.

@@ -47,8 +47,8 @@ view CurrentScreen() {
     (:card, _) => <CardEditor/>
     (_, none) => <NothingToSort/>
     (:floor, some(mailing)) => <Floor mailing={mailing}/>
-    (:labels, some(mailing)) => <TrayLabels mailing={mailing}/>
-    (:postage, some(mailing)) => <Postage mailing={mailing}/>
+    (:labels, some(mailing)) => <TrayLabels mailing={mailing} is_made_up={job.has_sample_rates}/>
+    (:postage, some(mailing)) => <Postage mailing={mailing} is_made_up={job.has_sample_rates}/>
     (:misses, some(mailing)) => <Misses mailing={mailing}/>
   }
 }

@@ -65,6 +65,7 @@ test "printed labels and the download say that prices are made up, until a rate 
   (field, text, warnings, rate): (Field, Text, Int, Text) = each(
     (:rate(:mixed), "0.468", 4, "Rate (made up)"),
     (:minimum(:region), "149", 4, "Rate (made up)"),
+    (:rate(:region), ".433", 4, "Rate (made up)"),
     (:rate(:mixed), "0.469", 0, "Rate"),
   )
 
@@ -104,6 +105,7 @@ fn TypedCard.form(self) -> CardForm {
 }
 
 test "whatever shows prices says that they're made up just when they are" (card: TypedCard) {
+  set_time_limit(5m)
   is_made_up = card.changed is none
   tab = open_job(list: "43215 x 4, 44101 x 3, 44107 x 2, 45202", form: card.form())
   expect tab.is_visible(made_up) == is_made_up

@@ -1,6 +1,6 @@
 // The job in hand. Only what the clerk typed is kept, and all the rest is worked out from that.
 import storage
-import ./rules/card_form { Field, read_card }
+import ./rules/card_form { Field, read_card, read_rate }
 import ./rules/mailing { Mailing }
 import ./rules/mailing_list { read_list }
 import ./sample
@@ -14,8 +14,10 @@ pub live form = @saved_form.value
 pub live list = read_list(@list_text)
 pub live reading = read_card(@form)
 
-// The sample's rates stand in until the clerk enters one, and if the saved card can't be read.
-pub live has_sample_rates = @form.terms.map(it => it.rate) == sample.form.terms.map(it => it.rate)
+// The sample's rates stand in until the clerk enters one, and if the saved card can't be read. They're
+// compared as amounts, so typing one in another way doesn't make it real.
+pub live has_sample_rates =
+  @form.terms.map(it => read_rate(it.rate)) == sample.form.terms.map(it => read_rate(it.rate))
 
 // There's nothing to show while the list is empty or the rate card has a mistake.
 pub live sorted: Mailing? = if @list.pieces.is_empty() {

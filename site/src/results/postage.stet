@@ -33,11 +33,11 @@ const piece_columns: List<Column> = [
 ]
 
 // Excel needs the byte order mark to read the file as UTF-8.
-fn download(mailing: Mailing) {
-  Files.download(File(["\u{feff}{manifest(mailing)}"], "presort.csv"))
+fn download(mailing: Mailing, is_made_up: Bool) {
+  Files.download(File(["\u{feff}{manifest(mailing, is_made_up)}"], "presort.csv"))
 }
 
-pub view Postage(mailing: Mailing) {
+pub view Postage(mailing: Mailing, is_made_up: Bool) {
   <div class="screen">
     <header><h2>"What the mailing costs"</h2></header>
     <Statement mailing={mailing}/>
@@ -46,7 +46,7 @@ pub view Postage(mailing: Mailing) {
         <h2>"Every piece"</h2>
         <p>"These rates add up to the total exactly. Nothing is rounded."</p>
       </hgroup>
-      <button on.click={download(mailing)}>
+      <button on.click={download(mailing, is_made_up)}>
         <Icon name={icons.download}/>"Download in tray order"
       </button>
     </header>

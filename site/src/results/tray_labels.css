@@ -14,10 +14,12 @@
 .serial, .right { text-align: end; }
 .tray-label h3 { grid-column: 1 / -1; padding-block: 0.6rem 0; font: 700 2.3rem / 1 var(--typewriter); overflow-wrap: anywhere; }
 .foot { border-top: 1px dashed var(--faint); font-weight: 700; }
+.tray-label .made-up { grid-column: 1 / -1; padding-top: 0; color: var(--stamp); font-weight: 700; }
 
 @media print {
   .screen > header { display: none; }
   .sheet { grid-template-columns: 1fr 1fr; }
   .tray-label { border-color: black; background: white; color: black; }
   .level, .serial { border-bottom: 2px solid black; background: none; color: black; }
+  .tray-label .made-up { color: black; }
 }

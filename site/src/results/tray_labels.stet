@@ -8,7 +8,7 @@ import ../rules/wording { dollars, name_of, piece_count }
 // Tiny trays can need tens of thousands of labels, which are too many to draw at once.
 const batch_size = 300
 
-pub view TrayLabels(mailing: Mailing) {
+pub view TrayLabels(mailing: Mailing, is_made_up: Bool) {
   var wanted_batch = 1
   live all_labels = labels_for(mailing)
   live batches = @all_labels.size.ceil_div(batch_size)
@@ -35,12 +35,14 @@ pub view TrayLabels(mailing: Mailing) {
       </button>
     </header>
     <div class="sheet">
-      for label in @all_labels[@start..@end] { <TrayLabel label={label} total={@all_labels.size}/> }
+      for label in @all_labels[@start..@end] {
+        <TrayLabel label={label} total={@all_labels.size} is_made_up={is_made_up}/>
+      }
     </div>
   </div>
 }
 
-view TrayLabel(label: Label, total: Int) {
+view TrayLabel(label: Label, total: Int, is_made_up: Bool) {
   level = label.destination.level()
 
   <article class="tray-label level-{level.name}">
@@ -51,5 +53,6 @@ view TrayLabel(label: Label, total: Int) {
     <p class="right">"Part {label.part} of {label.parts}"</p>
     <p class="foot">"{piece_count(label.pieces)} at {dollars(label.rate)}"</p>
     <p class="foot right">{dollars(label.postage)}</p>
+    if is_made_up { <p class="made-up">"Made-up prices"</p> }
   </article>
 }

@@ -98,7 +98,8 @@ spec fn spells(cells: [Text], line: PieceLine) -> Bool {
     and Usd.read(rate) == line.rate
 }
 
-pub fn manifest(mailing: Mailing) -> Text {
+// `is_made_up` says that the rates are the sample's.
+pub fn manifest(mailing: Mailing, is_made_up: Bool) -> Text {
   // After the heading, each piece's line is written once, in tray order, and no other row is.
   claim csv.Writer.write_row.calls.size == 1 + mailing.list.pieces.size
   claim before csv.Writer.write_row(_, cells) {
@@ -112,7 +113,8 @@ pub fn manifest(mailing: Mailing) -> Text {
 
   // With `:words`, a spreadsheet won't drop a ZIP code's leading zero.
   var writer = csv.Writer.for_people(',', [:general, :general, :words, :words])
-  writer.write_row(["Tray", "Piece", "ZIP code", "Address", "Level", "Rate", "Why"])
+  rate_heading = if is_made_up { "Rate (made up)" } else { "Rate" }
+  writer.write_row(["Tray", "Piece", "ZIP code", "Address", "Level", rate_heading, "Why"])
   for line in in_tray_order(mailing) { writer.write_row(cells_for(line, mailing)) }
   writer.take_text()
 }

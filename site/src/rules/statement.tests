@@ -8,8 +8,10 @@ test "the levels and the pieces both add up to the total" (job: SmallJob) {
 }
 
 test "the manifest has every piece, in tray order" {
-  lines =
-    manifest(mailing_of("Ann Lee 02134\n43215 x 4")).replace("\"", "").lines().map(it => Text(it))
+  lines = manifest(mailing_of("Ann Lee 02134\n43215 x 4"), false)
+    .replace("\"", "")
+    .lines()
+    .map(it => Text(it))
   expect lines.size == 6
   expect lines[1] == "1,2,43215,,5-digit,0.301,43215 met its minimum."
   expect lines[5]
@@ -17,7 +19,7 @@ test "the manifest has every piece, in tray order" {
 }
 
 fn rows_read_back(mailing: Mailing) -> List<List<Text>> {
-  rows = csv.rows(manifest(mailing), ',')
+  rows = csv.rows(manifest(mailing, false), ',')
   expect rows[0] == ["Tray", "Piece", "ZIP code", "Address", "Level", "Rate", "Why"]
   rows[1..].map(row => row.map(cell => csv.unescape_formula(cell)))
 }
@@ -39,5 +41,5 @@ test "no address can shift the manifest's cells, or run as a formula" {
   mailing = mailing_of(address)
   expect rows_read_back(mailing).map(row => row[..6].join("|"))
     == ["1|1|44240|{address}|Mixed|0.504"]
-  expect not csv.rows(manifest(mailing), ',')[1][3].starts_with("=")
+  expect not csv.rows(manifest(mailing, false), ',')[1][3].starts_with("=")
 }
