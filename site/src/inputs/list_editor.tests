@@ -101,3 +101,20 @@ test "a line's number takes the caret to its end" {
   tab.press("7")
   expect tab.value(field) == "43215\n44107\n45202"
 }
+
+test "an address that may have several ZIP codes is left out with advice that works" {
+  (address, zip) = each(
+    ("Ann Lee MD, 12345 US 23, Piketon OH 45661", "45661"),
+    ("Buckeye Paper Co 12345 Elm St Kent OH 44240", "44240"),
+  )
+
+  tab = open_job(list: address)
+  tab.click("See why")
+  expect tab.texts(css(".skipped p")) == [
+    "It may have several ZIP codes. Give each address its own line, or put # before a number that isn't a ZIP code.",
+  ]
+  tab.type(field, address.replace("12345", "#12345"))
+  expect tab.is_visible("1 piece for 1 ZIP code") and tab.count(css(".skipped")) == 0
+  tab.click("Tray labels")
+  expect tab.is_visible("ZIP {zip}")
+}
