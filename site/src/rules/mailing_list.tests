@@ -253,3 +253,35 @@ test "a spreadsheet's row means the same whether it's pasted or opened" (row: [C
   meanings = entries_of(cells.join(each("\t", ";"))).map(entry => entry.meaning)
   expect meanings == entries_of(cells.join(",")).map(entry => entry.meaning)
 }
+
+// Does to some addresses on one line what the clerk is told to, and no more. In them, NUM stands
+// for a number that isn't a ZIP code.
+fn as_advised(addresses: [Text], joint: Str, number: Zip) -> Text {
+  line = addresses.join(joint).replace("NUM", number.zero_pad(5))
+  advice = (problems(line).first() else return line).advice
+  gap = if advice.contains("each address its own line") { "\n" } else { joint }
+  mark = if advice.contains("put # before a number") { "#" } else { "" }
+  addresses.join(gap).replace("NUM", "{mark}{number.zero_pad(5)}")
+}
+
+const names: List<Text> = ["Ann Lee", "Ann Lee MD", "Buckeye Paper Co", "Sandra Oh", "NUM, Bo"]
+const streets: List<Text> = ["NUM US 23", "NUM Elm St", "NUM", "(NUM) Elm", "NUM-0042 NUM Oak"]
+const towns: List<Text> = ["Kent OH", "Piketon, Ohio", "Kent", "OH"]
+
+test "a good address is kept, or is once its advice is followed" (number: Zip, zip: Zip) {
+  gap = each(" ", ", ", "\t")
+  for name in names {
+    for street in streets {
+      addresses = towns.map(town => [name, street, town, zip.zero_pad(5)].join(gap))
+      lines = addresses.map(address => as_advised([address], "", number))
+      expect lines.filter(line => zips(line) != [zip] or not problems(line).is_empty()) == []
+    }
+  }
+}
+
+test "addresses that share a line are all kept once its advice is followed" (codes: [Zip; 2]) {
+  addresses = codes.map(code => "Ann Lee MD, NUM US 23, Piketon OH {code.zero_pad(5)}")
+  for joint in ways_to_join {
+    expect zips(as_advised(addresses, joint, 12345)) == [codes[0], codes[1]]
+  }
+}
