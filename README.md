@@ -75,7 +75,8 @@ Any index, sum or limit on a type that the compiler can't prove safe is checked,
 - A broader level can't be cheaper than a more local one, and a prefix can be in only one region. While the rate card has a mistake, the page shows no results.
 - A near miss is within 10% of its minimum, rounded up to a whole piece. A slider changes that.
 - A repeated code or address is another piece. A code is checked for its shape, and not for whether it exists.
-- A line with words on it is one address. If an earlier number could be a ZIP code too, as in `Ann 43215, Bo 44101`, the line is left out. It's kept if that number is a box's or a unit's, begins a street such as `12345 Elm St`, or stands as a house's or a record's number in an address that ends with its state and ZIP code.
+- A line with words on it is one address. If an earlier number could be a ZIP code too, as in `Ann 43215, Bo 44101`, the line is left out. It's usually kept if that number is a box's or a unit's, begins a street such as `12345 Elm St`, or stands as a house's or a record's number in an address that ends with its state and ZIP code.
+- That's a guess, and it leaves out some good addresses. In `Ann Lee MD, 12345 US 23, Piketon OH 45661` and `Buckeye Paper Co 12345 Elm St Kent OH 44240`, MD and Co look like states, so 12345 could be a ZIP code. Put # before a number that isn't one, as in `#12345`, and the address is kept.
 - Five digits that end an address are its ZIP code, unless they follow a word such as Box, Room, No. or Total. [address.stet](site/src/rules/address.stet) lists those words.
 - The browser keeps about 5 MB. A larger list is sorted, with a notice that it wasn't saved, and a reload brings back the list before it.
 - In the download, a ZIP code with a leading zero has a `'` before it, so that a spreadsheet keeps the zero.

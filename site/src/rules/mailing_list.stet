@@ -11,7 +11,7 @@ pub table Problem | advice: Str {
   not_a_zip       | "A ZIP code has five digits, or nine with its +4."
   four_digits     | "It has only four digits. A spreadsheet may have dropped a leading zero."
   no_final_zip    | "End an address with its ZIP code. A number after Box, Room or Total isn't one."
-  several_zips    | "It may have several ZIP codes. Write only codes, or one address with its state."
+  several_zips    | "It may have several ZIP codes. Give each address its own line, or put # before a number that isn't a ZIP code."
   bad_count       | "Straight after the x, write a whole number from 1 up, with no comma or tab."
   too_many        | "It would take the list past 50,000 pieces."
 }
