@@ -9,16 +9,6 @@ It's written in Stet, whose pages are experimental. It has been tried only in Ch
     stet test --thorough --scripts     # runs its tests, which need Chromium and Python
     stet release                       # writes the site to site/dist
 
-## Questions for the owner
-
-Each of these can give a figure that the clerk didn't expect, with no warning.
-
-1. **Does a minimum apply to a group, or to each tray?** Here it's the group. So 201 pieces with trays of 200 fill two trays, and the odd piece keeps the discount. The other rule would drop it a level.
-2. **Should a five-digit count need confirming?** `43215 x 44101` is 44,101 pieces, though the clerk may have left out a count. Refusing it would also refuse `43215 x 12000`. With a comma or a tab after the x, it's left out.
-3. **Should an address have to give its state?** `Ann Lee 02134` is a piece, and so `Invoice 12345` is too. `Ann 43215 Bo Kent OH 44240` is one piece, since 43215 could be a house's number.
-4. **Should the clerk pick a spreadsheet's ZIP column?** A row of just a record number and a code, `10001,43215`, is two pieces. `43215, Ann Lee, Kent OH 44240` is one, since 43215 could be a record's number.
-5. **Should a top-up that can't happen be hidden?** Its figure assumes that the new pieces complete no more local group, as the screen says. In a region with one prefix, and the same minimum at both levels, they always would. Its row can then show a cost where adding them would save money.
-
 ## Using it
 
 It opens with a made-up Ohio mailing. Its prices aren't the Postal Service's, and its labels aren't in the Postal Service's format.
@@ -26,7 +16,7 @@ It opens with a made-up Ohio mailing. Its prices aren't the Postal Service's, an
 1. **Mailing list.** Paste ZIP codes, counts such as `43215 x 40`, or one-line addresses that end in a ZIP code. What can't be read is listed and left out, and every screen says so.
 2. **Rate card.** Enter each level's rate, tray capacity and minimum, and each region's prefixes. Until you change a rate, every screen warns that your list's prices are made up, and so do the labels and the download.
 3. **Sorting floor.** Step by tray (T) or by level (L), go back (with Shift), or play (P). Click a pile or a tray, or search, to follow one piece.
-4. **Tray labels, Postage and Near misses** have the results. You can print the labels, download the pieces in tray order, and see what topping up a near miss would save or cost.
+4. **Tray labels, Postage and Near misses** have the results. You can print the labels, download the pieces in tray order, and see what topping up a near miss would save or cost, if it can be done.
 
 ## The rules that it keeps
 
@@ -67,13 +57,18 @@ These hold for any list and any rate card, of each call that returns. No claim s
 
 Any index, sum or limit on a type that the compiler can't prove safe is checked, so a slip there panics and doesn't give a wrong figure. A test uses the page at random to look for panics.
 
-## Where the brief was silent
+## Its other rules and limits
 
+- A minimum applies to the group, and not to each tray. So 201 pieces with trays of 200 fill two trays, and the odd piece keeps the discount.
 - The most local level always wins. No piece is held back to help a broader group qualify, even where that would be cheaper.
 - Prices are made up just when all four rates are the sample's amounts, however they're typed and whatever the list. Each label then says "Made-up prices", on screen and on paper, and the download's Rate column is headed "Rate (made up)". The other screens aren't meant for printing, and the browser prints them without their warning.
 - Rates are in tenths of a cent, and no total is rounded.
 - A broader level can't be cheaper than a more local one, and a prefix can be in only one region. While the rate card has a mistake, the page shows no results.
 - A near miss is within 10% of its minimum, rounded up to a whole piece. A slider changes that.
+- A near miss can be topped up just when there are ZIP codes for its missing pieces such that, with all of them added and the rate card unchanged, every new piece falls as far as that group. Any five digits count as a code, whether the list has them or not. Otherwise its row says "Can't be topped up", and comes last when that column is sorted. A figure is given even if the new pieces would take the list past its 50,000.
+- A five-digit count needs no confirming, so `43215 x 44101` is 44,101 pieces. With a comma or a tab after the x, it's left out.
+- On a line with no words, every code is a piece, so `10001,43215` is two. There's no way to pick a spreadsheet's ZIP column. `43215, Ann Lee, Kent OH 44240` is one piece, since 43215 could be a record's number.
+- An address needn't give its state. `Ann Lee 02134` is a piece, and so `Invoice 12345` is too. `Ann 43215 Bo Kent OH 44240` is one piece, since 43215 could be a house's number.
 - A repeated code or address is another piece. A code is checked for its shape, and not for whether it exists.
 - A line with words on it is one address. If an earlier number could be a ZIP code too, as in `Ann 43215, Bo 44101`, the line is left out. It's usually kept if that number is a box's or a unit's, begins a street such as `12345 Elm St`, or stands as a house's or a record's number in an address that ends with its state and ZIP code.
 - That's a guess, and it leaves out some good addresses. In `Ann Lee MD, 12345 US 23, Piketon OH 45661` and `Buckeye Paper Co 12345 Elm St Kent OH 44240`, MD and Co look like states, so 12345 could be a ZIP code. Put # before a number that isn't one, as in `#12345`, and the address is kept.
