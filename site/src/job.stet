@@ -14,8 +14,8 @@ pub live form = @saved_form.value
 pub live list = read_list(@list_text)
 pub live reading = read_card(@form)
 
-// The sample's rates stand in until the clerk enters one, and if the saved card can't be read. They're
-// compared as amounts, so typing one in another way doesn't make it real.
+// The sample's rates stand in until the clerk enters one, and if the saved card can't be read.
+// They're compared as amounts, so typing one in another way doesn't make it real.
 pub live has_sample_rates =
   @form.terms.map(it => read_rate(it.rate)) == sample.form.terms.map(it => read_rate(it.rate))
 

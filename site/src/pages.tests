@@ -4,8 +4,8 @@ import test_tabs { BrowserTab, css, open_blank_tab }
 import ./rules/card_form { CardForm }
 import ./rules/helpers { small_form, small_list }
 
-// With the sample card, Toledo is 12 short. Three of its prefixes have filled trays, and the fourth,
-// 458, is 12 short too.
+// With the sample card, Toledo is 12 short. Three of its prefixes have filled trays, and the
+// fourth, 458, is 12 short too.
 pub const toledo_list = """
   43402 x 75
   43403 x 75

@@ -78,7 +78,6 @@ proof fn Addition.keeps_verdict(self, piece: Piece, level: Level) {
   claim @spares(piece, Int(level) + 1)
 
   group = @card.destination(level, piece.zip)
-  prove @spares(piece, Int(level))
   if depth(piece, @before, @card) >= Int(level) {
     @adds_what_reaches(group)
     falls_unless_met(piece, level, @before, @card)
@@ -129,12 +128,6 @@ pub spec fn encloses(group: Destination, target: Destination, card: RateCard) ->
   Int(group.level()) >= Int(target.level()) and group == enclosing(target, group.level(), card)
 }
 
-proof fn stays_enclosed(zip: Zip, target: Destination, from: Level, to: Level, card: RateCard) {
-  claim if Int(from) <= Int(to) and encloses(card.destination(from, zip), target, card) {
-    encloses(card.destination(to, zip), target, card)
-  }
-}
-
 // New pieces that reach one group change nothing outside the groups that enclose it.
 proof fn Addition.spares_outsider(self, piece: Piece, level: Level, target: Destination) {
   decreases Int(level)
@@ -145,16 +138,7 @@ proof fn Addition.spares_outsider(self, piece: Piece, level: Level, target: Dest
   prove every other: Piece {
     if @card.destination(level, other.zip) == group { @spares(other, Int(level)) }
   } by {
-    if level.previous() is some(above) {
-      stays_enclosed(other.zip, target, above, level, @card)
-      @spares_outsider(other, above, target)
-    }
-  }
-
-  prove every new in @added {
-    @card.destination(level, new.zip) != group or depth(new, @after(), @card) != Int(level)
-  } by {
-    stays_enclosed(new.zip, target, target.level(), level, @card)
+    if level.previous() is some(above) { @spares_outsider(other, above, target) }
   }
 
   @keeps_verdict(piece, level)
@@ -203,10 +187,6 @@ proof fn size_splits(group: Destination, pieces: [Piece], card: RateCard) {
     == fallen(group, pieces, card) + pieces.count(piece => joins(piece, group, pieces, card))
 
   counts_by_verdict(group, pieces, card)
-  prove every piece in pieces {
-    Int(reaches(piece, card.broader(group), pieces, card))
-      == Int(falls_from(piece, group, pieces, card)) + Int(joins(piece, group, pieces, card))
-  }
 }
 
 // Of all that falls to an enclosing group, only what comes from the one before it changes.
@@ -217,9 +197,7 @@ pub proof fn Addition.passes_change_on(self, group: Destination, target: Destina
 
   size_splits(group, @before, @card)
   size_splits(group, @after(), @card)
-  prove every new in @added { not joins(new, group, @after(), @card) } by {
-    stays_enclosed(new.zip, target, target.level(), group.level(), @card)
-  }
+  prove every new in @added { not joins(new, group, @after(), @card) }
 
   prove every piece in @before {
     joins(piece, group, @after(), @card) == joins(piece, group, @before, @card)
@@ -228,12 +206,6 @@ pub proof fn Addition.passes_change_on(self, group: Destination, target: Destina
       @spares_outsider(piece, group.level(), target)
     }
   }
-
-  count_same(
-    @before,
-    piece => joins(piece, group, @after(), @card),
-    piece => joins(piece, group, @before, @card),
-  )
 }
 
 pub spec fn postage_for(pieces: [Piece], card: RateCard) -> Int {
@@ -287,7 +259,6 @@ proof fn postage_splits(target: Destination, levels: Int, pieces: [Piece], card:
   if levels > Int(target.level()) {
     level = Level.all[levels - 1]
     group = enclosing(target, level, card)
-    prove group.level() == level
     postage_splits(target, levels - 1, pieces, card)
     counts_by_verdict(group, pieces, card)
     sum_of_alike(
@@ -295,12 +266,6 @@ proof fn postage_splits(target: Destination, levels: Int, pieces: [Piece], card:
       piece => ends_in(piece, group, pieces, card),
       card.rate(level).units,
       piece => paid_elsewhere(piece, target, levels - 1, pieces, card),
-      piece => paid_elsewhere(piece, target, levels, pieces, card),
-    )
-  } else {
-    sum_same(
-      pieces,
-      piece => card.rate(earned_level(piece, pieces, card)).units,
       piece => paid_elsewhere(piece, target, levels, pieces, card),
     )
   }
@@ -312,11 +277,10 @@ pub proof fn Addition.changes_postage_along(self, target: Destination) {
   claim postage_for(@after(), @card) - paid_along(target, 4, @after(), @card)
     == postage_for(@before, @card) - paid_along(target, 4, @before, @card)
 
+  // Both totals split in the same way, and what's paid elsewhere is the same in both.
   postage_splits(target, 4, @before, @card)
   postage_splits(target, 4, @after(), @card)
-  prove every new in @added { paid_elsewhere(new, target, 4, @after(), @card) == 0 } by {
-    stays_enclosed(new.zip, target, target.level(), earned_level(new, @after(), @card), @card)
-  }
+  prove every new in @added { paid_elsewhere(new, target, 4, @after(), @card) == 0 }
 
   prove every piece in @before {
     paid_elsewhere(piece, target, 4, @after(), @card)

@@ -182,6 +182,7 @@ fn room_in_codes(prefix: Prefix, mailing: Mailing) -> Int {
 
   var total = 0
   for at in 0..100 {
+    // The lemmas build that many pieces, and show that no more could fit.
     invariant total == most_for_codes(prefix, at, mailing).size
 
     total += room_in(:zip(prefix * 100 + at), mailing)

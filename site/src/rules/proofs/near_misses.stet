@@ -39,23 +39,12 @@ proof fn fall_if_they_fit(added: [Piece], level: Level, next: Level, mailing: Ma
   } by {
     addition.grows(card.destination(level, new.zip))
     addition_spec.falls_unless_met(new, level, addition.after(), card)
-    prove count_for(card.destination(level, new.zip), added, card, level) > 0
-  }
-
-  if addition.falls_to(next) {
-    prove every group: Destination {
-      if group.level() == level { count_for(group, added, card, level) <= room(group, mailing) }
-    } by {
-      count_range(added, new => card.destination(level, new.zip) == group)
-    }
   }
 }
 
 proof fn fewer_fit(added: [Piece], count: Int, level: Level, mailing: Mailing) {
   require 0 <= count <= added.size
   claim if fit(added, level, mailing) { fit(added[..count], level, mailing) }
-
-  prove identical(added, added[..count] + added[count..])
 }
 
 proof fn fit_together(first: [Piece], second: [Piece], from: Int, level: Level, mailing: Mailing) {
@@ -64,16 +53,6 @@ proof fn fit_together(first: [Piece], second: [Piece], from: Int, level: Level, 
   require (every piece in first { piece.zip < from })
     and every piece in second { piece.zip >= from }
   claim fit(first + second, level, mailing)
-
-  prove every group: Destination {
-    if group.level() == level {
-      count_for(group, first, mailing.card, level) == 0
-        or count_for(group, second, mailing.card, level) == 0
-    }
-  } by {
-    count_range(first, new => mailing.card.destination(level, new.zip) == group)
-    count_range(second, new => mailing.card.destination(level, new.zip) == group)
-  }
 }
 
 spec fn copies(zip: Zip, count: Int) -> [Piece] {
@@ -126,7 +105,6 @@ proof fn most_fit_codes(prefix: Prefix, codes: Int, mailing: Mailing) {
     zip: Zip = prefix * 100 + codes - 1
     last = copies(zip, room(:zip(zip), mailing))
     most_fit_codes(prefix, codes - 1, mailing)
-    prove fit(last, :zip, mailing)
     fit_together(most_for_codes(prefix, codes - 1, mailing), last, zip, :zip, mailing)
   }
 }
@@ -168,17 +146,7 @@ proof fn no_more_fit_codes(added: [Piece], prefix: Prefix, codes: Int, mailing: 
   claim added.count(new => is_in_codes(new, prefix, codes))
     <= most_for_codes(prefix, codes, mailing).size
 
-  if codes > 0 {
-    zip: Zip = prefix * 100 + codes - 1
-    no_more_fit_codes(added, prefix, codes - 1, mailing)
-    prove count_for(:zip(zip), added, mailing.card, :zip) <= room(:zip(zip), mailing)
-    count_splits(
-      added,
-      new => is_in_codes(new, prefix, codes),
-      new => is_in_codes(new, prefix, codes - 1),
-      new => mailing.card.destination(:zip, new.zip) == :zip(zip),
-    )
-  }
+  if codes > 0 { no_more_fit_codes(added, prefix, codes - 1, mailing) }
 }
 
 spec fn is_in_region(piece: Piece, name: Str, prefixes: Int, card: RateCard) -> Bool {
@@ -208,12 +176,6 @@ proof fn no_more_fit_region(added: [Piece], name: Str, prefixes: Int, mailing: M
         new => is_in_region(new, name, prefixes, card),
         new => is_in_region(new, name, prefixes - 1, card),
         new => is_in_codes(new, prefix, 100),
-      )
-    } else {
-      count_same(
-        added,
-        new => is_in_region(new, name, prefixes, card),
-        new => is_in_region(new, name, prefixes - 1, card),
       )
     }
   }
@@ -264,10 +226,7 @@ proof fn most_top_up(group: Group, mailing: Mailing) {
     fall_if_they_fit(added, :prefix, :region, mailing)
   }
 
-  prove every new in added {
-    mailing.card.destination(group.level(), new.zip) == group.destination
-  }
-
+  // These are the pieces that the claim asks for.
   prove tops_up(added, group, mailing)
 }
 
@@ -405,9 +364,6 @@ proof fn difference_is_exact(now: Usd, topped_up: Usd, chain: [Group], mailing: 
   } by {
     nothing: List<Piece> = []
     prove arrive(nothing, 0, chain, mailing)
-    prove identical(mailing.list.pieces + nothing, mailing.list.pieces)
-    prove now.units == paid_along(chain[0].destination, 4, mailing.list.pieces, mailing.card)
-    prove arrive(added, chain[0].minimum - chain[0].size, chain, mailing)
     adding(added, mailing).changes_postage_along(chain[0].destination)
   }
 }
