@@ -127,6 +127,7 @@ def main():
     for name, address, codes, minimum, capacity in [
         ("addresses around Ohio", "Ann Lee, 9 Elm St, Kent OH ", around_ohio, 150, 200),
         ("a pile and a tray for each piece", "", all_different, 2, 1),
+        ("hundreds of prefixes to top up", "", all_different, 55, 200),
     ]:
         server.job = saved_job([address + code for code in codes], minimum, capacity)
         report, expected = run_in_browser(chromium, server), expected_totals(codes, minimum, capacity)
