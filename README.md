@@ -61,13 +61,13 @@ Any index, sum or limit on a type that the compiler can't prove safe is checked,
 
 - A minimum applies to the group, and not to each tray. So 201 pieces with trays of 200 fill two trays, and the odd piece keeps the discount.
 - The most local level always wins. No piece is held back to help a broader group qualify, even where that would be cheaper.
-- Prices are made up just when all four rates are the sample's amounts, however they're typed and whatever the list. Each label then says "Made-up prices", on screen and on paper, and the download's Rate column is headed "Rate (made up)". The other screens aren't meant for printing, and the browser prints them without their warning.
+- Prices are made up just when all four rates are the sample's amounts, however they're typed and whatever the list. Each label then says "Made-up prices", on screen and on paper, and the download's Rate column is headed "Rate (made up)". Any other screen says "Made-up prices" at its top when it's printed.
 - Rates are in tenths of a cent, and no total is rounded.
 - A broader level can't be cheaper than a more local one, and a prefix can be in only one region. While the rate card has a mistake, the page shows no results.
 - A near miss is within 10% of its minimum, rounded up to a whole piece. A slider changes that.
 - A near miss can be topped up just when there are ZIP codes for its missing pieces such that, with all of them added and the rate card unchanged, every new piece falls as far as that group. Any five digits count as a code, whether the list has them or not. Otherwise its row says "Can't be topped up", and comes last when that column is sorted. A figure is given even if the new pieces would take the list past its 50,000.
 - A five-digit count needs no confirming, so `43215 x 44101` is 44,101 pieces. With a comma or a tab after the x, it's left out.
-- On a line with no words, every code is a piece, so `10001,43215` is two. There's no way to pick a spreadsheet's ZIP column. `43215, Ann Lee, Kent OH 44240` is one piece, since 43215 could be a record's number.
+- On a line with no words, every code is a piece, so `10001,43215` is two. To pick a column, tick "First row has headings". `43215, Ann Lee, Kent OH 44240` is one piece, since 43215 could be a record's number.
 - An address needn't give its state. `Ann Lee 02134` is a piece, and so `Invoice 12345` is too. `Ann 43215 Bo Kent OH 44240` is one piece, since 43215 could be a house's number.
 - A repeated code or address is another piece. A code is checked for its shape, and not for whether it exists.
 - A line with words on it is one address. If an earlier number could be a ZIP code too, as in `Ann 43215, Bo 44101`, the line is left out. It's usually kept if that number is a box's or a unit's, begins a street such as `12345 Elm St`, or stands as a house's or a record's number in an address that ends with its state and ZIP code.
@@ -75,8 +75,37 @@ Any index, sum or limit on a type that the compiler can't prove safe is checked,
 - Five digits that end an address are its ZIP code, unless they follow a word such as Box, Room, No. or Total. [address.stet](site/src/rules/address.stet) lists those words.
 - The browser keeps about 5 MB. A larger list is sorted, with a notice that it wasn't saved, and a reload brings back the list before it.
 - In the download, a ZIP code with a leading zero has a `'` before it, so that a spreadsheet keeps the zero.
-- Changing the list or the card starts the steps over.
+- The screen lists 50 entries that are left out. "Download what's left out" has them all, with a `'` before anything that a spreadsheet would run or change.
+- Changing the list, a choice about its columns or the card starts the steps over.
 - A list can have 50,000 pieces. With that many separate lines, the list's text box takes about two seconds to open or change. A crowded level draws 60 piles and about a dozen trays, and counts the others.
+
+### Spreadsheets
+
+These must always hold:
+
+- Every filled row under the headings gives exactly its count of pieces, for the code in its ZIP cell, or is reported as left out, and never both.
+- The addressing file has every piece once, with its own row's cells and the tray that holds it.
+- A spreadsheet gets the same trays, labels, postage and near misses as its codes and counts typed as lines.
+
+**Choosing**
+
+- The heading row is the first filled row. "First row has headings" ticks itself if that has a cell ZIP, ZIP code, ZIP5 or Postal code, ignoring case, spaces and underscores. The leftmost is the ZIP code column, and the leftmost Count, Copies or Pieces is the count column.
+- With no ZIP code column there are no results. With no count column each row is one piece. Picking the count column for the ZIP code sets the count column to None.
+- The choices, including the tick, last until the heading row's text changes. Changing it back doesn't bring them back.
+- "Restore dropped zeros" pads a ZIP cell of three or four digits to five. It doesn't mend a ZIP+4.
+
+**Reading**
+
+- Cells are parted by tabs if the heading row has one, and otherwise by commas. A tab inside a quoted heading is part of that heading, and doesn't count.
+- A cell that begins with a quote must end with one, and may hold separators, line breaks and doubled quotes. If it doesn't end so, the row's first line is left out, and reading goes on from the next. Any other quote is ordinary text.
+- If the heading row has such a broken cell, there are no columns to pick, and the page says why. The next row isn't taken for the headings, since it may be a customer's.
+- Blank rows are passed over. Any other row is left out whole if it has more or fewer cells than the heading row, if its ZIP cell isn't one ZIP code or ZIP+4, if its count isn't a whole number from 1 up, or if it would take the list past 50,000 pieces. The first of those that applies is reported. A count may have commas only at its thousands, and no decimal point.
+- A piece's address is its row's other filled cells, untrimmed, joined by ", ". A search on the sorting floor offers just the first piece of each row.
+
+**Giving it back**
+
+- addressing.csv has the customer's columns, then Tray, Piece and Tray break, with a row for each piece in tray order. It's always parted by commas, and is UTF-8 with no byte order mark.
+- Its cells are as they came, but for restored zeros, so it's for a printer. A spreadsheet program that opens it may run a cell as a formula.
 
 ## The code
 
