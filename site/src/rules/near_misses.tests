@@ -18,6 +18,13 @@ test "topping up one group can cost another its discount" {
   expect miss.change_if_topped_up == 0.452
 }
 
+test "a top-up keeps its figure even past 50,000 pieces" {
+  miss = near_misses(mailing_of("43215 x 49997, 44101 x 3"), 10)[0]
+
+  // That's 4 × 0.301, in place of 3 × 0.504.
+  expect (miss.group.destination, miss.change_if_topped_up) == (:zip(44101), some(-0.308))
+}
+
 fn codes_in(destination: Destination, card: RateCard) -> List<Int> {
   prefixes: List<Int> = match destination {
     :zip(code) => return [code]
