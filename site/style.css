@@ -56,7 +56,10 @@ body::before { content: ""; display: block; height: 6px; background: var(--airma
   .app * { transition: none !important; }
 }
 
+.printed-warning { display: none; margin: 0; font-weight: 700; }
+
 @media print {
+  .printed-warning { display: block; }
   html, body { background: none; color-scheme: light; }
   body::before, .masthead, .app [role="tablist"] { display: none; }
 }

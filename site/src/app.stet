@@ -31,6 +31,7 @@ view Page() {
         view label(screen) { {screen.title} }
       </tabs.Tabs>
       <tabs.Panel id="screens">
+        if job.has_sample_rates { <PrintedWarning/> }
         if screens.current != :list { <SkippedWarning/> }
         <CurrentScreen/>
       </tabs.Panel>
@@ -80,6 +81,13 @@ view Totals(mailing: Mailing) {
   <div><dt>"Trays"</dt><dd>{mailing.plan.trays.size.with_commas()}</dd></div>
   <div><dt>"Postage"</dt><dd><Amount amount={mailing.plan.postage}/></dd></div>
   <div><dt>"Presort saves"</dt><dd><Amount amount={mailing.saving()}/></dd></div>
+}
+
+// The masthead's warning isn't printed. Labels are cut apart, so each has a warning of its own.
+view PrintedWarning() {
+  has_labels = screens.current == :labels and job.sorted is not none
+
+  if not has_labels { <p class="printed-warning">"Made-up prices"</p> }
 }
 
 view SkippedWarning() {

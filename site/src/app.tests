@@ -79,6 +79,21 @@ test "printed labels and the download say that prices are made up, until a rate 
   expect download_heading(tab) == "Tray,Piece,ZIP code,Address,Level,{rate},Why"
 }
 
+test "any screen that's printed says that prices are made up, until a rate is changed" {
+  (list, (mixed_rate, is_made_up)) =
+    (each(Text(sample.list), ""), each(("0.468", true), ("0.469", false)))
+  var form = sample.form
+  form.enter(:rate(:mixed), mixed_rate)
+  tab = open_job(list: list, form: form)
+  for screen in Screen.all {
+    tab.click(css("[role=tab]", text: screen.title))
+    expect not tab.is_visible(css(".printed-warning"))
+    tab.set_printing(true)
+    expect tab.is_visible("Made-up prices") == is_made_up
+    tab.set_printing(false)
+  }
+}
+
 type Spelling = plain | dollar_sign | extra_zero | no_zero | spaced
 
 fn spell(mills: Int, spelling: Spelling) -> Text {
