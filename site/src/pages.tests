@@ -1,4 +1,5 @@
 // Helpers for the page tests.
+import csv
 import json
 import test_tabs { BrowserTab, css, open_blank_tab }
 import ./rules/card_form { CardForm }
@@ -35,4 +36,11 @@ pub fn step_title(tab: BrowserTab) -> Text { tab.texts(css(".caption h2")).join(
 pub fn rows(tab: BrowserTab, selector: Str, columns: Size) -> List<Text> {
   cells = tab.texts(css("{selector} tbody tr > *"))
   cells.chunks(columns).list().map(row => row.join(" | "))
+}
+
+// Clicks a button, and gives the rows of the file that it downloads.
+pub fn downloaded(tab: BrowserTab, button: Str) -> List<List<Text>> {
+  tab.click(button)
+  file = tab.downloads().last() else panic("nothing was downloaded")
+  csv.rows(file.body.utf8_lossy(), ',')
 }

@@ -3,6 +3,7 @@ textarea { field-sizing: fixed; height: max(16rem, 62vh); max-height: none; back
 .summary { margin: 0; font-size: 1.25rem; font-weight: 700; }
 
 .skipped { border-color: var(--stamp); }
+.skipped > button { margin-top: 0.7rem; }
 .skipped h3 { color: var(--stamp); }
 ul { display: grid; grid-template-columns: minmax(0, 1fr); gap: 0.5rem; max-height: 16rem; margin: 0; padding: 0; overflow-y: auto; list-style: none; }
 strong { display: block; overflow: hidden; text-overflow: ellipsis; white-space: nowrap; }

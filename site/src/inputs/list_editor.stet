@@ -3,7 +3,9 @@ import icons { Icon }
 import uploads
 import widgets/dialog
 import widgets/toasts
+import ../downloads { download_for_people }
 import ../job
+import ../rules/left_out { left_out_file }
 import ../rules/mailing_list { Skipped, lines_of, max_pieces }
 import ../rules/wording { piece_count }
 import ../sample
@@ -131,6 +133,9 @@ view SkippedEntries(entries: [Skipped]) {
     if entries.size > max_skipped_shown {
       <p>"And {(entries.size - max_skipped_shown).with_commas()} more."</p>
     }
+    <button on.click={download_for_people("left-out.csv", left_out_file(entries))}>
+      <Icon name={icons.download}/>"Download what's left out"
+    </button>
   </section>
 }
 

@@ -1,5 +1,5 @@
 import test_tabs { css, open_tab, wait }
-import ../pages { open_job, step_title, totals }
+import ../pages { downloaded, open_job, step_title, totals }
 
 with test_tabs
 
@@ -34,6 +34,19 @@ test "entries that are too many to list are still counted" {
   tab = open_job(list: "43215" + " 2134".repeat(53))
   tab.click("See why")
   expect tab.count(css(".skipped li")) == 50 and tab.is_visible("And 3 more.")
+}
+
+test "everything that's left out can be downloaded, in order" {
+  tab = open_job(list: "43215" + " 2134".repeat(52) + "\n\nPO Box 44101")
+  tab.click("See why")
+  rows = downloaded(tab, "Download what's left out")
+  expect rows.size == 54 and rows[0] == ["Line", "Entry", "Problem"]
+  expect rows[52]
+    == ["1", "2134", "It has only four digits. A spreadsheet may have dropped a leading zero."]
+  expect rows[53][..2] == ["3", "PO Box 44101"]
+  expect tab.downloads().map(file => file.name) == ["left-out.csv"]
+  tab.type(field, "43215")
+  expect not tab.is_visible("Download what's left out")
 }
 
 test "the clerk's own list is cleared only after a question" {

@@ -1,8 +1,8 @@
 // The screen that adds up the postage, and says why each piece pays what it does.
-import browser
 import icons { Icon }
 import extra/data_table { Column, FilterOption, column }
 import ../amount { Amount }
+import ../downloads { download_for_people }
 import ../rules/mailing { Mailing }
 import ../rules/rate_card { Level }
 import ../rules/statement { level_lines, manifest, piece_lines }
@@ -32,11 +32,6 @@ const piece_columns: List<Column> = [
   data_table.actions_column("Follow", width: 110),
 ]
 
-// Excel needs the byte order mark to read the file as UTF-8.
-fn download(mailing: Mailing, is_made_up: Bool) {
-  Files.download(File(["\u{feff}{manifest(mailing, is_made_up)}"], "presort.csv"))
-}
-
 pub view Postage(mailing: Mailing, is_made_up: Bool) {
   <div class="screen">
     <header><h2>"What the mailing costs"</h2></header>
@@ -46,7 +41,7 @@ pub view Postage(mailing: Mailing, is_made_up: Bool) {
         <h2>"Every piece"</h2>
         <p>"These rates add up to the total exactly. Nothing is rounded."</p>
       </hgroup>
-      <button on.click={download(mailing, is_made_up)}>
+      <button on.click={download_for_people("presort.csv", manifest(mailing, is_made_up))}>
         <Icon name={icons.download}/>"Download in tray order"
       </button>
     </header>
