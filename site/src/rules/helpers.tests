@@ -1,8 +1,10 @@
 import ./card_form { CardForm, RegionRow, Terms }
+import ./columns { choices_for }
 import ./mailing { Mailing }
-import ./mailing_list { read_list }
+import ./mailing_list { MailingList, read_list, read_sheet }
 import ./presort { Piece }
 import ./rate_card { Discount, RateCard }
+import ./rows { heading_row }
 import ./zip { Zip }
 
 // No two of its numbers for a level are alike, so that a mix-up gives a wrong answer.
@@ -36,9 +38,11 @@ pub type ZipChoice = Int where 0 <= it < 8
 pub data SmallJob { runs: List<(ZipChoice, Few)>, minimums: [Few; 3], capacities: [Few; 4] }
   where runs.size <= 12
 
-pub fn SmallJob.pieces(self) -> List<Piece> {
-  pieces_of(@runs.map(((choice, count)) => (few_zips[choice], Int(count))))
+pub fn SmallJob.zips_and_counts(self) -> List<(Zip, Int)> {
+  @runs.map(((choice, count)) => (few_zips[choice], Int(count)))
 }
+
+pub fn SmallJob.pieces(self) -> List<Piece> { pieces_of(@zips_and_counts()) }
 
 pub fn SmallJob.card(self) -> RateCard {
   var card = small_card()
@@ -77,3 +81,42 @@ pub fn mailing_of(text: Str) -> Mailing { Mailing(read_list(text), small_card())
 pub fn SmallJob.mailing(self) -> Mailing {
   Mailing(read_list(@pieces().map(piece => "{piece.zip}").join("\n")), @card())
 }
+
+// Reads a spreadsheet by the columns that its headings suggest.
+pub fn sheet_of(text: Str, restores_zeros: Bool = false) -> MailingList {
+  var choices = choices_for(heading_row(text), none)
+  choices.restores_zeros = restores_zeros
+  read_sheet(text, choices)
+}
+
+pub const members = """
+  Name,Street,City,ZIP,Member
+  "Lee, Ann",9 Elm St,Kent,44240,10234
+  Bo Day,12345 US 23,Piketon,45661-0042,43215
+  Cy Orr,PO Box 43215,Akron,44303,
+  """
+
+pub const stores = """
+  Store,Zip_Code,Copies
+  North,43215,"1,200"
+  East, 44107 ,149
+  West,44113,1
+  South,45202,0
+  Depot,45202,
+  Big,45208,48651
+  Last,45208,2
+  """
+
+pub const odd_quotes = """
+  Name,ZIP
+  "Ann ""Doc"" Lee
+  Suite 2",44240
+  Lee, Bo,43215
+  "Cy,44107
+  ,
+  "Di",45202
+  Ed O"Hara,45202
+  Flo,
+  """
+
+pub const dropped_zeros = "Name,ZIP\nAnn,2134\nBo,501\nCy,21\n=1+1,02134"

@@ -1,8 +1,12 @@
 // Reads a pasted mailing list. Whatever can't be read is reported, and is never guessed at.
 import unicode
 import ./address { doubt_about }
+import ./columns { Choices, headings_in }
 import ./presort { Piece }
+import ./rows { Row, body_rows, heading_row }
 import ./zip { Zip, read_zip }
+
+part spreadsheet
 
 // The list is sorted again at each keystroke, which is too slow for more than this.
 pub const max_pieces = 50_000
@@ -14,6 +18,13 @@ pub table Problem | advice: Str {
   several_zips    | "It may have several ZIP codes. Give each address its own line, or put # before a number that isn't a ZIP code."
   bad_count       | "Straight after the x, write a whole number from 1 up, with no comma or tab."
   too_many        | "It would take the list past 50,000 pieces."
+  // These are for a spreadsheet's rows.
+  broken_quote    | "A cell that begins with a quote must end with one. Write any quote inside it twice."
+  extra_cells     | "It has more cells than the heading row. Remove the extra ones, or put quotes round a cell that was split."
+  missing_cells   | "It has fewer cells than the heading row. Give it a cell for each column, even an empty one."
+  bad_zip_cell    | "Its ZIP code cell needs one ZIP code, such as 43215 or 43215-1234, and nothing else."
+  short_zip_cell  | "Its ZIP code cell is too short. If the spreadsheet dropped leading zeros, tick “Restore dropped zeros”."
+  bad_count_cell  | "Its count cell needs a whole number from 1 up, such as 40 or 1,200."
 }
 
 pub data Skipped { line: Int, text: Text, problem: Problem }
@@ -29,6 +40,9 @@ pub type MailingList {
   // The pieces that were given as whole addresses, by their numbers.
   pub readonly addresses: Map<Int, Text> = Map(),
   pub readonly skipped: List<Skipped> = [],
+  // A spreadsheet's headings, and each piece's row. Both are empty for any other list.
+  pub readonly headings: List<Text> = [],
+  pub readonly sources: List<Frozen<SourceRow>> = [],
 }
   // The pieces are numbered from 1, so a piece's number is enough to find it.
   claim every at, piece in @pieces { piece.number == at + 1 }
