@@ -8,7 +8,7 @@ import ./amount { Amount }
 import ./floor/controls
 import ./floor/floor { Floor }
 import ./inputs/card_editor { CardEditor }
-import ./inputs/list_editor { ListEditor, start_own_list }
+import ./inputs/list_editor { ListEditor, ask_for_zip_column, start_own_list }
 import ./job
 import ./results/misses { Misses }
 import ./results/postage { Postage }
@@ -109,6 +109,9 @@ view NothingToSort() {
     if job.reading.card is none {
       <p>"Nothing can be sorted while the rate card has a mistake."</p>
       <button class="primary" on.click={screens.show(:card)}>"Mend the rate card"</button>
+    } else if job.needs_zip_column {
+      <p>"Nothing can be sorted until you say which column has the ZIP codes."</p>
+      <button class="primary" on.click={ask_for_zip_column()}>"Pick the ZIP code column"</button>
     } else {
       <p>"There's no mail to sort yet."</p>
       <button class="primary" on.click={screens.show(:list)}>"Paste a list"</button>

@@ -1,17 +1,25 @@
 // The job in hand. Only what the clerk typed is kept, and all the rest is worked out from that.
 import storage
 import ./rules/card_form { Field, read_card, read_rate }
+import ./rules/columns { Choices, choices_for }
 import ./rules/mailing { Mailing }
-import ./rules/mailing_list { read_list }
+import ./rules/mailing_list { read_list, read_sheet }
+import ./rules/rows { heading_row }
 import ./sample
 
 live saved_list = storage.slot("list", Text(sample.list))
 live saved_form = storage.slot("rate-card", sample.form)
+live saved_choices = storage.slot<Choices?>("columns", none)
 
 pub live list_text = @saved_list.value
 pub live form = @saved_form.value
 
-pub live list = read_list(@list_text)
+pub live heading = heading_row(@list_text)
+pub live choices = choices_for(@heading, @saved_choices.value)
+pub live needs_zip_column = @choices.has_headings and @choices.zip_column is none
+
+pub live list =
+  if @choices.has_headings { read_sheet(@list_text, @choices) } else { read_list(@list_text) }
 pub live reading = read_card(@form)
 
 // The sample's rates stand in until the clerk enters one, and if the saved card can't be read.
@@ -26,7 +34,16 @@ pub live sorted: Mailing? = if @list.pieces.is_empty() {
   @reading.card.map(card => Mailing(@list, card))
 }
 
-pub fn set_list(text: Str) { @saved_list.set(text) }
+pub fn set_list(text: Str) {
+  @saved_list.set(text)
+
+  // The choices are forgotten, so that they don't come back if their heading row does.
+  if @saved_choices.value is some(saved) and not saved.are_for(@heading) {
+    @saved_choices.set(none)
+  }
+}
+
+pub fn choose(chosen: Choices) { @saved_choices.set(chosen) }
 
 pub fn enter(field: Field, text: Str) { @saved_form.change(it => it.enter(field, text)) }
 

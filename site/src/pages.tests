@@ -4,6 +4,7 @@ import json
 import test_tabs { BrowserTab, css, open_blank_tab }
 import ./rules/card_form { CardForm }
 import ./rules/helpers { small_form, small_list }
+import ./sample
 
 // With the sample card, Toledo is 12 short. Three of its prefixes have filled trays, and the
 // fourth, 458, is 12 short too.
@@ -25,6 +26,14 @@ pub fn open_job(list: Str = small_list, form: CardForm = small_form()) -> Browse
   tab.store(:local, "list", json.encode(Text(list)))
   tab.store(:local, "rate-card", json.encode(form))
   tab.visit("/")
+  tab
+}
+
+// Pastes a list in place of the sample's, and leaves the sample's rate card.
+pub fn open_sheet(text: Str) -> BrowserTab {
+  tab = open_job(list: "", form: sample.form)
+  tab.click("Mailing list")
+  tab.paste("ZIP codes or addresses", text)
   tab
 }
 

@@ -22,7 +22,7 @@ pub fn follow_from(place: Place, mailing: Mailing) {
 
 // In a changed list, the same number may be some other piece.
 task start_over {
-  restart on job.list_text
+  restart on job.list_text, job.choices
 
   follow(1)
 }

@@ -45,7 +45,7 @@ task play {
 }
 
 task rewind {
-  restart on job.list_text, job.form
+  restart on job.list_text, job.choices, job.form
 
   go_to(0)
 }

@@ -10,6 +10,7 @@ import ../rules/mailing_list { Skipped, lines_of, max_pieces }
 import ../rules/wording { piece_count }
 import ../sample
 import ../screens
+import ./column_picker { ColumnPicker }
 
 const max_skipped_shown = 50
 const max_file_megabytes = 10
@@ -20,6 +21,11 @@ pub fn start_own_list() {
   if job.list_text == sample.list { job.set_list("") }
   screens.show(:list)
   Window.focus("list")
+}
+
+pub fn ask_for_zip_column() {
+  screens.show(:list)
+  Window.focus("zip-column")
 }
 
 fn go_to_line(number: Int) {
@@ -99,8 +105,9 @@ pub view ListEditor() {
       ></textarea>
       <div class="stack">
         <Summary/>
+        <ColumnPicker/>
         if not job.list.skipped.is_empty() { <SkippedEntries entries={job.list.skipped}/> }
-        <Formats/>
+        if not job.choices.has_headings { <Formats/> }
       </div>
     </div>
   </div>
@@ -110,7 +117,11 @@ view Summary() {
   live codes = Set.of(job.list.pieces.map(piece => piece.zip)).size
 
   <p class="summary" role="status">
-    "{piece_count(job.list.pieces.size)} for {@codes.with_noun("ZIP code", "ZIP codes")}"
+    if job.needs_zip_column {
+      "Pick the ZIP code column."
+    } else {
+      "{piece_count(job.list.pieces.size)} for {@codes.with_noun("ZIP code", "ZIP codes")}"
+    }
   </p>
 }
 

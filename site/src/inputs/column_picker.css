@@ -1,0 +1,4 @@
+.picker { --gap: 0.8rem; }
+p { margin: 0; }
+.choices { display: grid; grid-template-columns: repeat(auto-fit, minmax(min(11rem, 100%), 1fr)); gap: 0.8rem; }
+select { width: 100%; min-width: 0; text-overflow: ellipsis; }

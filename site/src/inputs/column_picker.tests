@@ -1,0 +1,127 @@
+import test_tabs { BrowserTab, css, open_tab }
+import ../pages { open_sheet, step_title, totals }
+import ../rules/helpers { dropped_zeros, members, odd_quotes, stores }
+
+with test_tabs
+
+const field = "ZIP codes or addresses"
+const headings = "First row has headings"
+
+// Typing the list again, a key at a time, would change its heading row on the way.
+fn paste_over(tab: BrowserTab, text: Str) {
+  tab.press_in(field, "ctrl+a")
+  tab.paste(field, text)
+  expect tab.value(field) == text
+}
+
+fn left_out(tab: BrowserTab) -> List<Text> { tab.texts(css(".skipped .link")) }
+
+// The codes of the pieces, in their order. This goes back to the list.
+fn codes(tab: BrowserTab) -> List<Text> {
+  tab.click("Postage")
+  cells = tab.texts(css(".pieces tbody tr > :nth-child(2)"))
+  tab.click("Mailing list")
+  cells.map(cell => Text(cell.first_bytes(5)))
+}
+
+test "a spreadsheet is read by its ZIP column, whatever comes after that" {
+  tab = open_sheet(members)
+  expect tab.is_checked(headings) and totals(tab)[..3] == ["3", "1", "$1.404"]
+  expect left_out(tab).is_empty()
+}
+
+test "unticked, a list is read as lines, and stays so through edits and a reload" {
+  tab = open_sheet("ID,ZIP\n10001,44240\n10002,44240")
+  expect totals(tab)[..3] == ["2", "1", "$0.936"] and tab.is_visible("ZIP code column")
+  tab.click(headings)
+  expect totals(tab)[0] == "4" and left_out(tab) == ["Line 1"]
+  expect not tab.is_visible("ZIP code column")
+  paste_over(tab, "ID,ZIP\n10001,44240")
+  tab.reload()
+  expect totals(tab)[0] == "2"
+}
+
+test "a list whose headings are taken away is read as lines" {
+  tab = open_sheet("ID,ZIP\n10001,44240\n10002,44240")
+  paste_over(tab, "10001,44240\n10002,44240")
+  expect not tab.is_checked(headings) and totals(tab)[0] == "4"
+}
+
+test "the count column gives each row's pieces, until it's set to None" {
+  tab = open_sheet(stores)
+  expect totals(tab)[..3] == ["1,352", "8", "$508.386"]
+  expect left_out(tab) == ["Line 5", "Line 6", "Line 7"]
+  tab.click("Near misses")
+  expect tab.texts(css(".misses tbody strong")) == ["44107", "Saves $4.782"]
+  expect tab.is_visible("149 of 150")
+  tab.click("Mailing list")
+  tab.type("Count column", "None")
+  expect totals(tab)[..3] == ["7", "1", "$3.276"]
+}
+
+test "the ZIP code column isn't offered for the count, and takes its column from it" {
+  tab = open_sheet("ZIP,Count,\n43215,44240,2")
+  expect tab.texts(css("select:not(#zip-column) option")) == ["None", "Count", "Column 3"]
+  tab.type("ZIP code column", "Count")
+  expect tab.value("Count column") == "" and codes(tab) == ["44240"]
+  tab.type("Count column", "Column 3")
+  expect codes(tab) == ["44240", "44240"]
+}
+
+test "the page asks for the ZIP code column, and keeps it until the headings change" {
+  tab = open_sheet("Name,Billing ZIP,Mailing ZIP\nAnn,43215,44240")
+  expect not tab.is_checked(headings)
+  tab.click(headings)
+  expect totals(tab).is_empty() and tab.is_visible("Pick the ZIP code column.")
+  tab.click("Postage")
+  tab.click("Pick the ZIP code column")
+  expect tab.is_focused("ZIP code column")
+  tab.type("ZIP code column", "Mailing ZIP")
+  expect codes(tab) == ["44240"]
+  paste_over(tab, "Name,Billing ZIP,Mailing ZIP\nAnn,43215,44240\nBo,43215,44107")
+  tab.reload()
+  expect codes(tab) == ["44240", "44107"]
+  paste_over(tab, "Name,Postal Code,ZIP\nAnn,43215,44240\nBo,43215,44107")
+  expect codes(tab) == ["43215", "43215"]
+}
+
+test "old choices don't come back with their heading row" {
+  tab = open_sheet(dropped_zeros)
+  tab.click("Restore dropped zeros")
+  paste_over(tab, dropped_zeros.replace("Name", "Names"))
+  paste_over(tab, dropped_zeros)
+  expect not tab.is_checked("Restore dropped zeros") and totals(tab)[0] == "1"
+}
+
+test "rows that can't be read are listed with advice for a spreadsheet" {
+  tab = open_sheet(odd_quotes)
+  expect codes(tab) == ["44240", "45202", "45202"]
+  expect left_out(tab) == ["Line 4", "Line 5", "Line 9"]
+  expect tab.texts(css(".skipped li p")).all(advice => advice.contains("cell"))
+}
+
+test "a heading row with a broken quote gives no results, and says why" {
+  tab = open_sheet("\n\"Name,ZIP\nAnn,44240")
+  tab.click(headings)
+  expect totals(tab).is_empty()
+  expect tab.has_text(css(".picker"), "The headings on line 2 can't be read.")
+}
+
+test "dropped zeros are restored at a tick" {
+  tab = open_sheet(dropped_zeros)
+  expect totals(tab)[0] == "1"
+  tab.click("Restore dropped zeros")
+  expect codes(tab) == ["02134", "00501", "02134"] and left_out(tab) == ["Line 4"]
+}
+
+test "changing a choice starts the steps over, even from another tab" {
+  tab = open_sheet(stores)
+  tab.click("Sorting floor")
+  tab.click("Pile 44107, 149 pieces")
+  tab.click("Next level")
+  other = open_tab("/")
+  other.click("Mailing list")
+  other.click("Restore dropped zeros")
+  tab.show()
+  expect step_title(tab) == "Gather 1,352 pieces by full ZIP code" and tab.is_visible("Piece #1")
+}
