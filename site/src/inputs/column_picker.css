@@ -1,4 +1,7 @@
-.picker { --gap: 0.8rem; }
+.picker { display: grid; grid-template-columns: minmax(0, 1fr); gap: 0.8rem; }
 p { margin: 0; }
 .choices { display: grid; grid-template-columns: repeat(auto-fit, minmax(min(11rem, 100%), 1fr)); gap: 0.8rem; }
 select { width: 100%; min-width: 0; text-overflow: ellipsis; }
+
+.cell { display: block; max-width: 14rem; overflow: hidden; color: var(--muted-foreground); text-overflow: ellipsis; white-space: nowrap; }
+.chosen { color: var(--foreground); font-weight: 700; }

@@ -1,9 +1,14 @@
 // Where the clerk says that the list is a spreadsheet, and which of its columns to read.
+import fields
+import extra/data_table { column }
 import ../job
 import ../rules/columns { Choices, column_names, headings_in }
+import ../rules/rows { body_rows }
+
+const preview_size = 4
 
 pub view ColumnPicker() {
-  <section class="panel stack picker">
+  <section class="panel picker">
     <label>
       <input
         type="checkbox"
@@ -28,6 +33,7 @@ pub view ColumnPicker() {
 view ColumnChoices() {
   live names = column_names(headings_in(job.heading))
 
+  <Preview names={@names}/>
   <div class="choices">
     <label>
       "ZIP code column"
@@ -61,4 +67,36 @@ view ColumnChoices() {
     />
     "Restore dropped zeros"
   </label>
+}
+
+data PreviewRow { line: Int, cells: List<Text> }
+PreviewRow is fields.Fields
+
+// A column's field is its position, since a heading can be any text.
+view Preview(names: List<Text>) {
+  live rows = body_rows(job.list_text, limit: preview_size).map(row => PreviewRow {
+    line: row.line,
+    cells: if row.is_broken() { [row.text] } else { row.cells },
+  })
+
+  live columns = List.filled_by(names.size, at => column("{at}", names[at], has_data: false))
+  live table = data_table.table(@rows, row => "{row.line}", @columns)
+
+  <data_table.Table
+    table={@table}
+    label="The first rows"
+    empty="There are no rows under the headings yet."
+    cards={false}
+    class="preview"
+  >
+    view cell(row, field) {
+      at = field.to_int() else panic("a field is a position")
+      <span
+        class="cell"
+        class.chosen={at == job.choices.zip_column or at == job.choices.count_column}
+      >
+        {row.cells.get(at) else ""}
+      </span>
+    }
+  </data_table.Table>
 }

@@ -1,5 +1,5 @@
 import test_tabs { BrowserTab, css, open_tab }
-import ../pages { open_sheet, step_title, totals }
+import ../pages { open_sheet, rows, step_title, totals }
 import ../rules/helpers { dropped_zeros, members, odd_quotes, stores }
 
 with test_tabs
@@ -28,6 +28,20 @@ test "a spreadsheet is read by its ZIP column, whatever comes after that" {
   tab = open_sheet(members)
   expect tab.is_checked(headings) and totals(tab)[..3] == ["3", "1", "$1.404"]
   expect left_out(tab).is_empty()
+}
+
+test "the first rows are previewed under their headings, with the chosen columns marked" {
+  tab = open_sheet(stores)
+  expect tab.texts(css(".preview thead th")) == ["Store", "Zip_Code", "Copies"]
+  expect rows(tab, ".preview", 3)
+    == ["North | 43215 | 1,200", "East | 44107 | 149", "West | 44113 | 1", "South | 45202 | 0"]
+  expect tab.texts(css(".chosen"))[..2] == ["43215", "1,200"]
+  paste_over(tab, "Name,ZIP\nAnn\n\"Cy,44107")
+  expect rows(tab, ".preview", 2) == ["Ann | ", "\"Cy,44107 | "]
+  paste_over(tab, "Name,ZIP")
+  expect tab.is_visible("There are no rows under the headings yet.")
+  tab.click(headings)
+  expect tab.count(css(".preview")) == 0
 }
 
 test "unticked, a list is read as lines, and stays so through edits and a reload" {

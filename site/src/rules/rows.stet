@@ -21,11 +21,11 @@ pub fn heading_row(text: Str) -> Row? {
   reader.skip_to_headings()
 }
 
-// These are the filled rows under the heading row.
-pub fn body_rows(text: Str) -> List<Row> {
+// These are the filled rows under the heading row, or the first few if there's a limit.
+pub fn body_rows(text: Str, limit: Size? = none) -> List<Row> {
   var reader = Reader(text), rows = List<Row>()
   _ = reader.skip_to_headings()
-  while reader.at < text.size {
+  while reader.at < text.size and rows.size != limit {
     row = reader.next_row()
     if row.is_filled() { rows.push(row) }
   }
