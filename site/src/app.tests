@@ -148,6 +148,30 @@ test "every screen fits a phone" {
   }
 }
 
+// It has 41 columns, and one of them has a very long word for its heading and its cells.
+fn wide_sheet() -> Text {
+  cells = List.filled_by(39, at => "Some words for column {at}").join(",")
+  row = "{"W".repeat(300)},{cells}"
+  "{row},ZIP\n{row},44240\n{row},none"
+}
+
+test "a wide row spoils neither the envelope nor a phone's screen" {
+  tab = open_job(list: wide_sheet())
+  tab.resize(each(360, 1280), 740)
+  expect tab.bounding_box(css(".envelope")).height < 220.0
+  tab.type("Find a piece", "column")
+  option = tab.bounding_box(css("[role=option]"))
+  expect option.height < 80.0 and option.width < 420.0
+  tab.press("escape")
+  for screen in Screen.all {
+    tab.click(css("[role=tab]", text: screen.title))
+    expect not tab.overflows_horizontally(css("html"))
+  }
+
+  tab.click("Postage")
+  expect tab.bounding_box(css(".addressee")).height < 100.0
+}
+
 test "random use never panics, from whichever screen it starts" {
   set_time_limit(5m)
   tab = open_job()

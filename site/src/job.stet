@@ -18,8 +18,12 @@ pub live heading = heading_row(@list_text)
 pub live choices = choices_for(@heading, @saved_choices.value)
 pub live needs_zip_column = @choices.has_headings and @choices.zip_column is none
 
-pub live list =
-  if @choices.has_headings { read_sheet(@list_text, @choices) } else { read_list(@list_text) }
+pub live list = if @choices.has_headings {
+  read_sheet(@list_text, @choices)
+} else {
+  read_list(@list_text)
+}
+
 pub live reading = read_card(@form)
 
 // The sample's rates stand in until the clerk enters one, and if the saved card can't be read.

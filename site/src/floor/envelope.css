@@ -16,6 +16,8 @@
 .stamp { display: grid; place-items: center; width: 4.2rem; height: 2.6rem; border: 1px dashed var(--faint); color: var(--muted-foreground); font-size: 0.68rem; line-height: 1.2; text-align: center; }
 .paid { border: 3px dotted var(--card); background: var(--level); color: var(--card); font-size: 0.8rem; font-weight: 700; }
 p { display: grid; grid-column: 1 / -1; margin: 0.3rem 0 0 1.2rem; line-height: 1.3; overflow-wrap: anywhere; }
+/* A spreadsheet's row can have any number of cells, so the address scrolls above the ZIP code. */
+.address { display: grid; max-height: 6lh; overflow-y: auto; }
 strong { font-size: 1.6rem; letter-spacing: 0.12em; }
 
 @media (prefers-reduced-motion: no-preference) {

@@ -5,6 +5,7 @@ import ../rules/wording { dollars }
 
 pub view Envelope(piece: Piece, mailing: Mailing, is_trayed: Bool) {
   level = mailing.level_of(piece)
+  address = mailing.list.address_of(piece)
 
   <div class="envelope">
     <span class="sender">"Piece #{piece.number}"</span>
@@ -14,8 +15,10 @@ pub view Envelope(piece: Piece, mailing: Mailing, is_trayed: Bool) {
       <span class="stamp">"Rate to come"</span>
     }
     <p>
-      if mailing.list.addresses.get(piece.number) is some(address) {
-        for at, line in address.split(',').list() key at { <span>{line}</span> }
+      if not address.is_empty() {
+        <span class="address">
+          for at, line in address.split(',').list() key at { <span>{line}</span> }
+        </span>
       }
       <strong>{piece.zip.zero_pad(5)}</strong>
     </p>

@@ -2,6 +2,7 @@
 h2 { display: flex; align-items: center; gap: 0.35rem; margin: 0; font-size: 1.1rem; }
 h2 :global(svg) { color: var(--stamp); }
 p { margin: 0; }
+.match { display: block; max-width: min(24rem, 80vw); overflow: hidden; text-overflow: ellipsis; }
 .hint { margin-top: -0.25rem; color: var(--muted-foreground); font-size: 0.78rem; }
 
 .journey { margin: 0.5rem 0 0; padding: 0; list-style: none; font-size: 0.84rem; overflow-wrap: anywhere; }

@@ -66,7 +66,10 @@ view Finder() {
     }
   >
     view row(piece) {
-      "#{piece.number} · {job.list.addresses.get(piece.number) else piece.zip.zero_pad(5)}"
+      address = job.list.address_of(piece)
+      <span class="match">
+        "#{piece.number} · {if address.is_empty() { piece.zip.zero_pad(5) } else { address }}"
+      </span>
     }
   </combobox.Combobox>
 }

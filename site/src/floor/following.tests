@@ -1,5 +1,6 @@
 import test_tabs { css }
 import ../pages { open_job }
+import ../rules/helpers { members }
 
 with test_tabs
 
@@ -45,6 +46,15 @@ test "a piece is found by typing, which sets off no shortcut" {
   tab.type("Find a piece", "4321")
   tab.press("enter")
   expect tab.is_visible("Piece #7") and tab.value("Find a piece") == ""
+}
+
+test "a spreadsheet's piece is found by its address or its ZIP code" {
+  tab = open_job(list: members)
+  tab.type("Find a piece", each("Orr", "44303"))
+  expect tab.texts(css(".match")) == ["#3 · Cy Orr, PO Box 43215, Akron"]
+  tab.press("enter")
+  expect tab.texts(css(".envelope .address span")) == ["Cy Orr", "PO Box 43215", "Akron"]
+  expect tab.texts(css(".envelope strong")) == ["44303"]
 }
 
 test "the followed piece stays in sight among many trays" {

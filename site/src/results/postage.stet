@@ -92,7 +92,9 @@ view Pieces(mailing: Mailing) {
       view cell(line, field) {
         match field {
           "number" => "#{line.number}"
-          "code" => <span>"{line.code} " <small class="muted">{line.address}</small></span>
+          "code" => <span class="addressee">
+            "{line.code} " <small class="muted">{line.address}</small>
+          </span>
           "tray" => "{line.tray}"
           "level" => <LevelBadge level={line.level}/>
           "rate" => "{dollars(line.rate)}"

@@ -1,5 +1,6 @@
 import test_tabs { css, wait }
-import ../pages { open_job, rows, step_title }
+import ../pages { downloaded, open_job, open_sheet, rows, step_title }
+import ../rules/helpers { dropped_zeros, members }
 
 with test_tabs
 
@@ -44,4 +45,22 @@ test "the manifest can be downloaded" {
   expect tab.downloads()[0].body.starts_with("\u{feff}")
   lines = tab.downloads()[0].body.utf8_lossy().replace("\"", "").lines().map(line => Text(line))
   expect lines.size == 19 and lines[18].starts_with("8,4,45202,,Mixed,0.504,")
+}
+
+test "a spreadsheet's piece has its row's address, on screen and in the manifest" {
+  tab = open_sheet(members)
+  tab.click("Postage")
+  expect rows(tab, ".pieces", 7)[0].starts_with("#1 | 44240 Lee, Ann, 9 Elm St, Kent, 10234 | 1")
+  expect downloaded(tab, "Download in tray order")[1][..4]
+    == ["1", "1", "44240", "Lee, Ann, 9 Elm St, Kent, 10234"]
+  tab.type(css(".pieces input[type=search]"), each("Orr", "44303"))
+  wait(1s)
+  expect rows(tab, ".pieces", 7).map(row => Text(row.first_bytes(2))) == ["#3"]
+}
+
+test "the manifest keeps its safeguards for a spreadsheet" {
+  tab = open_sheet(dropped_zeros)
+  tab.click("Restore dropped zeros")
+  tab.click("Postage")
+  expect downloaded(tab, "Download in tray order")[3][..4] == ["1", "3", "'02134", "'=1+1"]
 }

@@ -106,6 +106,12 @@ pub fn read_list(text: Str) -> MailingList {
   list
 }
 
+// This is empty for a piece that has nothing but a ZIP code.
+pub fn MailingList.address_of(self, piece: Piece) -> Str {
+  if @sources.get(piece.number - 1) is some(row) { return row.address }
+  @addresses.get(piece.number) else ""
+}
+
 pub fn MailingList.in_zip_order(self) -> List<Piece> {
   claim is_permutation(result, @pieces)
 

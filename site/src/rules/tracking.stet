@@ -51,7 +51,8 @@ pub fn piece_from(place: Place, mailing: Mailing) -> Piece? {
 }
 
 // Finds a piece by its number, as in "#12", by the start of its ZIP code, or by its address. Pieces
-// that have nothing but a ZIP code look alike, so only the first for each code is offered.
+// that have nothing but a ZIP code look alike, so only the first for each code is offered. So
+// do the pieces from one row of a spreadsheet.
 pub fn find_pieces(list: MailingList, query: Str) -> List<Piece> {
   wanted = query.trim()
   if wanted.strip_prefix("#") is some(number) {
@@ -60,16 +61,29 @@ pub fn find_pieces(list: MailingList, query: Str) -> List<Piece> {
 
   // A piece keeps only the first five digits of a ZIP+4.
   digits = if read_zip(wanted) is none { wanted } else { wanted.first_bytes(5) }
-  var found = List<Piece>(), offered = Set<Int>()
+  var found = List<Piece>(), offered = Set<Int>(), last_line = 0
   for piece in list.pieces {
     if found.size == max_matches { break }
-    if list.addresses.get(piece.number) is some(address) {
+    if list.sources.get(piece.number - 1) is some(row) and not row.address.is_empty() {
+      is_new_row = row.line != last_line
+      last_line = row.line
+      if is_new_row and (has_code(piece, digits) or shows(row.address, wanted)) {
+        found.push(piece)
+      }
+    } else if list.addresses.get(piece.number) is some(address) {
       if text_search.contains(address, wanted) { found.push(piece) }
-    } else if not offered.has(piece.zip) and piece.zip.zero_pad(5).starts_with(digits) {
+    } else if not offered.has(piece.zip) and has_code(piece, digits) {
       offered.add(piece.zip)
       found.push(piece)
     }
   }
 
   found
+}
+
+fn has_code(piece: Piece, digits: Str) -> Bool { piece.zip.zero_pad(5).starts_with(digits) }
+
+// The screen shows a cell's line breaks and runs of spaces as one space, and that's what is typed.
+fn shows(address: Str, wanted: Str) -> Bool {
+  text_search.contains(address.words().list().join(" "), wanted.words().list().join(" "))
 }

@@ -1,4 +1,4 @@
-import ./helpers { SmallJob, mailing_of, small_list }
+import ./helpers { SmallJob, mailing_of, members, odd_quotes, sheet_of, small_list, stores }
 import ./steps { steps_of }
 import ./zip { Zip }
 
@@ -22,6 +22,25 @@ test "any piece is found by what was pasted for it, and by its ZIP code" (zip: Z
   pasted = "{each("", "Zoë Lee, Kent OH ")}{code}{each("", "-0042", "0042")}"
   list = mailing_of("{((zip + 1) % 100_000).zero_pad(5)}\n{pasted}").list
   expect find_pieces(list, each(pasted, code)).map(piece => piece.number) == [2]
+}
+
+test "a spreadsheet's row is found once, by its address or its ZIP code" {
+  cases: List<(Text, Text, List<Int>)> = [
+    (members, "Orr", [3]),
+    (members, "44303", [3]),
+    (members, "45661-0042", [2]),
+    (members, "43215", [2, 3]),
+    (members, "Lee, Ann, 9 Elm", [1]),
+    (odd_quotes, "Lee Suite 2", [1]),
+    (odd_quotes, "45202", [2, 3]),
+    (stores, "4", [1, 1201, 1350, 1351]),
+    (stores, "1,200", []),
+    ("ZIP\n43215\n43215\n43201", "432", [1, 3]),
+  ]
+
+  for (text, query, numbers) in cases {
+    expect find_pieces(sheet_of(text), query).map(piece => piece.number) == numbers
+  }
 }
 
 test "the piece that's picked from a place is in that place" (job: SmallJob) {
