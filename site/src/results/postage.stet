@@ -2,7 +2,8 @@
 import icons { Icon }
 import extra/data_table { Column, FilterOption, column }
 import ../amount { Amount }
-import ../downloads { download_for_people }
+import ../downloads { download_for_people, download_for_programs }
+import ../rules/addressing { addressing_file }
 import ../rules/mailing { Mailing }
 import ../rules/rate_card { Level }
 import ../rules/statement { level_lines, manifest, piece_lines }
@@ -44,6 +45,11 @@ pub view Postage(mailing: Mailing, is_made_up: Bool) {
       <button on.click={download_for_people("presort.csv", manifest(mailing, is_made_up))}>
         <Icon name={icons.download}/>"Download in tray order"
       </button>
+      if not mailing.list.headings.is_empty() {
+        <button on.click={download_for_programs("addressing.csv", addressing_file(mailing))}>
+          <Icon name={icons.download}/>"Download for addressing"
+        </button>
+      }
     </header>
     <Pieces mailing={mailing}/>
   </div>

@@ -1,6 +1,6 @@
-import test_tabs { css, wait }
-import ../pages { downloaded, open_job, open_sheet, rows, step_title }
-import ../rules/helpers { dropped_zeros, members }
+import test_tabs { BrowserTab, css, wait }
+import ../pages { downloaded, open_job, open_sheet, rows, step_title, totals }
+import ../rules/helpers { dropped_zeros, members, odd_quotes, stores }
 
 with test_tabs
 
@@ -63,4 +63,67 @@ test "the manifest keeps its safeguards for a spreadsheet" {
   tab.click("Restore dropped zeros")
   tab.click("Postage")
   expect downloaded(tab, "Download in tray order")[3][..4] == ["1", "3", "'02134", "'=1+1"]
+}
+
+// Each row has "|" between its cells.
+fn addressing(tab: BrowserTab) -> List<Text> {
+  tab.click("Postage")
+  downloaded(tab, "Download for addressing").map(cells => cells.join("|"))
+}
+
+type Arrival = pasted | pasted_with_tabs | opened
+
+fn open_members(arrival: Arrival) -> BrowserTab {
+  match arrival {
+    :pasted => open_sheet(members)
+    :pasted_with_tabs => open_sheet(members.replace(",", "\t").replace("\"Lee\t Ann\"", "Lee, Ann"))
+    :opened => {
+      tab = open_sheet("")
+      tab.add_file("list.csv", "text/csv", "\u{feff}{members}\n".replace("\n", "\r\n").bytes)
+      tab.type(css("input[type=file]"), "list.csv")
+      wait(1s)
+      tab
+    }
+  }
+}
+
+test "a spreadsheet is given back in tray order, however it came" {
+  tab = open_members(Arrival.all[each(0..3)])
+  expect totals(tab)[..3] == ["3", "1", "$1.404"] and tab.count(css(".skipped")) == 0
+  expect addressing(tab) == [
+    "Name|Street|City|ZIP|Member|Tray|Piece|Tray break",
+    "Lee, Ann|9 Elm St|Kent|44240|10234|1|1|***",
+    "Cy Orr|PO Box 43215|Akron|44303||1|3|",
+    "Bo Day|12345 US 23|Piketon|45661-0042|43215|1|2|",
+  ]
+  expect tab.downloads().map(file => file.name) == ["addressing.csv"]
+  expect tab.downloads()[0].body.starts_with("Name,")
+  expect tab.texts(css(".addressee small"))[0] == "Lee, Ann, 9 Elm St, Kent, 10234"
+}
+
+test "only a spreadsheet has an addressing file" {
+  tab = open_sheet("ID,ZIP\n10001,44240\n10002,44240")
+  expect addressing(tab).size == 3
+  tab.click("Mailing list")
+  tab.click("First row has headings")
+  tab.click("Postage")
+  expect tab.is_visible("Download in tray order") and not tab.is_visible("Download for addressing")
+}
+
+test "the addressing file has a row for each copy, and a break for each tray" {
+  lines = addressing(open_sheet(stores))
+  expect lines.size == 1 + 1352 and lines[1201] == "East| 44107 |149|7|1201|***"
+  expect lines.filter(line => line.ends_with("***")).map(line => Text(line.split('|').list()[4]))
+    == ["1", "201", "401", "601", "801", "1001", "1201", "1351"]
+}
+
+test "the addressing file keeps a cell's quotes and line breaks" {
+  expect addressing(open_sheet(odd_quotes))[1..]
+    == ["Ann \"Doc\" Lee\nSuite 2|44240|1|1|***", "Di|45202|1|2|", "Ed O\"Hara|45202|1|3|"]
+}
+
+test "the addressing file has restored zeros, and nothing else is added" {
+  tab = open_sheet(dropped_zeros)
+  tab.click("Restore dropped zeros")
+  expect addressing(tab)[1..] == ["Bo|00501|1|2|***", "Ann|02134|1|1|", "=1+1|02134|1|3|"]
 }

@@ -123,7 +123,7 @@ pub fn manifest(mailing: Mailing, is_made_up: Bool) -> Text {
 }
 
 // This is the order to print the pieces in.
-fn in_tray_order(mailing: Mailing) -> List<PieceLine> {
+pub fn in_tray_order(mailing: Mailing) -> List<PieceLine> {
   claim is_permutation(result, piece_lines(mailing))
   claim every at in 1..result.size { result[at - 1].tray <= result[at].tray }
 
