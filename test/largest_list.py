@@ -1,11 +1,14 @@
 #!/usr/bin/env python3
 """Runs lists of 50,000 pieces through the built page in Chromium, and visits every screen.
 
-The page's totals have to match ones that are worked out here. Times are printed, but not judged.
+The page's totals, and a spreadsheet's downloads, have to match ones that are worked out here.
+Times are printed, but not judged.
 """
 import collections
+import csv
 import functools
 import http.server
+import io
 import json
 import os
 import queue
@@ -27,7 +30,7 @@ for (const key in job) localStorage.setItem(key, JSON.stringify(job[key]));
 const frame = Object.assign(document.createElement("iframe"), { width: 1400, height: 900 });
 const all = selector => [...frame.contentDocument.querySelectorAll(selector)];
 const press = text => all("button, [role=tab]").find(it => it.textContent == text).click();
-const report = { ms: {} };
+const report = { ms: {}, files: {} };
 
 async function time(name, shown, act = () => press(name)) {
   const start = performance.now();
@@ -36,21 +39,35 @@ async function time(name, shown, act = () => press(name)) {
   report.ms[name] = Math.round(performance.now() - start);
 }
 
-function type_a_space() {
-  const [field] = all("textarea");
-  field.value += " ";
+function type(selector, text) {
+  const [field] = all(selector);
+  field.focus();
+  field.value += text;
   field.dispatchEvent(new Event("input", { bubbles: true }));
+}
+
+// If the screen has this button, its file goes in the report and not on the disk.
+async function download(name) {
+  if (!all("button").some(it => it.textContent == name)) return;
+  let file;
+  frame.contentWindow.URL.createObjectURL = blob => { file = blob; return "#"; };
+  frame.contentWindow.HTMLAnchorElement.prototype.click = () => {};
+  await time(name, "main");
+  report.files[name] = await file.text();
 }
 
 try {
   await time("load", ".lane", () => { frame.src = "/"; document.body.append(frame); });
-  await time("Next level", "#lane-prefix .count, .tray.filled");
+  await time("Next level", "#lane-prefix .count, .tray.filled", () => all(".by-level")[0].click());
+  await time("search", "main", () => type("[role=combobox]", "no such name"));
   await time("Tray labels", ".tray-label");
   await time("Postage", ".pieces td");
+  await download("Download for addressing");
   await time("Near misses", ".misses");
   await time("Rate card", ".region");
   await time("Mailing list", "textarea");
-  await time("keystroke", "textarea", type_a_space);
+  await download("Download what's left out");
+  await time("keystroke", "textarea", () => type("textarea", " "));
   report.totals = all(".totals dd").slice(0, 3).map(it => it.textContent);
 } catch (error) {
   report.totals = String(error);
@@ -109,6 +126,36 @@ def run_in_browser(chromium, server):
             browser.wait()
 
 
+def check_job(name, chromium, server, lines, codes, minimum, capacity):
+    """Returns the rows of each file that was downloaded."""
+    server.job = saved_job(lines, minimum, capacity)
+    report, expected = run_in_browser(chromium, server), expected_totals(codes, minimum, capacity)
+    files = report.pop("files")
+    print(f"{name}: {report}")
+    if report["totals"] != expected:
+        sys.exit(f"The totals should be {expected}.")
+    return {button: list(csv.reader(io.StringIO(text))) for button, text in files.items()}
+
+
+def check_spreadsheet(chromium, server):
+    headings = "ID,First,Last,Street,Unit,City,State,ZIP,Email,Member".split(",")
+    rows = [f"{n},Ann,Lee,{n} Elm St,,Columbus,OH,43215,ann{n}@example.com,10234" for n in range(PIECES + 60)]
+    lines = [",".join(headings), *rows]
+    files = check_job("a spreadsheet with 60 rows too many", chromium, server, lines, ["43215"] * PIECES, 150, 200)
+
+    in_tray_order = [
+        [*row.split(","), str(at // 200 + 1), str(at + 1), "" if at % 200 else "***"]
+        for at, row in enumerate(rows[:PIECES])
+    ]
+    if files["Download for addressing"] != [[*headings, "Tray", "Piece", "Tray break"], *in_tray_order]:
+        sys.exit("The addressing file should have the first 50,000 rows, 200 to a tray.")
+
+    advice = "It would take the list past 50,000 pieces."
+    left_out = [[str(line), lines[line - 1], advice] for line in range(50_002, 50_062)]
+    if files["Download what's left out"] != [["Line", "Entry", "Problem"], *left_out]:
+        sys.exit("Lines 50,002 to 50,061 should be left out.")
+
+
 def main():
     chromium = os.environ.get("CHROME") or os.environ.get("CHROME_PATH") or shutil.which("chromium")
     if not chromium:
@@ -129,11 +176,8 @@ def main():
         ("a pile and a tray for each piece", "", all_different, 2, 1),
         ("hundreds of prefixes to top up", "", all_different, 55, 200),
     ]:
-        server.job = saved_job([address + code for code in codes], minimum, capacity)
-        report, expected = run_in_browser(chromium, server), expected_totals(codes, minimum, capacity)
-        print(f"{name}: {report}")
-        if report["totals"] != expected:
-            sys.exit(f"The totals should be {expected}.")
+        check_job(name, chromium, server, [address + code for code in codes], codes, minimum, capacity)
+    check_spreadsheet(chromium, server)
 
 
 main()
