@@ -56,6 +56,16 @@ pub fn Mailing.new(list: MailingList, card: RateCard) -> Mailing {
   Mailing { list, card, tray_numbers: tray_numbers_of(plan.trays, list.pieces.size), plan }
 }
 
+// Only a list's pieces play a part in its trays and postage, and not how the list was written.
+pub proof fn same_pieces_sort_alike(first: MailingList, second: MailingList, card: RateCard) {
+  require identical(first.pieces, second.pieces)
+  claim if Mailing(first, card) returns one {
+    if Mailing(second, card) returns other { one.plan == other.plan }
+  }
+
+  prove identical(first.in_zip_order(), second.in_zip_order())
+}
+
 fn tray_numbers_of(trays: [Tray], pieces: Size) -> List<Int> {
   proved require presort_spec.share_no_number(trays)
   claim result.size == pieces and are_noted(trays, result)

@@ -3,10 +3,11 @@ import unicode
 import ./address { doubt_about }
 import ./columns { Choices, headings_in }
 import ./presort { Piece }
-import ./rows { Row, body_rows, heading_row }
+import ./rows { Row, are_in_line_order, body_rows, heading_row }
 import ./zip { Zip, read_zip }
 
 part spreadsheet
+part spreadsheet_spec
 
 // The list is sorted again at each keystroke, which is too slow for more than this.
 pub const max_pieces = 50_000

@@ -21,11 +21,22 @@ pub fn heading_row(text: Str) -> Row? {
   reader.skip_to_headings()
 }
 
+pub spec fn are_in_line_order(rows: [Row]) -> Bool {
+  every later in 0..rows.size {
+    every earlier in 0..later { rows[earlier].line < rows[later].line }
+  }
+}
+
 // These are the filled rows under the heading row, or the first few if there's a limit.
 pub fn body_rows(text: Str, limit: Size? = none) -> List<Row> {
+  // So a line's number names at most one row.
+  claim are_in_line_order(result)
+
   var reader = Reader(text), rows = List<Row>()
   _ = reader.skip_to_headings()
   while reader.at < text.size and rows.size != limit {
+    invariant are_in_line_order(rows) and every row in rows { row.line < reader.line }
+
     row = reader.next_row()
     if row.is_filled() { rows.push(row) }
   }
@@ -57,6 +68,8 @@ fn Reader.skip_to_headings(edit self) -> Row? {
 }
 
 fn Reader.next_row(edit self) -> Row {
+  claim result.line == old @line and @line > old @line
+
   line_end = next_in(line_ends, @text, @at)
 
   // If a broken row ran past this line's end, so would any other that did, and it would break in

@@ -4,33 +4,102 @@ part of mailing_list
 // What a piece keeps of the row that it came from. Its cells have any restored zeros.
 pub data SourceRow { line: Int, cells: List<Text>, address: Text }
 
-// With no ZIP code column, the list has no pieces.
-pub fn read_sheet(text: Str, choices: Choices) -> MailingList {
-  headings = headings_in(heading_row(text))
-  zip_column = choices.zip_column else return MailingList {}
-  layout = Layout {
-    width: headings.size,
-    zip_column,
+data Layout { width: Size, zip_column: Size, count_column: Size?, restores_zeros: Bool }
+
+fn layout_of(text: Str, choices: Choices) -> Layout? {
+  Layout {
+    width: headings_in(heading_row(text)).size,
+    zip_column: try choices.zip_column,
     count_column: choices.count_column,
     restores_zeros: choices.restores_zeros,
   }
+}
+
+pub fn read_sheet(text: Str, choices: Choices) -> MailingList {
+  claim if choices.zip_column is none { result.pieces.is_empty() }
+
+  // Every filled row gives exactly its count of pieces, for its own code, or is reported as left
+  // out, and never both.
+  claim if layout_of(text, choices) is some(layout) {
+    result.headings == headings_in(heading_row(text))
+      and is_read_from(body_rows(text), result, layout)
+      and are_sourced(result, body_rows(text), layout)
+      and every row in body_rows(text) { is_accounted_for(row, result, layout) }
+  }
+
+  layout = layout_of(text, choices) else return MailingList {}
+  read_rows(headings_in(heading_row(text)), body_rows(text), layout)
+}
+
+fn read_rows(headings: [Text], rows: [Row], layout: Layout) -> MailingList {
+  proved require are_in_line_order(rows)
+  claim result.headings == headings
+  claim is_read_from(rows, result, layout)
+  claim are_sourced(result, rows, layout)
+  claim every row in rows { is_accounted_for(row, result, layout) }
 
   var list = MailingList { headings }
-  for row in body_rows(text) {
-    entry = layout.entry_for(row)
-    match entry.meaning {
-      :codes(zip, count) => if list.add(entry, zip, count) {
-        list.sources.grow_by(count, Frozen.of(layout.source_of(row)))
-      }
-      :unreadable(problem) => list.skip(entry, problem)
-      :address(_) => panic("a row's code is in a cell of its own")
+  for at, row in rows {
+    invariant list.headings == headings
+    invariant is_read_from(rows[..at], list, layout)
+    invariant are_sourced(list, rows, layout)
+    invariant every done in 0..at { is_accounted_for(rows[done], list, layout) }
+    invariant every later in at..rows.size {
+      given_by(rows[later].line, list) == 0 and reports_at(rows[later].line, list) == 0
     }
+
+    list.add_row(row, layout)
   }
 
   list
 }
 
-data Layout { width: Size, zip_column: Size, count_column: Size?, restores_zeros: Bool }
+fn MailingList.add_row(edit self, row: Row, layout: Layout) {
+  // The row's pieces are added if it can be read and there's room, and otherwise its report is.
+  spec entry = layout.entry_for(row)
+  spec asked = zips_asked_by(entry)
+  spec is_kept = asked.size > 0 and old @pieces.size + asked.size <= 50_000
+  claim @headings == old @headings
+  claim if is_kept {
+    @pieces.map(piece => piece.zip) == (old @pieces).map(piece => piece.zip) + asked
+      and @skipped == old @skipped
+  } else {
+    problem: Problem = if entry.meaning is :unreadable(why) { why } else { :too_many }
+    @pieces == old @pieces
+      and @sources == old @sources
+      and @skipped == old @skipped + [Skipped { line: row.line, text: row.text, problem }]
+  }
+
+  claim every line: Int {
+    given_by(line, self)
+      == given_by(line, old self) + if is_kept and line == row.line { asked.size } else { 0 }
+  }
+
+  claim every line: Int {
+    reports_at(line, self)
+      == reports_at(line, old self) + if not is_kept and line == row.line { 1 } else { 0 }
+  }
+
+  claim if is_kept { count_asked_by(row, layout) == asked.size }
+  claim if old @sources.size == old @pieces.size {
+    @sources.size == @pieces.size and every at, piece in @pieces {
+      if at < old @pieces.size {
+        piece == (old @pieces)[at] and @sources[at] == (old @sources)[at]
+      } else {
+        comes_from(piece, @sources[at].value, row, layout)
+      }
+    }
+  }
+
+  read = layout.entry_for(row)
+  match read.meaning {
+    :codes(zip, count) => if @add(read, zip, count) {
+      @sources.grow_by(count, Frozen.of(layout.source_of(row)))
+    }
+    :unreadable(problem) => @skip(read, problem)
+    :address(_) => panic("a row's code is in a cell of its own")
+  }
+}
 
 fn Layout.entry_for(self, row: Row) -> Entry {
   Entry { line: row.line, text: row.text, meaning: @meaning_of(row) }

@@ -1,0 +1,84 @@
+// The words that the claims about a spreadsheet are written in, and their lemmas. None of this runs
+// on the page.
+part of mailing_list
+
+// The piece is for the code in this row's ZIP cell, and has the row's cells. Only that cell can
+// differ, and only if zeros are being restored.
+spec fn comes_from(piece: Piece, source: SourceRow, row: Row, layout: Layout) -> Bool {
+  code = source.cells.get(layout.zip_column) else return false
+  source.line == row.line
+    and row.cells.size == layout.width
+    and read_zip(unicode.trim(code)) == piece.zip
+    and source.cells == row.cells.with_item_at(layout.zip_column, code)
+    and (source.cells == row.cells
+      or layout.restores_zeros and is_short_zip(row.cells[layout.zip_column]))
+}
+
+spec fn are_sourced(list: MailingList, rows: [Row], layout: Layout) -> Bool {
+  list.sources.size == list.pieces.size and every at, piece in list.pieces {
+    any row in rows { comes_from(piece, list.sources[at].value, row, layout) }
+  }
+}
+
+spec fn count_asked_by(row: Row, layout: Layout) -> Int? {
+  column = layout.count_column else return 1
+  read_copies(try row.cells.get(column))
+}
+
+spec fn given_by(line: Int, list: MailingList) -> Int {
+  list.sources.count(source => source.line == line)
+}
+
+spec fn reports_at(line: Int, list: MailingList) -> Int {
+  list.skipped.count(entry => entry.line == line)
+}
+
+// The row gives exactly its count of pieces, or else none and one report.
+spec fn is_accounted_for(row: Row, list: MailingList, layout: Layout) -> Bool {
+  (given, reports) = (given_by(row.line, list), reports_at(row.line, list))
+  if given == 0 { reports == 1 } else { reports == 0 and count_asked_by(row, layout) == given }
+}
+
+// As with typed entries, each row that can be read and has room gives its pieces, in order.
+spec fn is_read_from(rows: [Row], list: MailingList, layout: Layout) -> Bool {
+  entries = rows.map(row => layout.entry_for(row))
+  list.pieces.map(piece => piece.zip) == zips_given_by(entries)
+    and list.skipped == reports_on(entries)
+}
+
+// A row isn't refused if it fits the headings and its code and count are written plainly.
+pub proof fn plain_rows_are_read(row: Row, layout: Layout, zip: Zip, count: Copies) {
+  require row.cells.size == layout.width and row.cells.get(layout.zip_column) == zip.zero_pad(5)
+  require if layout.count_column is some(at) { row.cells.get(at) == "{count}" } else { count == 1 }
+  claim layout.meaning_of(row) == :codes(zip, count)
+}
+
+// Typed entries that ask for the same codes as a spreadsheet's rows give the very same pieces. The
+// first two conditions are what `read_sheet` and `read_list` claim.
+pub proof fn same_pieces_as_typed(
+  sheet: MailingList,
+  rows: [Entry],
+  typed: MailingList,
+  lines: [Entry],
+) {
+  require sheet.pieces.map(piece => piece.zip) == zips_given_by(rows)
+  require typed.pieces.map(piece => piece.zip) == zips_given_by(lines)
+  require ask_alike(rows, lines)
+  claim identical(sheet.pieces, typed.pieces)
+
+  give_alike(rows, lines)
+}
+
+spec fn ask_alike(first: [Entry], second: [Entry]) -> Bool {
+  first.size == second.size
+    and every at, entry in first { zips_asked_by(entry) == zips_asked_by(second[at]) }
+}
+
+proof fn give_alike(first: [Entry], second: [Entry]) {
+  require ask_alike(first, second)
+  claim zips_given_by(first) == zips_given_by(second)
+
+  if first.size > 0 {
+    give_alike(first[..first.size - 1], second[..second.size - 1])
+  }
+}
