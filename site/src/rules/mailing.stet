@@ -62,8 +62,6 @@ pub proof fn same_pieces_sort_alike(first: MailingList, second: MailingList, car
   claim if Mailing(first, card) returns one {
     if Mailing(second, card) returns other { one.plan == other.plan }
   }
-
-  prove identical(first.in_zip_order(), second.in_zip_order())
 }
 
 fn tray_numbers_of(trays: [Tray], pieces: Size) -> List<Int> {

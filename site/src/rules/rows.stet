@@ -35,6 +35,7 @@ pub fn body_rows(text: Str, limit: Size? = none) -> List<Row> {
   var reader = Reader(text), rows = List<Row>()
   _ = reader.skip_to_headings()
   while reader.at < text.size and rows.size != limit {
+    // The reader is always past the rows that it has read.
     invariant are_in_line_order(rows) and every row in rows { row.line < reader.line }
 
     row = reader.next_row()
