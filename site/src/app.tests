@@ -2,7 +2,7 @@ import json
 import test_tabs { BrowserTab, css, open_tab }
 import ./pages { open_job, toledo_list, totals }
 import ./rules/card_form { CardForm, Field }
-import ./rules/helpers { small_form }
+import ./rules/helpers { odd_quotes, small_form }
 import ./rules/rate_card { Level }
 
 with test_tabs
@@ -176,5 +176,12 @@ test "random use never panics, from whichever screen it starts" {
   set_time_limit(5m)
   tab = open_job()
   tab.click(css("[role=tab]", text: Screen.all[each(0..6)].title))
+  tab.run_random_steps(40)
+}
+
+test "random use never panics with a spreadsheet" {
+  set_time_limit(5m)
+  tab = open_job(list: odd_quotes)
+  tab.click(each("Mailing list", "Postage"))
   tab.run_random_steps(40)
 }

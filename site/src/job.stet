@@ -16,7 +16,9 @@ pub live form = @saved_form.value
 
 pub live heading = heading_row(@list_text)
 pub live choices = choices_for(@heading, @saved_choices.value)
-pub live needs_zip_column = @choices.has_headings and @choices.zip_column is none
+
+pub live needs_zip_column =
+  @heading is not none and @choices.has_headings and @choices.zip_column is none
 
 pub live list = if @choices.has_headings {
   read_sheet(@list_text, @choices)

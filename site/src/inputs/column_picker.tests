@@ -119,6 +119,24 @@ test "a heading row with a broken quote gives no results, and says why" {
   tab.click(headings)
   expect totals(tab).is_empty()
   expect tab.has_text(css(".picker"), "The headings on line 2 can't be read.")
+  tab.click("Postage")
+  tab.click("Pick the ZIP code column")
+  expect tab.is_visible(css(".picker .danger"))
+}
+
+test "an empty list that's ticked asks for the spreadsheet, and not for a column" {
+  tab = open_sheet("")
+  tab.click(headings)
+  expect tab.is_visible("Paste the spreadsheet, beginning with its headings.")
+  tab.click("Postage")
+  expect tab.is_visible("There's no mail to sort yet.")
+}
+
+test "the lists of columns follow new headings" {
+  tab = open_sheet("ZIP,Count\n43215,2")
+  paste_over(tab, "Pieces,Name,Town,ZIP\n3,Ann,Kent,44240")
+  expect (tab.value("ZIP code column"), tab.value("Count column")) == ("3", "0")
+  expect rows(tab, ".preview", 4) == ["3 | Ann | Kent | 44240"]
 }
 
 test "dropped zeros are restored at a tick" {
