@@ -13,10 +13,10 @@ It's written in Stet, whose pages are experimental. It has been tried only in Ch
 
 It opens with a made-up Ohio mailing. Its prices aren't the Postal Service's, and its labels aren't in the Postal Service's format.
 
-1. **Mailing list.** Paste ZIP codes, counts such as `43215 x 40`, or one-line addresses that end in a ZIP code. What can't be read is listed and left out, and every screen says so.
-2. **Rate card.** Enter each level's rate, tray capacity and minimum, and each region's prefixes. Until you change a rate, every screen warns that your list's prices are made up, and so do the labels and the download.
+1. **Mailing list.** Paste ZIP codes, counts such as `43215 x 40`, or one-line addresses that end in a ZIP code. Or paste or open a customer's spreadsheet, with its headings, and check its ZIP code and count columns. What can't be read is listed and left out, and every screen says so.
+2. **Rate card.** Enter each level's rate, tray capacity and minimum, and each region's prefixes. Until you change a rate, every screen warns that your list's prices are made up, and so do the labels, the download in tray order and any printout.
 3. **Sorting floor.** Step by tray (T) or by level (L), go back (with Shift), or play (P). Click a pile or a tray, or search, to follow one piece.
-4. **Tray labels, Postage and Near misses** have the results. You can print the labels, download the pieces in tray order, and see what topping up a near miss would save or cost, if it can be done.
+4. **Tray labels, Postage and Near misses** have the results. You can print the labels, download the pieces in tray order, give a spreadsheet back for an addressing printer, and see what topping up a near miss would save or cost, if it can be done.
 
 ## The rules that it keeps
 
@@ -37,6 +37,9 @@ These hold for any list and any rate card, of each call that returns. No claim s
 | File | What's proved | Where that stops: these are only tested |
 |-|-|-|
 | mailing_list | Pieces are numbered from 1, and there are at most 50,000. Each entry either gives all its pieces, in order, or is reported as left out. Each line with a word on it has an entry. | Splitting the text into lines, words and entries, and what an entry means, including which of an address's numbers is its ZIP code. |
+| spreadsheet | Each row that's found under the headings gives exactly its count of pieces, in order, or is reported once, and never both. Each piece is for the code in its row's ZIP cell, and keeps that row's cells. Only a short ZIP cell can differ, and only if zeros are being restored. A row that fits the headings, with a five-digit code and a count in plain digits, is left out only for lack of room. Rows and typed entries that ask for the same codes give the same pieces, and the same pieces get the same trays and postage. | Splitting the text into rows and cells, which is compared with a slow model. Finding the heading row, the blank rows and the columns. Other spellings, such as `1,200`, which are refused, and with what advice. The zeros that are put in, and a piece's address. That the labels and near misses are the same as for typed lines. |
+| addressing | The CSV writer is handed the headings, and then each piece once, in tray order, with its own row's cells, the tray that holds it, and `***` just when it's that tray's first. | The text that the writer makes of those rows. |
+| left_out | The CSV writer is handed each entry that was left out once, in order, with its line and advice. | The text that the writer makes of them, and that a spreadsheet won't run it. |
 | card_form | A form gives a card just when it's valid, and otherwise has a mistake to show. Each rate, minimum and capacity is read from its own field, and each prefix is in just the region that lists it. A plain figure, such as `0.372` or `150`, reads as itself. | Other spellings, such as `$0.37` and `1,500`, and which spellings are refused. Reading `430-433, 437` as prefixes. Which field a mistake is shown at. |
 | rate_card | A level's rate, minimum and capacity, and a ZIP code's region, are the card's own entries. Falling a level is never cheaper. | |
 | labels | Each tray has one label, with its number, destination, part, count, lowest and highest code, rate and postage. The labels add up to the total postage and pieces. | Their wording, and their batches. |
@@ -49,9 +52,10 @@ These hold for any list and any rate card, of each call that returns. No claim s
 ### Only tested
 
 - The last column above.
-- That the page passes these functions the current list, card and step, and keeps the list and the card through a reload.
-- That the screens, the labels and the download say when prices are made up.
-- What the page shows. Page tests read it back and compare it with answers worked out by hand, and [a script](test/largest_list.py) checks the built page's totals for 50,000 pieces.
+- That the page passes these functions the current list, choices, card and step, and keeps the list, the choices and the card through a reload.
+- That the choices about columns start afresh when the heading row changes.
+- That the screens, their printouts, the labels and the download in tray order say when prices are made up.
+- What the page shows. Page tests read it back and compare it with answers worked out by hand, and [a script](test/largest_list.py) checks the built page's totals for 50,000 pieces, and its downloads for a spreadsheet of that size.
 
 ### Checked as it runs
 
@@ -61,7 +65,7 @@ Any index, sum or limit on a type that the compiler can't prove safe is checked,
 
 - A minimum applies to the group, and not to each tray. So 201 pieces with trays of 200 fill two trays, and the odd piece keeps the discount.
 - The most local level always wins. No piece is held back to help a broader group qualify, even where that would be cheaper.
-- Prices are made up just when all four rates are the sample's amounts, however they're typed and whatever the list. Each label then says "Made-up prices", on screen and on paper, and the download's Rate column is headed "Rate (made up)". Any other screen says "Made-up prices" at its top when it's printed.
+- Prices are made up just when all four rates are the sample's amounts, however they're typed and whatever the list. Each label then says "Made-up prices", on screen and on paper, and the Rate column of the download in tray order is headed "Rate (made up)". Any other screen says "Made-up prices" at its top when it's printed.
 - Rates are in tenths of a cent, and no total is rounded.
 - A broader level can't be cheaper than a more local one, and a prefix can be in only one region. While the rate card has a mistake, the page shows no results.
 - A near miss is within 10% of its minimum, rounded up to a whole piece. A slider changes that.
@@ -74,7 +78,7 @@ Any index, sum or limit on a type that the compiler can't prove safe is checked,
 - That's a guess, and it leaves out some good addresses. In `Ann Lee MD, 12345 US 23, Piketon OH 45661` and `Buckeye Paper Co 12345 Elm St Kent OH 44240`, MD and Co look like states, so 12345 could be a ZIP code. Put # before a number that isn't one, as in `#12345`, and the address is kept.
 - Five digits that end an address are its ZIP code, unless they follow a word such as Box, Room, No. or Total. [address.stet](site/src/rules/address.stet) lists those words.
 - The browser keeps about 5 MB. A larger list is sorted, with a notice that it wasn't saved, and a reload brings back the list before it.
-- In the download, a ZIP code with a leading zero has a `'` before it, so that a spreadsheet keeps the zero.
+- In the download in tray order, a ZIP code with a leading zero has a `'` before it, so that a spreadsheet keeps the zero.
 - The screen lists 50 entries that are left out. "Download what's left out" has them all, with a `'` before anything that a spreadsheet would run or change.
 - Changing the list, a choice about its columns or the card starts the steps over.
 - A list can have 50,000 pieces. With that many separate lines, the list's text box takes about two seconds to open or change. A crowded level draws 60 piles and about a dozen trays, and counts the others.
@@ -90,6 +94,7 @@ These must always hold:
 **Choosing**
 
 - The heading row is the first filled row. "First row has headings" ticks itself if that has a cell ZIP, ZIP code, ZIP5 or Postal code, ignoring case, spaces and underscores. The leftmost is the ZIP code column, and the leftmost Count, Copies or Pieces is the count column.
+- The preview has the first four filled rows. A blank heading is shown as "Column 3", and a repeated one gets its column's number.
 - With no ZIP code column there are no results. With no count column each row is one piece. Picking the count column for the ZIP code sets the count column to None.
 - The choices, including the tick, last until the heading row's text changes. Changing it back doesn't bring them back.
 - "Restore dropped zeros" pads a ZIP cell of three or four digits to five. It doesn't mend a ZIP+4.
@@ -100,7 +105,7 @@ These must always hold:
 - A cell that begins with a quote must end with one, and may hold separators, line breaks and doubled quotes. If it doesn't end so, the row's first line is left out, and reading goes on from the next. Any other quote is ordinary text.
 - If the heading row has such a broken cell, there are no columns to pick, and the page says why. The next row isn't taken for the headings, since it may be a customer's.
 - Blank rows are passed over. Any other row is left out whole if it has more or fewer cells than the heading row, if its ZIP cell isn't one ZIP code or ZIP+4, if its count isn't a whole number from 1 up, or if it would take the list past 50,000 pieces. The first of those that applies is reported. A count may have commas only at its thousands, and no decimal point.
-- A piece's address is its row's other filled cells, untrimmed, joined by ", ". A search on the sorting floor offers just the first piece of each row.
+- A piece's address is its row's other filled cells, untrimmed, joined by ", ". A search on the sorting floor offers just the first piece of each row. A long address scrolls, on the envelope and in Postage.
 
 **Giving it back**
 
@@ -111,4 +116,4 @@ These must always hold:
 
 In site/src, rules/ has plain functions with no vars or views, and job.stet has what the clerk typed. The `_spec` files in rules/ define the words that claims use, and they and rules/proofs/ have the lemmas. The screens are in inputs/, floor/ and results/.
 
-The page uses Stet's look, data table, tabs, dialog, toasts, tooltips, shortcuts, combobox, file button and icons. The list is a plain text area and not extra/code_view's `CodeField`, which takes over Tab and Enter to indent code. Instead of line numbers, each entry that's left out has a link to its line.
+The page uses Stet's look, data table, tabs, dialog, toasts, tooltips, shortcuts, combobox, file button and icons. The list is a plain text area and not extra/code_view's `CodeField`, which takes over Tab and Enter to indent code. Instead of line numbers, each entry that's left out has a link to its line. A column is picked from a plain select and not a combobox, since there are seldom enough to search. Stet's csv module writes the downloads, but rows.stet reads a spreadsheet, since csv's readers can't go on from the next line after a broken quote.
