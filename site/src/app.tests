@@ -2,7 +2,7 @@ import json
 import test_tabs { BrowserTab, css, open_tab }
 import ./pages { open_job, toledo_list, totals }
 import ./rules/card_form { CardForm, Field }
-import ./rules/helpers { odd_quotes, small_form }
+import ./rules/helpers { members, odd_quotes, small_form }
 import ./rules/rate_card { Level }
 
 with test_tabs
@@ -80,8 +80,9 @@ test "printed labels and the download say that prices are made up, until a rate 
 }
 
 test "any screen that's printed says that prices are made up, until a rate is changed" {
+  set_time_limit(2m)
   (list, (mixed_rate, is_made_up)) =
-    (each(Text(sample.list), ""), each(("0.468", true), ("0.469", false)))
+    (each(Text(sample.list), members, ""), each(("0.468", true), ("0.469", false)))
   var form = sample.form
   form.enter(:rate(:mixed), mixed_rate)
   tab = open_job(list: list, form: form)
