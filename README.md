@@ -14,7 +14,7 @@ It's written in Stet, whose pages are experimental. It has been tried only in Ch
 It opens with a made-up Ohio mailing. Its prices aren't the Postal Service's, and its labels aren't in the Postal Service's format.
 
 1. **Mailing list.** Paste ZIP codes, counts such as `43215 x 40`, or one-line addresses that end in a ZIP code. Or paste or open a customer's spreadsheet, with its headings, and check its ZIP code and count columns. What can't be read is listed and left out, and every screen says so.
-2. **Rate card.** Enter each level's rate, tray capacity and minimum, and each region's prefixes. Until you change a rate, every screen warns that your list's prices are made up, and so do the labels, the download in tray order and any printout.
+2. **Rate card.** Enter each level's rate, tray capacity and minimum, and each region's prefixes. Tick "Keep each ZIP code in one tray" if you find trays by their codes. Until you change a rate, every screen warns that your list's prices are made up, and so do the labels, the download in tray order and any printout.
 3. **Sorting floor.** Step by tray (T) or by level (L), go back (with Shift), or play (P). Click a pile or a tray, or search, to follow one piece.
 4. **Tray labels, Postage and Near misses** have the results. You can print the labels, download the pieces in tray order, give a spreadsheet back for an addressing printer, and see what topping up a near miss would save or cost, if it can be done.
 
@@ -83,6 +83,19 @@ Any index, sum or limit on a type that the compiler can't prove safe is checked,
 - Changing the list, a choice about its columns or the card starts the steps over.
 - A list can have 50,000 pieces. With that many separate lines, the list's text box takes about two seconds to open or change. A crowded level draws 60 piles and about a dozen trays, and counts the others.
 
+### Keeping each ZIP code in one tray
+
+These must always hold:
+
+- The box changes no piece's level or rate, nor the total postage or the near misses.
+- A group's next tray is begun only when the last one is full or, with the box ticked, can't take all of the next code's pieces.
+
+**Filling**
+
+- With the box ticked, all of a code's pieces go into one 3-digit, regional or mixed tray. Codes go in ascending order. One that won't fit closes the tray and begins the next, and no later code goes back. The 5-digit trays are filled as ever.
+- **A code with more pieces than a tray holds is still split,** since no tray may exceed its capacity. It begins a new tray, and fills as many as it needs. Later codes may join the last of them. That can happen only if the 5-digit minimum is above a broader tray's capacity, so never with the sample card.
+- The box is part of the rate card. It's unticked on the sample card, and on a card that was saved before there was a box.
+
 ### Spreadsheets
 
 These must always hold:
@@ -105,6 +118,7 @@ These must always hold:
 - A cell that begins with a quote must end with one, and may hold separators, line breaks and doubled quotes. If it doesn't end so, the row's first line is left out, and reading goes on from the next. Any other quote is ordinary text.
 - If the heading row has such a broken cell, there are no columns to pick, and the page says why. The next row isn't taken for the headings, since it may be a customer's.
 - Blank rows are passed over. Any other row is left out whole if it has more or fewer cells than the heading row, if its ZIP cell isn't one ZIP code or ZIP+4, if its count isn't a whole number from 1 up, or if it would take the list past 50,000 pieces. The first of those that applies is reported. A count may have commas only at its thousands, and no decimal point.
+- If a row is left out for its ZIP cell or its count cell, the report on screen shows that whole cell, or says that it's blank. A count that there's no room for is shown too. The download has just the row.
 - A piece's address is its row's other filled cells, untrimmed, joined by ", ". A search on the sorting floor offers just the first piece of each row. A long address scrolls, on the envelope and in Postage.
 
 **Giving it back**
