@@ -35,7 +35,7 @@ const few_zips: List<Zip> = [43004, 43016, 43201, 43215, 44101, 44107, 45202, 10
 pub type Few = Int where 1 <= it <= 9
 pub type ZipChoice = Int where 0 <= it < 8
 
-pub data SmallJob { runs: List<(ZipChoice, Few)>, minimums: [Few; 3], capacities: [Few; 4] }
+pub data SmallJob { runs: List<(ZipChoice, Few)>, minimums: [Few; 3], capacities: [Few; 4], keeps_codes_whole: Bool }
   where runs.size <= 12
 
 pub fn SmallJob.zips_and_counts(self) -> List<(Zip, Int)> {
@@ -53,6 +53,7 @@ pub fn SmallJob.card(self) -> RateCard {
   card.prefix.capacity = @capacities[1]
   card.region.capacity = @capacities[2]
   card.mixed_capacity = @capacities[3]
+  card.keeps_codes_whole = @keeps_codes_whole
   card
 }
 

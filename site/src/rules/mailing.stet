@@ -30,8 +30,9 @@ pub type Mailing {
     1 <= tray.pieces.size <= @card.capacity(tray.destination.level())
   }
 
-  // A group's next tray is begun only when its earlier ones are full, so no tray is wasted.
-  claim are_filled_in_turn(@plan.trays, @card)
+  // A group's next tray is begun only when the last one is full or, if codes are kept whole, can't
+  // take all of the next code's pieces.
+  claim are_filled_in_turn(@plan.trays, @list.pieces, @card)
 
   // A discount applies just when its group meets the minimum.
   claim are_earned(@plan.trays, @list.pieces, @card)

@@ -38,7 +38,7 @@ pub fn presort(pieces: [Piece], card: RateCard) -> Plan {
   // Every reason for a fall, and every near miss, rests on these sizes.
   claim are_counted(result.group_sizes, pieces, card)
 
-  claim are_filled_in_turn(result.trays, card)
+  claim are_filled_in_turn(result.trays, pieces, card)
   claim are_in_level_order(result.trays)
   claim if are_in_zip_order(pieces) {
     every tray in result.trays { are_in_zip_order(tray.pieces) }
@@ -122,7 +122,7 @@ fn sort_level(waiting: [Piece], card: RateCard, level: Level) -> Pass {
       == waiting.count_of(piece)
   }
 
-  claim are_filled_in_turn(result.trays, card)
+  claim are_filled_in_turn(result.trays, waiting, card)
   claim meet_minimums(result.trays, card)
   claim every tray in result.trays {
     tray.destination.level() == level
@@ -150,9 +150,9 @@ fn sort_level(waiting: [Piece], card: RateCard, level: Level) -> Pass {
 
   var trays = List<Tray>()
   for destination, group in groups {
-    // A group has no trays before its turn, so only its own last tray can be part full.
+    // A group has no trays before its turn, so its trays stand together.
     invariant every tray in trays { not _rest.has(tray.destination) }
-    invariant are_filled_in_turn(trays, card)
+    invariant are_filled_in_turn(trays, waiting, card)
     invariant if are_in_zip_order(waiting) {
       every tray in trays { are_in_zip_order(tray.pieces) }
     }
@@ -167,9 +167,7 @@ fn sort_level(waiting: [Piece], card: RateCard, level: Level) -> Pass {
       waiting,
       other => card.destination(level, other.zip) == destination,
     )
-    if card.accepts(destination, group.size) {
-      trays.append(fill_trays(destination, group, card.capacity(level)))
-    }
+    if card.accepts(destination, group.size) { trays.append(fill_trays(destination, group, card)) }
   }
 
   leftovers = waiting.filter(piece => {
@@ -180,10 +178,11 @@ fn sort_level(waiting: [Piece], card: RateCard, level: Level) -> Pass {
   Pass { groups, trays, leftovers }
 }
 
-// Each tray is filled before the next is begun.
-fn fill_trays(destination: Destination, group: [Piece], capacity: Count) -> List<Tray> {
+// Each tray takes all that it can before the next is begun.
+fn fill_trays(destination: Destination, group: [Piece], card: RateCard) -> List<Tray> {
+  spec capacity = card.capacity(destination.level())
   claim identical(contents(result), group)
-  claim every at, tray in result { at == result.size - 1 or tray.pieces.size == capacity }
+  claim are_filled_in_turn(result, group, card)
   claim presort_spec.pieces_labeled(result, destination) == group.size
   claim every tray in result {
     every piece in tray.pieces { group.has(piece) }
@@ -200,14 +199,19 @@ fn fill_trays(destination: Destination, group: [Piece], capacity: Count) -> List
   var trays = List<Tray>()
   var start: Size = 0
   while start < group.size {
-    invariant every at, tray in trays {
-      tray.pieces.size == capacity or (at == trays.size - 1 and start == group.size)
-    }
-
-    end = min(start + capacity, group.size)
+    end = end_of_tray(group, start, card.capacity(destination.level()), card.keeps_codes_whole)
     trays.push(Tray { destination, pieces: group[start..end] })
     start = end
   }
 
   trays
+}
+
+// To keep codes whole, a tray stops short of the code that it would split. But a tray that has only
+// that code is filled, since no other could hold more of it. So a 5-digit tray is always filled.
+fn end_of_tray(group: [Piece], start: Size, capacity: Count, keeps_codes_whole: Bool) -> Size {
+  full = min(start + capacity, group.size)
+  if not keeps_codes_whole or full == group.size { return full }
+  last = group[start..full].find_last_where(piece => piece.zip != group[full].zip) else return full
+  start + last + 1
 }

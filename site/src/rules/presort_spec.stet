@@ -2,6 +2,7 @@
 // this runs on the page.
 import ./presort { Piece, Tray }
 import ./rate_card { Destination, Level, RateCard }
+import ./zip { Zip }
 
 pub spec fn contents(trays: [Tray]) -> [Piece] { trays.flat_map(tray => tray.pieces) }
 
@@ -19,11 +20,26 @@ pub spec fn are_in_level_order(trays: [Tray]) -> Bool {
   }
 }
 
-pub spec fn are_filled_in_turn(trays: [Tray], card: RateCard) -> Bool {
+pub spec fn pieces_for(zip: Zip, pieces: [Piece]) -> Int { pieces.count(piece => piece.zip == zip) }
+
+// The tray is full. Or else codes are being kept whole, and the group's next tray begins with
+// another code, whose pieces wouldn't all have fitted. That's never so of a 5-digit tray.
+pub spec fn is_rightly_closed(tray: Tray, next: Tray, mailing: [Piece], card: RateCard) -> Bool {
+  room = card.capacity(tray.destination.level()) - tray.pieces.size
+  room == 0
+    or card.keeps_codes_whole
+      and tray.destination.level() != :zip
+      and next.destination == tray.destination
+      and next.pieces.first() is some(first)
+      and tray.pieces.last()?.zip != first.zip
+      and pieces_for(first.zip, mailing) > room
+}
+
+pub spec fn are_filled_in_turn(trays: [Tray], mailing: [Piece], card: RateCard) -> Bool {
   every later, tray in trays {
     every earlier in 0..later {
       trays[earlier].destination != tray.destination
-        or trays[earlier].pieces.size == card.capacity(tray.destination.level())
+        or is_rightly_closed(trays[earlier], trays[earlier + 1], mailing, card)
     }
   }
 }

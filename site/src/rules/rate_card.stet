@@ -26,6 +26,8 @@ pub data RateCard {
   mixed_capacity: Count,
   // This gives the name of a prefix's region, so no prefix can be in two.
   regions: Map<Prefix, Text>,
+  // Whether a tray is closed part full sooner than split a ZIP code's pieces.
+  keeps_codes_whole: Bool = false,
 } where zip.rate <= prefix.rate <= region.rate <= mixed_rate
 
 // What the pieces of one group have in common.
