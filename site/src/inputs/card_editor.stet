@@ -47,6 +47,7 @@ pub view CardEditor() {
     <div class="levels">
       for level in Level.all { <LevelTerms level={level}/> }
     </div>
+    <WholeCodes/>
     <header>
       <hgroup>
         <h2>"Regions"</h2>
@@ -88,6 +89,24 @@ view LevelTerms(level: Level) {
       />
     }
   </section>
+}
+
+view WholeCodes() {
+  <div class="panel stack whole-codes">
+    <label>
+      <input
+        type="checkbox"
+        aria-describedby="whole-codes-hint"
+        checked={job.form.keeps_codes_whole}
+        on.change={job.keep_codes_whole(checked)}
+      />
+      "Keep each ZIP code in one tray"
+    </label>
+    <p id="whole-codes-hint" class="muted">
+      "This is for the 3-digit, regional and mixed trays. It can take more trays, but the postage "
+      "is the same. A code with more pieces than a tray holds is still split."
+    </p>
+  </div>
 }
 
 view Region(row: RegionRow, at: Size) {

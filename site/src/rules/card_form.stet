@@ -14,7 +14,7 @@ pub data RegionRow { key id: Int, name: Text = "", prefixes: Text = "" }
 pub RegionRow is Json
 
 // `terms` has an entry for each level, in order. The mixed level's minimum isn't used.
-pub data CardForm { terms: [Terms; 4], regions: List<RegionRow> }
+pub data CardForm { terms: [Terms; 4], regions: List<RegionRow>, keeps_codes_whole: Bool = false }
 pub CardForm is Json
 
 pub type Field = rate(Level) | minimum(Level) | capacity(Level) | name(Int) | prefixes(Int)
@@ -66,7 +66,9 @@ pub fn read_card(form: CardForm) -> Reading {
 
   // The card has what the clerk typed, each figure in its own place, and nothing else.
   claim if result.card is some(card) {
-    has_terms_of(card, form) and has_regions_of(card.regions, form.regions)
+    has_terms_of(card, form)
+      and has_regions_of(card.regions, form.regions)
+      and card.keeps_codes_whole == form.keeps_codes_whole
   }
 
   var reading = Reading {}
@@ -90,6 +92,7 @@ fn Reading.read_fields(edit self, form: CardForm) -> RateCard? {
     mixed_rate: try mixed_rate,
     mixed_capacity: try mixed_capacity,
     regions,
+    keeps_codes_whole: form.keeps_codes_whole,
   }
 }
 
