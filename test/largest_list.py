@@ -68,6 +68,9 @@ try {
   await time("Mailing list", "textarea");
   await download("Download what's left out");
   await time("keystroke", "textarea", () => type("textarea", " "));
+  const [box] = all("textarea");
+  box.blur();
+  report.overflow = frame.contentWindow.getComputedStyle(box).textOverflow;
   report.totals = all(".totals dd").slice(0, 3).map(it => it.textContent);
 } catch (error) {
   report.totals = String(error);
@@ -134,6 +137,8 @@ def check_job(name, chromium, server, lines, codes, minimum, capacity):
     print(f"{name}: {report}")
     if report["totals"] != expected:
         sys.exit(f"The totals should be {expected}.")
+    if report["overflow"] != "clip":
+        sys.exit("Without the focus, the list's box shouldn't hide long lines behind an ellipsis.")
     return {button: list(csv.reader(io.StringIO(text))) for button, text in files.items()}
 
 

@@ -1,5 +1,6 @@
 .editor { display: grid; grid-template-columns: repeat(auto-fit, minmax(min(22rem, 100%), 1fr)); align-items: start; gap: 1.25rem; }
-textarea { field-sizing: fixed; height: max(16rem, 62vh); max-height: none; background: var(--card); font-family: var(--typewriter); white-space: pre; }
+/* The look's ellipsis stays where the box's edge was, and hides what's scrolled into view. */
+textarea { field-sizing: fixed; height: max(16rem, 62vh); max-height: none; background: var(--card); font-family: var(--typewriter); white-space: pre; text-overflow: clip; }
 .summary { margin: 0; font-size: 1.25rem; font-weight: 700; }
 
 .skipped { border-color: var(--stamp); }
