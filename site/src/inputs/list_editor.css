@@ -9,6 +9,7 @@ textarea { field-sizing: fixed; height: max(16rem, 62vh); max-height: none; back
 ul { display: grid; grid-template-columns: minmax(0, 1fr); gap: 0.5rem; max-height: 16rem; margin: 0; padding: 0; overflow-y: auto; list-style: none; }
 strong { display: block; overflow: hidden; text-overflow: ellipsis; white-space: nowrap; }
 strong, dt { color: var(--foreground); font-family: var(--typewriter); font-weight: 700; }
+mark { font-family: var(--typewriter); font-weight: 700; white-space: pre-wrap; overflow-wrap: anywhere; }
 li p, dd { margin: 0; color: var(--muted-foreground); }
 dl { display: block; margin: 0; }
 dd + dt { margin-top: 0.7rem; }

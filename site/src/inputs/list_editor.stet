@@ -6,7 +6,7 @@ import widgets/toasts
 import ../downloads { download_for_people }
 import ../job
 import ../rules/left_out { left_out_file }
-import ../rules/mailing_list { Skipped, lines_of, max_pieces }
+import ../rules/mailing_list { FaultyCell, Skipped, lines_of, max_pieces }
 import ../rules/wording { piece_count }
 import ../sample
 import ../screens
@@ -137,6 +137,7 @@ view SkippedEntries(entries: [Skipped]) {
             </button>
             ": {entry.text}"
           </strong>
+          if entry.cell is some(cell) { <CellAtFault cell={cell}/> }
           <p>{entry.problem.advice}</p>
         </li>
       }
@@ -148,6 +149,19 @@ view SkippedEntries(entries: [Skipped]) {
       <Icon name={icons.download}/>"Download what's left out"
     </button>
   </section>
+}
+
+// A wide row is cut off above, so this has a line of its own.
+view CellAtFault(cell: FaultyCell) {
+  (name, text) = match cell {
+    :zip(code) => ("ZIP code cell", code)
+    :count(count) => ("Count cell", count)
+  }
+
+  <div class="fault">
+    "{name}: "
+    if text.is_blank() { <em>"blank"</em> } else { <mark>{text}</mark> }
+  </div>
 }
 
 view Formats() {

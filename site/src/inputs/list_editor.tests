@@ -1,5 +1,6 @@
 import test_tabs { css, open_tab, wait }
 import ../pages { downloaded, open_job, step_title, totals }
+import ../rules/helpers { stores }
 
 with test_tabs
 
@@ -130,4 +131,41 @@ test "an address that may have several ZIP codes is left out with advice that wo
   expect tab.is_visible("1 piece for 1 ZIP code") and tab.count(css(".skipped")) == 0
   tab.click("Tray labels")
   expect tab.is_visible("ZIP {zip}")
+}
+
+const wide_row = "10003,Ann Lee,Buckeye Paper and Envelope Company,9923 Elm St,Kent,OH,"
+  + "ann.lee@buckeyepaper.example,330-555-0100,Renewed in March,4424O"
+
+const wide_sheet = "Member,Name,Company,Street,City,State,Email,Phone,Notes,ZIP\n{wide_row}"
+
+test "a wide row's report shows all of the cell at fault, on a laptop and on a phone" {
+  cell = each("4424O", "4".repeat(120))
+  tab = open_job(list: wide_sheet.replace("4424O", cell))
+  tab.resize(each(1280, 360), 740)
+  tab.click("See why")
+  expect tab.texts(css(".fault")) == ["ZIP code cell: {cell}"]
+  (shown, panel) = (tab.bounding_box(css(".fault mark")), tab.bounding_box(css(".skipped ul")))
+  expect panel.x <= shown.x and shown.x + shown.width <= panel.x + panel.width
+  expect panel.y <= shown.y and shown.y + shown.height <= panel.y + panel.height
+  expect not tab.overflows_horizontally(css("html"))
+}
+
+test "a count cell at fault is shown too, even if it's blank" {
+  tab = open_job(list: stores + "\nShort,43215")
+  tab.click("See why")
+  expect tab.count(css(".skipped li")) == 4
+  expect tab.texts(css(".fault")) == ["Count cell: 0", "Count cell: blank", "Count cell: 48651"]
+}
+
+test "the download of what's left out has the row, and no column for its cell" {
+  tab = open_job(list: wide_sheet)
+  tab.click("See why")
+  expect downloaded(tab, "Download what's left out") == [
+    ["Line", "Entry", "Problem"],
+    [
+      "2",
+      wide_row,
+      "Its ZIP code cell needs one ZIP code, such as 43215 or 43215-1234, and nothing else.",
+    ],
+  ]
 }

@@ -28,13 +28,17 @@ pub table Problem | advice: Str {
   bad_count_cell  | "Its count cell needs a whole number from 1 up, such as 40 or 1,200."
 }
 
-pub data Skipped { line: Int, text: Text, problem: Problem }
+// What's in a spreadsheet row's ZIP cell or count cell.
+pub type FaultyCell = zip(Text) | count(Text)
+
+// `cell` is the one at fault, if the problem lies in one.
+pub data Skipped { line: Int, text: Text, problem: Problem, cell: FaultyCell? = none }
 
 type Copies = Int where it >= 1
 type Meaning = address(Zip) | codes(Zip, Copies) | unreadable(Problem)
 
-// An entry is an address, or a code with its count.
-data Entry { line: Int, text: Text, meaning: Meaning }
+// An entry is an address, or a code with its count. `cell` is the one to show if it's left out.
+data Entry { line: Int, text: Text, meaning: Meaning, cell: FaultyCell? = none }
 
 pub type MailingList {
   pub readonly pieces: List<Piece> = [],
@@ -71,7 +75,7 @@ spec fn reports_on(entries: [Entry]) -> [Skipped] {
   earlier = entries[..entries.size - 1]
   if zips_given_by(entries).size > zips_given_by(earlier).size { return reports_on(earlier) }
   problem: Problem = if last.meaning is :unreadable(why) { why } else { :too_many }
-  reports_on(earlier) + [Skipped { line: last.line, text: last.text, problem }]
+  reports_on(earlier) + [Skipped { line: last.line, text: last.text, problem, cell: last.cell }]
 }
 
 spec fn are_addressed_by(entries: [Entry], list: MailingList) -> Bool {
@@ -240,5 +244,5 @@ fn MailingList.add(edit self, entry: Entry, zip: Zip, count: Copies) -> Bool {
 }
 
 fn MailingList.skip(edit self, entry: Entry, problem: Problem) {
-  @skipped.push(Skipped { line: entry.line, text: entry.text, problem })
+  @skipped.push(Skipped { line: entry.line, text: entry.text, problem, cell: entry.cell })
 }

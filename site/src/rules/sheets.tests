@@ -3,7 +3,7 @@ import ./columns { Choices }
 import ./helpers { SmallJob, dropped_zeros, members, odd_quotes, sheet_of, stores }
 import ./labels { labels_for }
 import ./mailing { Mailing }
-import ./mailing_list { MailingList, Problem, Skipped, read_list, read_sheet }
+import ./mailing_list { FaultyCell, MailingList, Problem, Skipped, read_list, read_sheet }
 import ./near_misses { near_misses }
 import ./zip { Zip }
 
@@ -57,7 +57,7 @@ test "a row that doesn't fit the headings is reported at its first line" {
   expect list.skipped == [
     Skipped { line: 4, text: "Lee, Bo,43215", problem: :extra_cells },
     Skipped { line: 5, text: `"Cy,44107`, problem: :broken_quote },
-    Skipped { line: 9, text: "Flo,", problem: :bad_zip_cell },
+    Skipped { line: 9, text: "Flo,", problem: :bad_zip_cell, cell: :zip("") },
     Skipped { line: 10, text: "\"Gus\nRoy\"", problem: :missing_cells },
   ]
 }
@@ -68,6 +68,18 @@ test "dropped zeros are restored only when that's asked for" {
   list = sheet_of(dropped_zeros + "\n501, 501 ", restores_zeros: true)
   expect zips(list) == [2134, 501, 2134, 501] and reports(list) == [(4, :bad_zip_cell)]
   expect list.sources[3].cells == ["501", " 00501 "]
+}
+
+fn cells_at_fault(text: Str) -> List<FaultyCell?> {
+  sheet_of(text).skipped.map(entry => entry.cell)
+}
+
+test "a report has the cell at fault, as it was written" {
+  expect cells_at_fault(dropped_zeros) == [:zip("2134"), :zip("501"), :zip("21")]
+  expect cells_at_fault(stores) == [:count("0"), :count(""), :count("48651")]
+
+  // The ZIP cell is reported before the count, and no cell is if the row doesn't fit the headings.
+  expect cells_at_fault("Count,ZIP\nx,\" 4,2\"\nx\nx,y,z") == [:zip(" 4,2"), none, none]
 }
 
 type Times = Int where 1 <= it <= 3

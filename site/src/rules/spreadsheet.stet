@@ -67,7 +67,8 @@ fn MailingList.add_row(edit self, row: Row, layout: Layout) {
     problem: Problem = if entry.meaning is :unreadable(why) { why } else { :too_many }
     @pieces == old @pieces
       and @sources == old @sources
-      and @skipped == old @skipped + [Skipped { line: row.line, text: row.text, problem }]
+      and @skipped
+        == old @skipped + [Skipped { line: row.line, text: row.text, problem, cell: entry.cell }]
   }
 
   claim every line: Int {
@@ -102,7 +103,17 @@ fn MailingList.add_row(edit self, row: Row, layout: Layout) {
 }
 
 fn Layout.entry_for(self, row: Row) -> Entry {
-  Entry { line: row.line, text: row.text, meaning: @meaning_of(row) }
+  meaning = @meaning_of(row)
+  Entry { line: row.line, text: row.text, meaning, cell: @cell_to_blame(row, meaning) }
+}
+
+// A row that can be read is left out only if there's no room for its count.
+fn Layout.cell_to_blame(self, row: Row, meaning: Meaning) -> FaultyCell? {
+  match meaning {
+    :unreadable(:bad_zip_cell | :short_zip_cell) => FaultyCell.zip(row.cells[@zip_column])
+    :unreadable(:bad_count_cell) | :codes(_, _) => FaultyCell.count(row.cells[try @count_column])
+    else => none
+  }
 }
 
 fn Layout.meaning_of(self, row: Row) -> Meaning {
