@@ -53,7 +53,9 @@ pub fn choose(chosen: Choices) { @saved_choices.set(chosen) }
 
 pub fn enter(field: Field, text: Str) { @saved_form.change(it => it.enter(field, text)) }
 
-pub fn keep_codes_whole(is_ticked: Bool) { @saved_form.change(it => it.keeps_codes_whole = is_ticked) }
+pub fn keep_codes_whole(is_ticked: Bool) {
+  @saved_form.change(it => it.keeps_codes_whole = is_ticked)
+}
 
 pub fn use_sample_card() { @saved_form.set(sample.form) }
 

@@ -35,8 +35,12 @@ const few_zips: List<Zip> = [43004, 43016, 43201, 43215, 44101, 44107, 45202, 10
 pub type Few = Int where 1 <= it <= 9
 pub type ZipChoice = Int where 0 <= it < 8
 
-pub data SmallJob { runs: List<(ZipChoice, Few)>, minimums: [Few; 3], capacities: [Few; 4], keeps_codes_whole: Bool }
-  where runs.size <= 12
+pub data SmallJob {
+  runs: List<(ZipChoice, Few)>,
+  minimums: [Few; 3],
+  capacities: [Few; 4],
+  keeps_codes_whole: Bool,
+} where runs.size <= 12
 
 pub fn SmallJob.zips_and_counts(self) -> List<(Zip, Int)> {
   @runs.map(((choice, count)) => (few_zips[choice], Int(count)))

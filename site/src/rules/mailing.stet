@@ -1,9 +1,10 @@
 // A list that has been presorted, and the questions that the page asks about it.
+import ./filling_spec
 import ./mailing_list { MailingList }
 import ./presort { Piece, Plan, Tray, presort }
 import ./presort_spec {
-  are_counted, are_earned, are_filled_in_turn, are_in_level_order, are_in_zip_order, contents,
-  earned_level, group_size, meet_minimums, reaches,
+  are_counted, are_earned, are_filled_in_turn, are_in_level_order, are_in_zip_order,
+  are_parted_by_code, contents, earned_level, group_size, meet_minimums, reaches,
 }
 import ./rate_card { Count, Destination, Level, RateCard, Usd }
 import ./zip { Prefix, Zip, prefix_of }
@@ -34,6 +35,10 @@ pub type Mailing {
   // take all of the next code's pieces.
   claim are_filled_in_turn(@plan.trays, @list.pieces, @card)
 
+  // A group's codes go up from tray to tray. If they're kept whole, one is split only if it must
+  // be.
+  claim are_parted_by_code(@plan.trays, @list.pieces, @card)
+
   // A discount applies just when its group meets the minimum.
   claim are_earned(@plan.trays, @list.pieces, @card)
   claim meet_minimums(@plan.trays, @card)
@@ -53,6 +58,7 @@ pub fn Mailing.new(list: MailingList, card: RateCard) -> Mailing {
   in_order = list.in_zip_order()
   plan = presort(in_order, card)
   proof presort_spec.order_is_ignored(in_order, list.pieces, card)
+  proof filling_spec.holds_of_more(plan.trays, in_order, list.pieces, card)
   proof presort_spec.numbers_are_unique(plan.trays, list.pieces)
   Mailing { list, card, tray_numbers: tray_numbers_of(plan.trays, list.pieces.size), plan }
 }

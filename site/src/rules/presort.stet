@@ -1,7 +1,9 @@
 // The presort itself: four passes over the mail, each taking what the one before it left.
+import ./filling_spec { are_filled_up_to, fillings_join, is_cut }
 import ./presort_spec {
-  are_counted, are_earned, are_filled_in_turn, are_in_level_order, are_in_zip_order, contents,
-  count_for, earned_level, left_over, meet_minimums, minimums_join, qualifies,
+  are_counted, are_earned, are_filled_in_turn, are_in_level_order, are_in_zip_order,
+  are_parted_by_code, contents, count_for, earned_level, left_over, meet_minimums, minimums_join,
+  qualifies,
 }
 import ./rate_card { Count, Destination, Level, RateCard, Usd }
 import ./zip { Zip }
@@ -39,6 +41,7 @@ pub fn presort(pieces: [Piece], card: RateCard) -> Plan {
   claim are_counted(result.group_sizes, pieces, card)
 
   claim are_filled_in_turn(result.trays, pieces, card)
+  claim if are_in_zip_order(pieces) { are_parted_by_code(result.trays, pieces, card) }
   claim are_in_level_order(result.trays)
   claim if are_in_zip_order(pieces) {
     every tray in result.trays { are_in_zip_order(tray.pieces) }
@@ -66,6 +69,21 @@ pub fn presort(pieces: [Piece], card: RateCard) -> Plan {
   proof minimums_join(by_zip.trays, by_prefix.trays, card)
   proof minimums_join(by_zip.trays + by_prefix.trays, by_region.trays, card)
   proof minimums_join(by_zip.trays + by_prefix.trays + by_region.trays, mixed.trays, card)
+  proof fillings_join(by_zip.trays, by_prefix.trays, by_zip.leftovers, pieces, card)
+  proof fillings_join(
+    by_zip.trays + by_prefix.trays,
+    by_region.trays,
+    by_prefix.leftovers,
+    pieces,
+    card,
+  )
+  proof fillings_join(
+    by_zip.trays + by_prefix.trays + by_region.trays,
+    mixed.trays,
+    by_region.leftovers,
+    pieces,
+    card,
+  )
   proof presort_spec.postage_adds_up(trays, pieces, card)
   prove every destination: Destination {
     presort_spec.group_size(destination, pieces, card) == count_for(
@@ -123,6 +141,7 @@ fn sort_level(waiting: [Piece], card: RateCard, level: Level) -> Pass {
   }
 
   claim are_filled_in_turn(result.trays, waiting, card)
+  claim if are_in_zip_order(waiting) { are_parted_by_code(result.trays, waiting, card) }
   claim meet_minimums(result.trays, card)
   claim every tray in result.trays {
     tray.destination.level() == level
@@ -150,9 +169,10 @@ fn sort_level(waiting: [Piece], card: RateCard, level: Level) -> Pass {
 
   var trays = List<Tray>()
   for destination, group in groups {
-    // A group has no trays before its turn, so its trays stand together.
+    // A group has no trays before its turn, so its own stand together.
     invariant every tray in trays { not _rest.has(tray.destination) }
     invariant are_filled_in_turn(trays, waiting, card)
+    invariant if are_in_zip_order(waiting) { are_parted_by_code(trays, waiting, card) }
     invariant if are_in_zip_order(waiting) {
       every tray in trays { are_in_zip_order(tray.pieces) }
     }
@@ -167,7 +187,15 @@ fn sort_level(waiting: [Piece], card: RateCard, level: Level) -> Pass {
       waiting,
       other => card.destination(level, other.zip) == destination,
     )
-    if card.accepts(destination, group.size) { trays.append(fill_trays(destination, group, card)) }
+    if card.accepts(destination, group.size) {
+      filled = fill_trays(destination, group, card)
+      proof filling_spec.filter_has_fewer(
+        waiting,
+        other => card.destination(level, other.zip) == destination,
+      )
+      proof fillings_join(trays, filled, group, waiting, card)
+      trays.append(filled)
+    }
   }
 
   leftovers = waiting.filter(piece => {
@@ -180,9 +208,14 @@ fn sort_level(waiting: [Piece], card: RateCard, level: Level) -> Pass {
 
 // Each tray takes all that it can before the next is begun.
 fn fill_trays(destination: Destination, group: [Piece], card: RateCard) -> List<Tray> {
+  proved require every piece in group {
+    card.destination(destination.level(), piece.zip) == destination
+  }
+
   spec capacity = card.capacity(destination.level())
   claim identical(contents(result), group)
   claim are_filled_in_turn(result, group, card)
+  claim if are_in_zip_order(group) { are_parted_by_code(result, group, card) }
   claim presort_spec.pieces_labeled(result, destination) == group.size
   claim every tray in result {
     every piece in tray.pieces { group.has(piece) }
@@ -199,8 +232,12 @@ fn fill_trays(destination: Destination, group: [Piece], card: RateCard) -> List<
   var trays = List<Tray>()
   var start: Size = 0
   while start < group.size {
+    invariant are_filled_up_to(start, trays, group, card)
+
     end = end_of_tray(group, start, card.capacity(destination.level()), card.keeps_codes_whole)
-    trays.push(Tray { destination, pieces: group[start..end] })
+    tray = Tray { destination, pieces: group[start..end] }
+    proof filling_spec.one_more_tray(trays, tray, start, end, group, card)
+    trays.push(tray)
     start = end
   }
 
@@ -210,6 +247,8 @@ fn fill_trays(destination: Destination, group: [Piece], card: RateCard) -> List<
 // To keep codes whole, a tray stops short of the code that it would split. But a tray that has only
 // that code is filled, since no other could hold more of it. So a 5-digit tray is always filled.
 fn end_of_tray(group: [Piece], start: Size, capacity: Count, keeps_codes_whole: Bool) -> Size {
+  claim if start < group.size { is_cut(start, result, group, capacity, keeps_codes_whole) }
+
   full = min(start + capacity, group.size)
   if not keeps_codes_whole or full == group.size { return full }
   last = group[start..full].find_last_where(piece => piece.zip != group[full].zip) else return full
