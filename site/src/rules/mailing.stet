@@ -4,7 +4,8 @@ import ./mailing_list { MailingList }
 import ./presort { Piece, Plan, Tray, presort }
 import ./presort_spec {
   are_counted, are_earned, are_filled_in_turn, are_in_level_order, are_in_zip_order,
-  are_parted_by_code, contents, earned_level, group_size, meet_minimums, reaches,
+  are_parted_by_code, contents, earned_level, group_size, have_same_terms, meet_minimums,
+  pieces_for, reaches,
 }
 import ./rate_card { Count, Destination, Level, RateCard, Usd }
 import ./zip { Prefix, Zip, prefix_of }
@@ -69,6 +70,33 @@ pub proof fn same_pieces_sort_alike(first: MailingList, second: MailingList, car
   claim if Mailing(first, card) returns one {
     if Mailing(second, card) returns other { one.plan == other.plan }
   }
+}
+
+// These are the same pieces and the same card, but perhaps for its keeping codes whole.
+pub spec fn differ_only_by_box(one: Mailing, other: Mailing) -> Bool {
+  identical(one.list.pieces, other.list.pieces) and have_same_terms(one.card, other.card)
+}
+
+// Keeping codes whole changes no piece's level or rate, nor the total postage.
+pub proof fn box_changes_no_price(one: Mailing, other: Mailing) {
+  require differ_only_by_box(one, other)
+  claim every piece in one.list.pieces {
+    one.level_of(piece) == other.level_of(piece)
+      and one.card.rate(one.level_of(piece)) == other.card.rate(other.level_of(piece))
+  }
+
+  claim one.plan.postage == other.plan.postage
+
+  presort_spec.box_is_ignored(one.list.pieces, one.card, other.card)
+}
+
+// With codes kept whole, a reprinted piece's code leads to just one tray, if a tray can hold it
+// all.
+pub proof fn a_code_has_one_tray(mailing: Mailing, piece: Piece, other: Piece) {
+  require mailing.card.keeps_codes_whole and piece.zip == other.zip
+  require mailing.list.pieces.has(piece) and mailing.list.pieces.has(other)
+  claim mailing.tray_number(piece) == mailing.tray_number(other)
+    or pieces_for(piece.zip, mailing.list.pieces) > mailing.card.capacity(mailing.level_of(piece))
 }
 
 fn tray_numbers_of(trays: [Tray], pieces: Size) -> List<Int> {

@@ -1,6 +1,6 @@
 // The groups that narrowly missed a discount, and what it would be worth to top them up.
 import ./addition_spec { Addition, depth, enclosing, fallen, paid_along, postage_for }
-import ./mailing { Group, Mailing }
+import ./mailing { Group, Mailing, differ_only_by_box }
 import ./presort { Piece }
 import ./presort_spec { count_for, earned_level, group_size, reaches }
 import ./rate_card { Destination, Level, RateCard, Usd }
@@ -112,6 +112,30 @@ pub fn near_misses(mailing: Mailing, margin: Percent) -> List<NearMiss> {
   }
 
   misses.sorted_by(miss => miss.group.shortfall())
+}
+
+// Keeping codes whole changes no near miss, nor any of its figures. The two can be given either way
+// round, so neither has one that the other lacks.
+pub proof fn box_changes_no_miss(one: Mailing, other: Mailing, margin: Percent) {
+  require differ_only_by_box(one, other)
+  claim if near_misses(one, margin) returns misses {
+    if near_misses(other, margin) returns others {
+      every miss in misses { others.has(miss) }
+    }
+  }
+
+  presort_spec.box_is_ignored(one.list.pieces, one.card, other.card)
+  prove every miss: NearMiss {
+    every twin: NearMiss {
+      if is_weighed(miss, one)
+          and is_weighed(twin, other)
+          and miss.group.destination == twin.group.destination {
+        miss == twin
+      }
+    }
+  } by {
+    weigh_alike(miss, twin, one, other)
+  }
 }
 
 fn weigh(group: Group, mailing: Mailing) -> NearMiss {

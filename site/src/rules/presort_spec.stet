@@ -308,3 +308,34 @@ pub proof fn count_contents(
 pub proof fn filter_keeps_order(pieces: [Piece], is_kept: fn(Piece) -> Bool) {
   claim if are_in_zip_order(pieces) { are_in_zip_order(pieces.filter(is_kept)) }
 }
+
+// The two cards differ at most in whether they keep codes whole.
+pub spec fn have_same_terms(card: RateCard, other: RateCard) -> Bool {
+  (card.zip, card.prefix, card.region) == (other.zip, other.prefix, other.region)
+    and (card.mixed_rate, card.mixed_capacity) == (other.mixed_rate, other.mixed_capacity)
+    and identical(card.regions, other.regions)
+}
+
+pub proof fn box_is_ignored(pieces: [Piece], card: RateCard, other: RateCard) {
+  require have_same_terms(card, other)
+  claim every piece: Piece {
+    earned_level(piece, pieces, card) == earned_level(piece, pieces, other)
+  }
+
+  claim every destination: Destination {
+    group_size(destination, pieces, card) == group_size(destination, pieces, other)
+  }
+
+  level_ignores_box(pieces, card, other, :zip)
+  level_ignores_box(waiting_at(:prefix, pieces, card), card, other, :prefix)
+  level_ignores_box(waiting_at(:region, pieces, card), card, other, :region)
+}
+
+proof fn level_ignores_box(waiting: [Piece], card: RateCard, other: RateCard, level: Level) {
+  require have_same_terms(card, other)
+  claim every piece: Piece {
+    qualifies(piece, waiting, card, level) == qualifies(piece, waiting, other, level)
+  }
+
+  claim identical(left_over(waiting, card, level), left_over(waiting, other, level))
+}

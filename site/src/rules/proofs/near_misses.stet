@@ -367,3 +367,49 @@ proof fn difference_is_exact(now: Usd, topped_up: Usd, chain: [Group], mailing: 
     adding(added, mailing).changes_postage_along(chain[0].destination)
   }
 }
+
+// This is what `near_misses` claims of each miss's figures.
+spec fn is_weighed(miss: NearMiss, mailing: Mailing) -> Bool {
+  mailing.bears_out(miss.group)
+    and miss.group.size > 0
+    and says_what_was_paid(miss, mailing)
+    and (miss.change_if_topped_up is not none) == has_top_up(miss.group, mailing)
+    and if miss.change_if_topped_up is some(change) {
+      prices_every_top_up(change, miss.group, mailing)
+    }
+}
+
+proof fn top_up_ignores_box(added: [Piece], group: Group, one: Mailing, other: Mailing) {
+  require differ_only_by_box(one, other)
+  claim tops_up(added, group, one) == tops_up(added, group, other)
+  claim postage_for(one.list.pieces + added, one.card)
+    == postage_for(other.list.pieces + added, other.card)
+
+  presort_spec.box_is_ignored(one.list.pieces + added, one.card, other.card)
+}
+
+proof fn weigh_alike(miss: NearMiss, twin: NearMiss, one: Mailing, other: Mailing) {
+  require differ_only_by_box(one, other)
+  require is_weighed(miss, one) and is_weighed(twin, other)
+  require miss.group.destination == twin.group.destination
+  claim miss == twin
+
+  presort_spec.box_is_ignored(one.list.pieces, one.card, other.card)
+  prove one.plan.postage == other.plan.postage
+  prove miss.group == twin.group
+  prove any piece in one.list.pieces {
+    reaches(piece, miss.group.destination, one.list.pieces, one.card)
+  }
+
+  prove miss.paid_at == twin.paid_at
+  prove every added: List<Piece> {
+    tops_up(added, miss.group, one) == tops_up(added, miss.group, other)
+      and postage_for(one.list.pieces + added, one.card)
+        == postage_for(other.list.pieces + added, other.card)
+  } by {
+    top_up_ignores_box(added, miss.group, one, other)
+  }
+
+  prove has_top_up(miss.group, one) == has_top_up(twin.group, other)
+  prove miss.change_if_topped_up == twin.change_if_topped_up
+}
