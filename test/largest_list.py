@@ -79,22 +79,36 @@ fetch("/report", { method: "POST", body: JSON.stringify(report) });
 </script>"""
 
 
-def expected_totals(codes, minimum, capacity):
+def trays_for(group, capacity, keeps_codes_whole):
+    trays, room = 0, 0
+    for _, count in sorted(collections.Counter(group).items()):
+        if keeps_codes_whole and count > room:
+            room = 0
+        while count > room:
+            trays, room = trays + 1, room + capacity
+        room -= count
+    return trays
+
+
+def expected_totals(codes, minimum, capacity, keeps_codes_whole):
     groupings = [lambda code: code, lambda code: code[:3], lambda code: code[0], lambda _: ""]
     waiting, trays, mills = codes, 0, 0
     for group_of, rate, least in zip(groupings, MILLS, [minimum] * 3 + [1]):
-        sizes = collections.Counter(map(group_of, waiting))
-        trayed = [size for size in sizes.values() if size >= least]
-        trays += sum(-(-size // capacity) for size in trayed)
-        mills += sum(trayed) * rate
-        waiting = [code for code in waiting if sizes[group_of(code)] < least]
+        groups = collections.defaultdict(list)
+        for code in waiting:
+            groups[group_of(code)].append(code)
+        trayed = [group for group in groups.values() if len(group) >= least]
+        trays += sum(trays_for(group, capacity, keeps_codes_whole) for group in trayed)
+        mills += sum(map(len, trayed)) * rate
+        waiting = [code for code in waiting if len(groups[group_of(code)]) < least]
     return [f"{len(codes):,}", f"{trays:,}", f"${mills // 1000:,}.{mills % 1000:03}"]
 
 
-def saved_job(lines, minimum, capacity):
+def saved_job(lines, minimum, capacity, keeps_codes_whole):
     terms = [{"rate": f"0.{rate}", "minimum": str(minimum), "capacity": str(capacity)} for rate in MILLS]
     regions = [{"id": n, "name": f"Area {n}", "prefixes": f"{n}00-{n}99"} for n in range(10)]
-    return {"list": "\n".join(lines), "rate-card": {"terms": terms, "regions": regions}}
+    card = {"terms": terms, "regions": regions, "keeps_codes_whole": keeps_codes_whole}
+    return {"list": "\n".join(lines), "rate-card": card}
 
 
 class Handler(http.server.SimpleHTTPRequestHandler):
@@ -129,10 +143,10 @@ def run_in_browser(chromium, server):
             browser.wait()
 
 
-def check_job(name, chromium, server, lines, codes, minimum, capacity):
+def check_job(name, chromium, server, lines, codes, minimum, capacity, keeps_codes_whole=False):
     """Returns the rows of each file that was downloaded."""
-    server.job = saved_job(lines, minimum, capacity)
-    report, expected = run_in_browser(chromium, server), expected_totals(codes, minimum, capacity)
+    server.job = saved_job(lines, minimum, capacity, keeps_codes_whole)
+    report, expected = run_in_browser(chromium, server), expected_totals(codes, minimum, capacity, keeps_codes_whole)
     files = report.pop("files")
     print(f"{name}: {report}")
     if report["totals"] != expected:
@@ -182,6 +196,8 @@ def main():
         ("hundreds of prefixes to top up", "", all_different, 55, 200),
     ]:
         check_job(name, chromium, server, [address + code for code in codes], codes, minimum, capacity)
+    for name, minimum, capacity in [("codes kept whole", 150, 200), ("codes that no tray can hold", 1000, 12)]:
+        check_job(name, chromium, server, around_ohio, around_ohio, minimum, capacity, keeps_codes_whole=True)
     check_spreadsheet(chromium, server)
 
 
