@@ -24,9 +24,6 @@ proof fn run_is_counted(pieces: [Piece], from: Int, to: Int, zip: Zip) {
   require 0 <= from <= to <= pieces.size
   require every at in from..to { pieces[at].zip == zip }
   claim pieces_for(zip, pieces) >= to - from
-
-  prove identical(pieces, pieces[..from] + pieces[from..to] + pieces[to..])
-  prove pieces_for(zip, pieces[from..to]) == to - from
 }
 
 // The tray is full, or has the last of the group, or stops before a run that wouldn't fit. If codes
@@ -56,12 +53,9 @@ proof fn cut_is_right(tray: Tray, start: Int, end: Int, group: [Piece], card: Ra
   claim may_close(tray, group[end], group, card)
   claim if are_in_zip_order(group) { comes_before(tray, group[end..], group, card) }
 
+  // A tray that's part full stopped before a run of one code that reaches past its capacity.
   full = start + card.capacity(tray.destination.level())
-  if end < full {
-    run_is_counted(group, end, full + 1, group[end].zip)
-  } else if card.keeps_codes_whole and group[end - 1].zip == group[end].zip {
-    run_is_counted(group, start, end + 1, group[end].zip)
-  }
+  if end < full { run_is_counted(group, end, full + 1, group[end].zip) }
 }
 
 pub proof fn one_more_tray(
@@ -83,12 +77,6 @@ pub proof fn one_more_tray(
   claim are_filled_up_to(end, trays + [tray], group, card)
 
   if end < group.size { cut_is_right(tray, start, end, group, card) }
-  prove are_filled_in_turn(trays + [tray], group, card)
-  if are_in_zip_order(group) {
-    prove every other in trays { comes_before(other, tray.pieces, group, card) }
-    prove every other in trays { comes_before(other, group[end..], group, card) }
-    prove are_parted_by_code(trays + [tray], group, card)
-  }
 }
 
 // What's said of some pieces' trays is still true if those are part of a larger mailing.
@@ -126,6 +114,4 @@ pub proof fn fillings_join(
       and are_parted_by_code(second, some_pieces, card) {
     are_parted_by_code(first + second, mailing, card)
   }
-
-  holds_of_more(second, some_pieces, mailing, card)
 }

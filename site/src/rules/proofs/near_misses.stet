@@ -401,7 +401,6 @@ proof fn weigh_alike(miss: NearMiss, twin: NearMiss, one: Mailing, other: Mailin
     reaches(piece, miss.group.destination, one.list.pieces, one.card)
   }
 
-  prove miss.paid_at == twin.paid_at
   prove every added: List<Piece> {
     tops_up(added, miss.group, one) == tops_up(added, miss.group, other)
       and postage_for(one.list.pieces + added, one.card)
@@ -409,7 +408,4 @@ proof fn weigh_alike(miss: NearMiss, twin: NearMiss, one: Mailing, other: Mailin
   } by {
     top_up_ignores_box(added, miss.group, one, other)
   }
-
-  prove has_top_up(miss.group, one) == has_top_up(twin.group, other)
-  prove miss.change_if_topped_up == twin.change_if_topped_up
 }
