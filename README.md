@@ -24,28 +24,31 @@ It opens with a made-up Ohio mailing. Its prices aren't the Postal Service's, an
 
 These hold for any list and any rate card, of each call that returns. No claim says that a call never panics, or says what a view draws.
 
-**The presort.** These are claims on the type `Mailing`, in [mailing.stet](site/src/rules/mailing.stet), which all the page's results come from.
+**The presort.** These are claims about the type `Mailing`, in [mailing.stet](site/src/rules/mailing.stet), which all the page's results come from.
 
 - Every piece that was read from the list ends in exactly one tray. Which pieces the pasted text means is only tested.
-- No tray is empty, or exceeds its level's capacity. All of a group's trays but its last are full.
+- No tray is empty, or exceeds its level's capacity.
+- All of a group's trays but its last are full. The one exception is a 3-digit, regional or mixed tray that can't take all of the next code's pieces, when "Keep each ZIP code in one tray" is ticked.
+- A group's codes go in ascending order, within each tray and from one tray to the next. With the box ticked, all of a code's pieces are in one tray, unless there are more than a tray holds. Such a code begins a new tray.
 - A piece goes with its own group, at the most local level where that group meets the minimum. Only the pieces that fell that far count toward it.
 - The trays for a discounted destination hold at least its minimum between them. Pieces in no region never get the regional rate.
 - Total postage is exactly the sum of each piece's rate, and the saving is exactly the sum of each piece's discount.
+- The box changes no piece's level or rate, nor the total postage.
 
 **What goes into it, and what comes out.** The files are in site/src/rules.
 
 | File | What's proved | Where that stops: these are only tested |
 |-|-|-|
 | mailing_list | Pieces are numbered from 1, and there are at most 50,000. Each entry either gives all its pieces, in order, or is reported as left out. Each line with a word on it has an entry. | Splitting the text into lines, words and entries, and what an entry means, including which of an address's numbers is its ZIP code. |
-| spreadsheet | Each row that's found under the headings gives exactly its count of pieces, in order, or is reported once, and never both. Each piece is for the code in its row's ZIP cell, and keeps that row's cells. Only a short ZIP cell can differ, and only if zeros are being restored. A row that fits the headings, with a five-digit code and a count in plain digits, is left out only for lack of room. Rows and typed entries that ask for the same codes give the same pieces, and the same pieces get the same trays and postage. | Splitting the text into rows and cells, which is compared with a slow model. Finding the heading row, the blank rows and the columns. Other spellings, such as `1,200`, which are refused, and with what advice. The zeros that are put in, and a piece's address. That the labels and near misses are the same as for typed lines. |
+| spreadsheet | Each row that's found under the headings gives exactly its count of pieces, in order, or is reported once, and never both. Each piece is for the code in its row's ZIP cell, and keeps that row's cells. Only a short ZIP cell can differ, and only if zeros are being restored. A row that fits the headings, with a five-digit code and a count in plain digits, is left out only for lack of room. Rows and typed entries that ask for the same codes give the same pieces, and the same pieces get the same trays and postage. | Splitting the text into rows and cells, which is compared with a slow model. Finding the heading row, the blank rows and the columns. Other spellings, such as `1,200`, which are refused, and with what advice. Which cell a report shows. The zeros that are put in, and a piece's address. That the labels and near misses are the same as for typed lines. |
 | addressing | The CSV writer is handed the headings, and then each piece once, in tray order, with its own row's cells, the tray that holds it, and `***` just when it's that tray's first. | The text that the writer makes of those rows. |
 | left_out | The CSV writer is handed each entry that was left out once, in order, with its line and advice. | The text that the writer makes of them, and that a spreadsheet won't run it. |
-| card_form | A form gives a card just when it's valid, and otherwise has a mistake to show. Each rate, minimum and capacity is read from its own field, and each prefix is in just the region that lists it. A plain figure, such as `0.372` or `150`, reads as itself. | Other spellings, such as `$0.37` and `1,500`, and which spellings are refused. Reading `430-433, 437` as prefixes. Which field a mistake is shown at. |
+| card_form | A form gives a card just when it's valid, and otherwise has a mistake to show. Each rate, minimum and capacity is read from its own field, as is the box, and each prefix is in just the region that lists it. A plain figure, such as `0.372` or `150`, reads as itself. | Other spellings, such as `$0.37` and `1,500`, and which spellings are refused. Reading `430-433, 437` as prefixes. Which field a mistake is shown at. |
 | rate_card | A level's rate, minimum and capacity, and a ZIP code's region, are the card's own entries. Falling a level is never cheaper. | |
 | labels | Each tray has one label, with its number, destination, part, count, lowest and highest code, rate and postage. The labels add up to the total postage and pieces. | Their wording, and their batches. |
 | statement | Each piece has one line, with the tray that holds it and the rate that it earned. The lines by level and the lines by piece each add up to the total postage. The download hands the CSV writer each piece's line once, in tray order. | The text that the writer makes of those rows, and the Why column. |
 | mailing | Each group in a piece's journey has its true size and minimum. The journey ends at the level that the piece pays for, and each earlier group was refused. | Putting those reasons into words. |
-| near_misses | The groups listed are just those within the margin, each with the level that it fell to and the extra that it paid. A group has a top-up figure just when there are codes for its missing pieces that would all fall as far as it. Whichever such codes are added, the total postage changes by exactly that figure. | Their order, and that none is repeated. Putting the figure into words, and sorting by it. |
+| near_misses | The groups listed are just those within the margin, each with the level that it fell to and the extra that it paid. A group has a top-up figure just when there are codes for its missing pieces that would all fall as far as it. Whichever such codes are added, the total postage changes by exactly that figure. The box changes none of these groups or figures. | Their order, with or without the box, and that none is repeated. Putting the figure into words, and sorting by it. |
 | steps, tracking | The steps fill the trays one at a time, from none to all. At every step each piece is in exactly one pile or tray, and that's the place found for a followed piece. | The captions, the buttons' moves, searching and the flying envelopes. |
 | lanes | At every step, each pile and tray in a lane has the count of the pieces that are in it. A lane with up to 60 groups has a pile for each. | Which trays a lane has, which piles a crowded one has, and the lane's totals. |
 
@@ -53,9 +56,10 @@ These hold for any list and any rate card, of each call that returns. No claim s
 
 - The last column above.
 - That the page passes these functions the current list, choices, card and step, and keeps the list, the choices and the card through a reload.
+- That a card which was saved before there was a box opens with it unticked.
 - That the choices about columns start afresh when the heading row changes.
 - That the screens, their printouts, the labels and the download in tray order say when prices are made up.
-- What the page shows. Page tests read it back and compare it with answers worked out by hand, and [a script](test/largest_list.py) checks the built page's totals for 50,000 pieces, and its downloads for a spreadsheet of that size.
+- What the page shows. Page tests read it back and compare it with answers worked out by hand, and [a script](test/largest_list.py) checks the built page's totals for 50,000 pieces, with the box and without, and its downloads for a spreadsheet of that size. That the list's text stays readable when it's scrolled sideways is tested only by its style.
 
 ### Checked as it runs
 
