@@ -22,35 +22,33 @@ It opens with a made-up Ohio mailing. Its prices aren't the Postal Service's, an
 
 ### Proved
 
-These hold for any list and any rate card, of each call that returns. No claim says that a call never panics, or says what a view draws.
+These hold for any list and any rate card. They're about the answers that the page works out, and not about how it draws them. Nor is it proved that the page never stops with an error in place of an answer.
 
-**The presort.** These are claims about the type `Mailing`, in [mailing.stet](site/src/rules/mailing.stet), which all the page's results come from.
+**The presort.** All the page's results come from this, and its claims are in [mailing.stet](site/src/rules/mailing.stet). Here "the box" is "Keep each ZIP code in one tray".
 
-- Every piece that was read from the list ends in exactly one tray. Which pieces the pasted text means is only tested.
+- Every piece that was read from the list ends in exactly one tray.
 - No tray is empty, or exceeds its level's capacity.
-- All of a group's trays but its last are full. The one exception is a 3-digit, regional or mixed tray that can't take all of the next code's pieces, when "Keep each ZIP code in one tray" is ticked.
-- A group's codes go in ascending order, within each tray and from one tray to the next. With the box ticked, all of a code's pieces are in one tray, unless there are more than a tray holds. Such a code begins a new tray.
-- A piece goes with its own group, at the most local level where that group meets the minimum. Only the pieces that fell that far count toward it.
-- The trays for a discounted destination hold at least its minimum between them. Pieces in no region never get the regional rate.
-- Total postage is exactly the sum of each piece's rate, and the saving is exactly the sum of each piece's discount.
+- All of a group's trays but its last are full. With the box ticked, a 3-digit, regional or mixed tray may be closed sooner, but only if it can't take all of the next code's pieces.
+- A group's codes go in ascending order, within each tray and from one tray to the next.
+- With the box ticked, all of a code's pieces are in one tray, unless there are more than a tray holds. Such a code begins a new tray.
+- A piece goes with its own group, at the most local level where that group meets the minimum. Only the pieces that fell that far count toward the minimum.
+- A discounted group's trays hold at least its minimum between them. Pieces in no region never get the regional rate.
+- Total postage is exactly the sum of each piece's rate, and the saving is exactly the sum of each piece's discount off the mixed rate.
 - The box changes no piece's level or rate, nor the total postage.
 
-**What goes into it, and what comes out.** The files are in site/src/rules.
+**What goes into it, and what comes out.** The names in parentheses are files in site/src/rules.
 
-| File | What's proved | Where that stops: these are only tested |
+| Part | What's proved | What's only tested |
 |-|-|-|
-| mailing_list | Pieces are numbered from 1, and there are at most 50,000. Each entry either gives all its pieces, in order, or is reported as left out. Each line with a word on it has an entry. | Splitting the text into lines, words and entries, and what an entry means, including which of an address's numbers is its ZIP code. |
-| spreadsheet | Each row that's found under the headings gives exactly its count of pieces, in order, or is reported once, and never both. Each piece is for the code in its row's ZIP cell, and keeps that row's cells. Only a short ZIP cell can differ, and only if zeros are being restored. A row that fits the headings, with a five-digit code and a count in plain digits, is left out only for lack of room. Rows and typed entries that ask for the same codes give the same pieces, and the same pieces get the same trays and postage. | Splitting the text into rows and cells, which is compared with a slow model. Finding the heading row, the blank rows and the columns. Other spellings, such as `1,200`, which are refused, and with what advice. Which cell a report shows. The zeros that are put in, and a piece's address. That the labels and near misses are the same as for typed lines. |
-| addressing | The CSV writer is handed the headings, and then each piece once, in tray order, with its own row's cells, the tray that holds it, and `***` just when it's that tray's first. | The text that the writer makes of those rows. |
-| left_out | The CSV writer is handed each entry that was left out once, in order, with its line and advice. | The text that the writer makes of them, and that a spreadsheet won't run it. |
-| card_form | A form gives a card just when it's valid, and otherwise has a mistake to show. Each rate, minimum and capacity is read from its own field, as is the box, and each prefix is in just the region that lists it. A plain figure, such as `0.372` or `150`, reads as itself. | Other spellings, such as `$0.37` and `1,500`, and which spellings are refused. Reading `430-433, 437` as prefixes. Which field a mistake is shown at. |
-| rate_card | A level's rate, minimum and capacity, and a ZIP code's region, are the card's own entries. Falling a level is never cheaper. | |
-| labels | Each tray has one label, with its number, destination, part, count, lowest and highest code, rate and postage. The labels add up to the total postage and pieces. | Their wording, and their batches. |
-| statement | Each piece has one line, with the tray that holds it and the rate that it earned. The lines by level and the lines by piece each add up to the total postage. The download hands the CSV writer each piece's line once, in tray order. | The text that the writer makes of those rows, and the Why column. |
-| mailing | Each group in a piece's journey has its true size and minimum. The journey ends at the level that the piece pays for, and each earlier group was refused. | Putting those reasons into words. |
-| near_misses | The groups listed are just those within the margin, each with the level that it fell to and the extra that it paid. A group has a top-up figure just when there are codes for its missing pieces that would all fall as far as it. Whichever such codes are added, the total postage changes by exactly that figure. The box changes none of these groups or figures. | Their order, with or without the box, and that none is repeated. Putting the figure into words, and sorting by it. |
-| steps, tracking | The steps fill the trays one at a time, from none to all. At every step each piece is in exactly one pile or tray, and that's the place found for a followed piece. | The captions, the buttons' moves, searching and the flying envelopes. |
-| lanes | At every step, each pile and tray in a lane has the count of the pieces that are in it. A lane with up to 60 groups has a pile for each. | Which trays a lane has, which piles a crowded one has, and the lane's totals. |
+| A typed list (mailing_list) | Each entry, such as an address or `43215 x 40`, either gives all its pieces, in order, or is reported as left out. No line with a word on it is passed over. Pieces are numbered from 1, and there are at most 50,000. | Splitting the text into lines, words and entries. Which pieces an entry asks for, including which of an address's numbers is its ZIP code. |
+| A spreadsheet (spreadsheet) | Each row that's found under the headings either gives exactly its count of pieces, in order, or is reported once. Each piece is for the code in its row's ZIP cell, and keeps that row's cells unchanged, but for a short ZIP cell when zeros are being restored. A row with a cell for each heading, a five-digit code and a plain count from 1 up is left out only if it would take the list past 50,000. Rows get the same trays and postage as typed entries that ask for the same pieces. | Splitting the text into rows and cells. Finding the heading row, the blank rows and the columns. Reading other spellings, such as `1,200`. Which cells are refused, and the advice and the cell that a report shows. The zeros that are put in, and a piece's address. That the labels and near misses are the same as for typed lines. |
+| The rate card (card_form, rate_card) | A card with no mistake is always accepted, and any other has a mistake to show. The presort uses each rate, minimum and capacity from its own field, and the box as it's ticked. A plain figure, such as `0.372` or `150`, is read as itself. Each prefix is in just the region that lists it. Falling a level is never cheaper. | Reading other spellings, such as `$0.37` and `1,500`, and which are refused. Reading `430-433, 437` as prefixes. Which field a mistake is shown at. |
+| The sorting floor (steps, tracking, lanes) | The steps fill the trays one at a time, from none to all. At every step, each piece is in exactly one pile or tray, and that's where a followed piece is found. Each pile and tray that's shown has its true count. A level with up to 60 groups has a pile for each. | Which trays a level shows, which piles a crowded one shows, and the level's totals. The captions, the buttons, searching and the flying envelopes. |
+| Why a piece falls (mailing) | Each group that a piece passes through has its true size and minimum. The last is at the level that the piece pays for, and each earlier one missed its discount. | Putting those reasons into words, on screen and in the download. |
+| Tray labels (labels) | Each tray has one label, with its number, destination, part, count, lowest and highest code, rate and postage. The labels add up to the total postage and pieces. | Their wording, and printing them in batches. |
+| Postage (statement) | Each piece has one line, with the tray that holds it and the rate that it earned. The lines by level and the lines by piece each add up to the total postage. | |
+| Near misses (near_misses) | The groups listed are just those within the margin, each with the level that it fell to and the extra that it paid. A group has a top-up figure just when some new pieces could fill it without earning a more local discount first. Whichever such pieces are added, the total postage changes by exactly that figure. The box changes none of these groups or figures. | Their order, and that none is repeated. Putting the figure into words, and sorting by it. |
+| The downloads (statement, addressing, left_out) | The download in tray order and the addressing file each have one row for every piece, tray by tray, with the tray that holds it. The first gives the piece's code, level and rate. The second gives its own row's cells, and `***` just when it's the first of its tray. The download of what's left out has each such entry once, in order, with its line and advice. | That the codes ascend within each tray's rows. Writing the rows as CSV text, and the `'` that stops a spreadsheet from running a cell. |
 
 ### Only tested
 
