@@ -42,3 +42,44 @@ README.md's rules allow each of these, or don't speak of it, but each could hurt
 8. **Two tabs share one job.** A list that's typed in a second tab replaces the first tab's, with no notice there.
 9. **A code that no tray can hold is split, even with the box ticked.** With a 5-digit minimum of 300, `43201 x 10`, `43209 x 210` and `43221 x 30` give the labels "ZIP 43209" and "ZIPs 43209 to 43221". The hint under the box says that this can happen.
 10. **The floor's search misses a name that's in two cells.** With `First,Last,ZIP` and `Ann,Lee,44240`, "Ann Lee" finds nothing. The search in Postage finds it.
+
+## 2027-01-08, a second look, of 3440fb0
+
+I found one more bug, in reading a typed list. The code hasn't changed since the review above, so its bug is still open.
+
+### What I tried
+
+All of it was on the built page, in Chromium, and most of it with real clicks, keys and pastes.
+
+- 60 random jobs, with 1,500 random moves on the sorting floor, against a separate model. The running total, the tray's caption, the followed piece's place, stamp and reasons, and crowded levels' counts all matched. So did Postage's Tray filter and the addressing file, with odd cells and odd region names.
+- About 80 lists written by hand, 6,000 random scraps of text, and 400 changes of headings and columns. Nothing panicked.
+- The links to lines, with each kind of line break. Shortcuts, the sliders, batches of labels, undoing a region's removal, and other spellings of rates and prefixes.
+- Storage that's full, blocked or damaged, an unsaved list beside a second tab, and restarting the browser with a list of 4 MB.
+- Four screens printed to PDF in dark mode, and all six at a width of 320 pixels.
+- 50,000 codes on one line, and 50,000 rows pasted. The slowest step was 8 seconds, to open the Tray filter with 50,000 trays.
+
+### Bug
+
+**1. Pasting more addresses at the end of a list loses a piece, with no report.**
+
+- *Input.* Use the sample card. Paste these two lines, with no line break after the second. That's 150 pieces, for $55.800.
+
+      44240 x 149
+      Ann Lee, 9 Elm St, Kent OH 44240
+
+  Leave the caret where it is, and paste `Bo Day, 1 Oak St, Akron OH 44303`. Line 2 is now `Ann Lee, 9 Elm St, Kent OH 44240Bo Day, 1 Oak St, Akron OH 44303`.
+
+- *Right answer.* Line 2 is left out and reported. README.md says, "If an earlier number could be a ZIP code too … the line is left out". This 44240 follows a town and a state, so it isn't a box's, a house's or a record's number. The page does report the line if there's a space before Bo, or if Ann's code is `44240-1234`. Mended, the list is 151 pieces, for $56.268.
+- *What it did.* It showed 150 pieces, for $64.950, with nothing left out. Line 2 became one piece, for 44303. Ann's piece was lost, and so was the 5-digit rate for the other 149. A last line of `44101` or `43215 x 200` is lost in the same way, the second with all 200 of its pieces.
+
+### For the owner to decide
+
+These are new, and README.md's rules allow each one or don't speak of it. The worst come first.
+
+1. **A stray key in the heading row drops the picked columns.** With `Store,ZIP,Qty` and `A,44240,500`, pick Qty. Type a letter before Store, and delete it. The text is as it was, but 500 pieces have become 1, with no warning.
+2. **"First row has headings" unticks itself at the paste that it asks for.** Tick it on an empty list, and the page says, "Paste the spreadsheet, beginning with its headings." Paste one with the headings ID and Postcode, and the box is unticked. Each five-digit ID is then a piece too. Only the heading row is reported, with advice about addresses. The headings `ZIP+4` and `Zip-Code` aren't recognized either.
+3. **A second spreadsheet under the first is read by the first one's columns.** `ID,ZIP`, `10001,44240`, `ZIP,ID` and `44303,10002` give a piece for 10002. Only the second heading row is reported, for a bad ZIP cell.
+4. **"Restore dropped zeros" also pads a typing mistake.** Tick it for Boston's `2134`, and Kent's `4424` goes to 04424. Nothing lists the rows that were padded.
+5. **A spreadsheet with semicolons has no columns to pick.** `ID;ZIP` and `10001;44240` is 2 pieces. With the box ticked, it has one column, and nothing says why.
+6. **With codes kept whole, a code can still fall within several labels' ranges.** In the ticket's case 1, 43215 is within the codes of trays 1, 2, 9 and 15. The most local label isn't always the right one: with `43017 x 100`, `45701 x 100` and `43604 x 10`, the Columbus label is "ZIPs 43017 to 45701", but 43604 is in the mixed tray.
+7. **The floor's search stops at eight matches, and doesn't say so.** With twelve addresses for Bo Smith, the last four aren't offered. It also misses "Ann Lee" in a typed line that has a tab between the names.
