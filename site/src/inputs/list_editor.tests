@@ -1,5 +1,5 @@
 import test_tabs { css, open_tab, wait }
-import ../pages { downloaded, open_job, step_title, totals }
+import ../pages { downloaded, open_job, open_sheet, step_title, totals }
 import ../rules/helpers { stores }
 
 with test_tabs
@@ -168,4 +168,15 @@ test "the download of what's left out has the row, and no column for its cell" {
       "Its ZIP code cell needs one ZIP code, such as 43215 or 43215-1234, and nothing else.",
     ],
   ]
+}
+
+test "an address that's pasted onto the list's last line is reported, and counts once it's parted" {
+  (list, more) =
+    ("44240 x 149\nAnn Lee, 9 Elm St, Kent OH 44240", "Bo Day, 1 Oak St, Akron OH 44303")
+  tab = open_sheet(list)
+  tab.paste(field, more)
+  expect totals(tab)[..3] == ["149", "1", "$69.732"]
+  expect tab.texts(css(".skipped .link")) == ["Line 2"]
+  tab.type(field, "{list}\n{more}")
+  expect totals(tab)[..3] == ["151", "2", "$56.268"] and tab.count(css(".skipped")) == 0
 }

@@ -285,3 +285,25 @@ test "addresses that share a line are all kept once its advice is followed" (cod
     expect zips(as_advised(addresses, joint, 12345)) == [codes[0], codes[1]]
   }
 }
+
+fn lines_left_out(text: Str) -> List<Int> { read_list(text).skipped.map(entry => entry.line) }
+
+test "a line that was pasted onto the end of another is left out, unless its number is marked" {
+  text = """
+    44101Bo Day, 1 Oak St, Akron OH 44303
+    43215 x 200Bo Day, 1 Oak St, Akron OH 44303
+    43215 x 200 Bo Day, 1 Oak St, Akron OH 44303
+    Ann Lee, 12345B Elm St, Kent OH 44240
+    Ann Lee, #12345B Elm St, Kent OH 44240
+    Ann Lee, Apt 12345B, Kent OH 44240
+    Bo Day, 12345 Oak St, Akron OH 44303
+    43215, Cy Orr, Kent OH 44240
+    43215 x 40, 44101
+    """
+
+  expect lines_left_out(text) == [1, 2, 3, 4]
+  expect zips(text) == [44240, 44240, 44303, 44240] + List.filled(40, 43215) + [44101]
+}
+
+// This might mean 40,441.
+expect zips("43215 x 40, 441").is_empty() and problems("43215 x 40, 441") == [:bad_count]
