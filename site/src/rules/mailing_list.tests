@@ -307,3 +307,60 @@ test "a line that was pasted onto the end of another is left out, unless its num
 
 // This might mean 40,441.
 expect zips("43215 x 40, 441").is_empty() and problems("43215 x 40, 441") == [:bad_count]
+
+const spellings_of_code: List<Text> = ["ZIP", "ZIP-0042", "ZIP0042"]
+const line_starts: List<Text> = ["", "45202, ", "45202\t", "Ann Lee ", "Ann, 9 Elm St, Kent OH "]
+
+const next_lines: List<Text> = [
+  "Bo Day, 1 Oak St, Akron OH ZIP",
+  "Bo Day 1 Oak St Akron OH ZIP-0042",
+  "Émile Roy\tAkron\tOH\tZIP",
+  "Oak St Deli, Akron ZIP",
+  "Xavier ZIP",
+  "PO Box 7, Akron, Ohio, ZIP",
+  "B2B Supply, Akron OH ZIP",
+]
+
+// Some text that ends in a code or its count, and then whatever comes before the next line.
+fn joins_after(code: Str) -> List<Text> {
+  counts: List<Text> = [" x 200", "x2", " X 1", " ×3", "×3", "x 3", " x 12000", "\tx\t2", ",x,2"]
+  gaps: List<Text> = ["", " ", ", ", "\t", ", 44101 ", "9 "]
+  [Text(code)] + counts.flat_map(count => gaps.map(gap => "{code}{count}{gap}"))
+}
+
+test "no piece is lost in silence when a line runs on from a code or a count" (codes: [Zip; 2]) {
+  code = spellings_of_code[each(0..3)].replace("ZIP", codes[0].zero_pad(5))
+  for start in line_starts {
+    for next in next_lines {
+      rest = next.replace("ZIP", codes[1].zero_pad(5))
+      lines = joins_after(code).map(join => "{start}{join}{rest}")
+      expect lines.filter(line => zips(line) != [] or lines_left_out(line) != [1]) == []
+    }
+  }
+}
+
+test "a marked number keeps its address, whatever it runs into" (number: Zip, zip: Zip) {
+  marks: List<Text> = [
+    "#", "# ", "Apt ", "Apt. ", "Suite - ", "PO-Box ", "P.O.B. ", "No. ", "Lot #",
+  ]
+  ends: List<Text> = ["B", "b Elm St", "-0042É", "x2", " x 2", " × 2 Elm St"]
+  for mark in marks {
+    lines = ends.map(end => "Ann, {mark}{number.zero_pad(5)}{end}, Kent OH {zip.zero_pad(5)}")
+    expect lines.filter(line => zips(line) != [zip] or not problems(line).is_empty()) == []
+  }
+}
+
+test "a number that's no code, or has no count, isn't taken for a join" {
+  part = each(
+    "1234B Elm St",
+    "123456B Elm St",
+    "12345-B Elm St",
+    "12345 Xenia Ave",
+    "12345 X St",
+    "A12345B",
+    "ann12345b@example.com",
+    "330-555-0100 x 12",
+  )
+
+  expect zips("Ann Lee, {part}, Kent OH 44240") == [44240]
+}
