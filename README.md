@@ -40,7 +40,7 @@ These hold for any list and any rate card. They're about the answers that the pa
 
 | Part | What's proved | What's only tested |
 |-|-|-|
-| A typed list (mailing_list) | Each entry, such as an address or `43215 x 40`, either gives all its pieces, in order, or is reported as left out. No line with a word on it is passed over. Pieces are numbered from 1, and there are at most 50,000. | Splitting the text into lines, words and entries. Which pieces an entry asks for, including which of an address's numbers is its ZIP code. |
+| A typed list (mailing_list) | Each entry, such as an address or `43215 x 40`, either gives all its pieces, in order, or is reported as left out. No line with a word on it is passed over. Pieces are numbered from 1, and there are at most 50,000. | Splitting the text into lines, words and entries. Which pieces an entry asks for, including which of an address's numbers is its ZIP code, and whether it's two lines that were joined. |
 | A spreadsheet (spreadsheet) | Each row that's found under the headings either gives exactly its count of pieces, in order, or is reported once. Each piece is for the code in its row's ZIP cell, and keeps that row's cells unchanged, but for a short ZIP cell when zeros are being restored. A row with a cell for each heading, a five-digit code and a plain count from 1 up is left out only if it would take the list past 50,000. Rows get the same trays and postage as typed entries that ask for the same pieces. | Splitting the text into rows and cells. Finding the heading row, the blank rows and the columns. Reading other spellings, such as `1,200`. Which cells are refused, and the advice and the cell that a report shows. The zeros that are put in, and a piece's address. That the labels and near misses are the same as for typed lines. |
 | The rate card (card_form, rate_card) | A card with no mistake is always accepted, and any other has a mistake to show. The presort uses each rate, minimum and capacity from its own field, and the box as it's ticked. A plain figure, such as `0.372` or `150`, is read as itself. Each prefix is in just the region that lists it. Falling a level is never cheaper. | Reading other spellings, such as `$0.37` and `1,500`, and which are refused. Reading `430-433, 437` as prefixes. Which field a mistake is shown at. |
 | The sorting floor (steps, tracking, lanes) | The steps fill the trays one at a time, from none to all. At every step, each piece is in exactly one pile or tray, and that's where a followed piece is found. Each pile and tray that's shown has its true count. A level with up to 60 groups has a pile for each. | Which trays a level shows, which piles a crowded one shows, and the level's totals. The captions, the buttons, searching and the flying envelopes. |
@@ -73,11 +73,14 @@ Any index, sum or limit on a type that the compiler can't prove safe is checked,
 - A near miss is within 10% of its minimum, rounded up to a whole piece. A slider changes that.
 - A near miss can be topped up just when there are ZIP codes for its missing pieces such that, with all of them added and the rate card unchanged, every new piece falls as far as that group. Any five digits count as a code, whether the list has them or not. Otherwise its row says "Can't be topped up", and comes last when that column is sorted. A figure is given even if the new pieces would take the list past its 50,000.
 - A five-digit count needs no confirming, so `43215 x 44101` is 44,101 pieces. With a comma or a tab after the x, it's left out.
+- `43215 x 40, 441` is left out whole, since it might mean 40,441.
 - On a line with no words, every code is a piece, so `10001,43215` is two. To pick a column, tick "First row has headings". `43215, Ann Lee, Kent OH 44240` is one piece, since 43215 could be a record's number.
 - An address needn't give its state. `Ann Lee 02134` is a piece, and so `Invoice 12345` is too. `Ann 43215 Bo Kent OH 44240` is one piece, since 43215 could be a house's number.
 - A repeated code or address is another piece. A code is checked for its shape, and not for whether it exists.
 - A line with words on it is one address. If an earlier number could be a ZIP code too, as in `Ann 43215, Bo 44101`, the line is left out. It's usually kept if that number is a box's or a unit's, begins a street such as `12345 Elm St`, or stands as a house's or a record's number in an address that ends with its state and ZIP code.
 - That's a guess, and it leaves out some good addresses. In `Ann Lee MD, 12345 US 23, Piketon OH 45661` and `Buckeye Paper Co 12345 Elm St Kent OH 44240`, MD and Co look like states, so 12345 could be a ZIP code. Put # before a number that isn't one, as in `#12345`, and the address is kept.
+- Two lines that were joined are left out if, before the last code, a ZIP code runs straight into a letter (`44240Bo Day`) or has an x and a count (`43215 x 200 Bo Day`). That leaves out `12345B Elm St` too, unless # or a word such as Apt comes before it.
+- **Other joins may lose a piece with no report,** so begin a new line before you paste. A code isn't seen if it runs into a digit, as in `442409 Elm St`, or begins in the middle of a word, as in `OH44240Bo`. And `43215 Bo Day, Kent OH 44240` is one piece.
 - Five digits that end an address are its ZIP code, unless they follow a word such as Box, Room, No. or Total. [address.stet](site/src/rules/address.stet) lists those words.
 - The browser keeps about 5 MB. A larger list is sorted, with a notice that it wasn't saved, and a reload brings back the list before it.
 - In the download in tray order, a ZIP code with a leading zero has a `'` before it, so that a spreadsheet keeps the zero.

@@ -29,35 +29,42 @@ data Lead { cells: List<List<Text>>, is_first: Bool }
 fn Lead.words(self) -> List<Text> { @cells.flat_map(cell => cell) }
 
 // This is "box" for "PO-Box" too.
-fn Lead.last_word(self) -> Text {
-  (@words().last() else "").replace("-", " ").words().list().last() else ""
+fn last_word(words: [Text]) -> Text {
+  (words.last() else "").replace("-", " ").words().list().last() else ""
 }
 
 fn Lead.state(self) -> Text? {
-  word = @last_word()
+  word = last_word(@words())
   if states.has(word) { word } else { none }
 }
 
-fn Lead.ends_in_numbered_thing(self) -> Bool {
-  word = @last_word()
-  word.ends_with("#") or numbered_things.has(word) or @words().ends_with(["p", "o", "b"])
+fn ends_in_numbered_thing(words: [Text]) -> Bool {
+  word = last_word(words)
+  word.ends_with("#") or numbered_things.has(word) or words.ends_with(["p", "o", "b"])
 }
 
 // Any other punctuation only parts words, so that a code can't hide in "43215/44101".
-fn is_in_word(char: Char) -> Bool { char is '-' | '#' or unicode.is_word_char(char) }
+fn is_in_word(char: Char) -> Bool { char is '-' | '#' | '×' or unicode.is_word_char(char) }
 
-fn leads_in(line: Str) -> List<Lead> {
+fn words_by_cell(line: Str) -> List<List<Text>> {
   // Only in capitals is this word Oregon.
-  plain = line.replace(" or ", " and ").lower_ascii()
+  plain = line.replace(" or ", " and ").replace("×", " × ").lower_ascii()
+  cells_of(plain).map(cell => {
+    words = unicode.split_where(cell, char => not is_in_word(char))
+    words.filter(word => word is not ("" | "-")).map(word => Text(word))
+  })
+}
+
+fn leads_in(line: [List<Text>]) -> List<Lead> {
   var leads = List<Lead>(), cells = List<List<Text>>()
-  for cell in cells_of(plain) {
+  for cell in line {
     var words = List<Text>()
-    for word in unicode.split_where(cell, char => not is_in_word(char)) {
+    for word in cell {
       if read_zip(word.cut('-').0) is not none {
         leads.push(Lead { cells: cells + [words], is_first: leads.is_empty() })
         cells.clear()
         words.clear()
-      } else if word is not ("" | "-") {
+      } else if word != "×" {
         words.push(word)
       }
     }
@@ -70,9 +77,11 @@ fn leads_in(line: Str) -> List<Lead> {
 
 // Says why the code that ends this line can't be trusted to be its one ZIP code, if it can't.
 pub fn doubt_about(line: Str) -> Problem? {
-  leads = leads_in(line)
+  cells = words_by_cell(line)
+  leads = leads_in(cells)
   last = leads.last() else panic("the line ends with a code")
-  if last.ends_in_numbered_thing() { return :no_final_zip }
+  if ends_in_numbered_thing(last.words()) { return :no_final_zip }
+  if has_join(cells) { return :several_zips }
   state = last.state()
   for at in 1..leads.size {
     if not is_other_number(leads[at - 1], leads[at], state) { return :several_zips }
@@ -81,11 +90,37 @@ pub fn doubt_about(line: Str) -> Problem? {
   none
 }
 
+// Whether one line seems to have run on into the next, as in "44240Bo Day" or "43215 x 200 Bo Day".
+fn has_join(cells: [List<Text>]) -> Bool {
+  words = cells.flat_map(cell => cell)
+  var end = 0
+  for cell in cells {
+    for at, word in cell {
+      end += 1
+      is_joined = runs_into_letter(word) or (read_zip(word) is not none and has_count(words[end..]))
+      if is_joined and not ends_in_numbered_thing(cell[..at]) { return true }
+    }
+  }
+
+  false
+}
+
+fn runs_into_letter(word: Str) -> Bool {
+  (code, rest) = unicode.split_prefix_where(word, char => not unicode.is_letter(char))
+  not rest.is_empty() and read_zip(code) is not none
+}
+
+// Whether the words after a code begin with a count, which may be "x 200" or "x200".
+fn has_count(after: [Text]) -> Bool {
+  ['x', first, ..] = after[..min(after.size, 2)].join("").replace("×", "x").bytes else return false
+  first.is_digit()
+}
+
 // An earlier number may be another piece's ZIP code, unless the words round it show that it isn't.
 // `state` is the one that comes before the line's last code.
 fn is_other_number(before: Lead, after: Lead, state: Text?) -> Bool {
   opens_cell = before.cells.last() == []
-  if not opens_cell and before.ends_in_numbered_thing() { return true }
+  if not opens_cell and ends_in_numbered_thing(before.words()) { return true }
 
   // The line has given its state once already, so an address came before this one.
   if state is some(name) and before.cells.has([name]) { return false }

@@ -316,7 +316,7 @@ const next_lines: List<Text> = [
   "Bo Day 1 Oak St Akron OH ZIP-0042",
   "Émile Roy\tAkron\tOH\tZIP",
   "Oak St Deli, Akron ZIP",
-  "Xavier ZIP",
+  "Xavier Roy ZIP",
   "PO Box 7, Akron, Ohio, ZIP",
   "B2B Supply, Akron OH ZIP",
 ]
@@ -337,6 +337,11 @@ test "no piece is lost in silence when a line runs on from a code or a count" (c
       expect lines.filter(line => zips(line) != [] or lines_left_out(line) != [1]) == []
     }
   }
+}
+
+test "a joined line with a digit in every word is read as codes, and the join is reported" {
+  text = each("43215Xavier 44303", "43215 x 200Xavier 44303", "43215Bo 44303")
+  expect zips(text) == [44303] and lines_left_out(text) == [1]
 }
 
 test "a marked number keeps its address, whatever it runs into" (number: Zip, zip: Zip) {
