@@ -1,5 +1,5 @@
 import test_tabs { BrowserTab, css, open_tab }
-import ../pages { open_sheet, rows, step_title, totals }
+import ../pages { downloaded, open_sheet, rows, step_title, totals }
 import ../rules/helpers { dropped_zeros, members, odd_quotes, stores }
 
 with test_tabs
@@ -156,4 +156,18 @@ test "changing a choice starts the steps over, even from another tab" {
   other.click("Restore dropped zeros")
   tab.show()
   expect step_title(tab) == "Gather 1,352 pieces by full ZIP code" and tab.is_visible("Piece #1")
+}
+
+test "rows with ditto marks are left out, with advice to write them out" {
+  tab = open_sheet("Name,City,ZIP\nAnn,Kent,44240\nBo,\",44240\nCy,\",44240\nDi,Akron,44303")
+  expect totals(tab)[..3] == ["2", "1", "$0.936"] and left_out(tab) == ["Line 3", "Line 4"]
+  expect tab.texts(css(".skipped li p")).all(advice => advice.contains("a ditto mark in full"))
+}
+
+test "a quoted cell that has a line break, or only begins with one, is still read" {
+  tab = open_sheet("Name,Street,ZIP\nAnn,\"9 Elm St\nSuite 2\",44240\nBo,\"\n1 Oak St\",44303")
+  expect totals(tab)[..3] == ["2", "1", "$0.936"] and left_out(tab).is_empty()
+  tab.click("Postage")
+  expect downloaded(tab, "Download for addressing").map(row => copy row[1])
+    == ["Street", "9 Elm St\nSuite 2", "\n1 Oak St"]
 }

@@ -125,3 +125,13 @@ test "a spreadsheet is sorted just as its codes and counts are when typed" (job:
   expect labels_for(sheet) == labels_for(typed)
   expect near_misses(sheet, 100) == near_misses(typed, 100)
 }
+
+test "rows with ditto marks are each reported, whichever column has them" {
+  text = each(
+    "Name,City,ZIP\nAnn,Kent,44240\nBo,\",44240\nCy,\",44240\nDi,Akron,44303",
+    "Name,ZIP,City\nAnn,44240,Kent\nBo,44240,\"\nCy,44240,\"\nDi,44303,Akron",
+  )
+
+  list = sheet_of(text.replace(",", each(",", "\t")))
+  expect zips(list) == [44240, 44303] and reports(list) == [(3, :broken_quote), (4, :broken_quote)]
+}
