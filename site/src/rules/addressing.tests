@@ -1,5 +1,5 @@
 import ./columns { Choices }
-import ./helpers { SmallJob, sheet_of, small_card }
+import ./helpers { SmallJob, is_between_dittos, sheet_of, small_card }
 import ./mailing_list { read_sheet }
 
 test "each tray's pieces come in turn, with their own rows and a break on the first" (
@@ -26,11 +26,16 @@ test "each tray's pieces come in turn, with their own rows and a break on the fi
 
 test "any heading and any cell come back exactly as they came" (heading: Text, drawn: Text) {
   cell = each("", "=1+1", "007", " a ", "a\r\nb\rc", "\t,\"") + drawn
-  separator = each(",", "\t")
+  separator: Char = each(',', '\t')
   lines = [["ZIP", heading], ["02134-0042", cell]].map(
-    cells => cells.map(it => "\"{it.replace(`"`, `""`)}\"").join(separator)
+    cells => cells.map(it => "\"{it.replace(`"`, `""`)}\"").join("{separator}")
   )
   list = read_sheet(lines.join("\n"), Choices { has_headings: true, zip_column: 0 })
+  if is_between_dittos(heading, separator) or is_between_dittos(cell, separator) {
+    expect list.skipped.any(entry => entry.text.contains("02134-0042"))
+    return
+  }
+
   mailing = Mailing(list, small_card())
   expect csv.rows(addressing_file(mailing), ',')
     == [["ZIP", heading, "Tray", "Piece", "Tray break"], ["02134-0042", cell, "1", "1", "***"]]

@@ -125,3 +125,11 @@ pub const odd_quotes = """
   """
 
 pub const dropped_zeros = "Name,ZIP\nAnn,2134\nBo,501\nCy,21\n=1+1,02134"
+
+// Whether a quoted cell with this text counts as a broken quote, in the README's words.
+pub fn is_between_dittos(cell: Str, separator: Char) -> Bool {
+  edges: List<Text> = ["\n", "\r", "{separator}"]
+  (cell.has('\n') or cell.has('\r'))
+    and edges.any(edge => cell.starts_with(edge))
+    and edges.any(edge => cell.ends_with(edge))
+}

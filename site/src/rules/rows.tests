@@ -1,3 +1,5 @@
+import ./helpers { is_between_dittos }
+
 fn all_rows(text: Str) -> List<Row> { [heading_row(text) else return []] + body_rows(text) }
 
 // Each row is its line, and then its cells.
@@ -68,7 +70,11 @@ fn model_row(lines: [Text], separator: Char) -> (List<Text>, Size) {
       }
     }
 
-    if state != :quoted { return (cells, at + 1) }
+    if state != :quoted {
+      is_broken = cells.any(cell => is_between_dittos(cell, separator))
+      return if is_broken { ([], 1) } else { (cells, at + 1) }
+    }
+
     cells[cells.size - 1].add("\n")
   }
 
@@ -109,9 +115,29 @@ test "any text is split as the slow model splits it" (scraps: [Scrap; 24]) {
   }
 }
 
-test "any cells read back from their quotes" (table: List<List<Text>>) {
-  separator = each(",", "\t")
+test "any cells read back from their quotes, unless they look like ditto marks" (
+  table: List<List<Text>>,
+) {
+  separator: Char = each(',', '\t')
   rows = table.map(cells => cells + ["filled"])
-  lines = rows.map(cells => cells.map(cell => "\"{cell.replace(`"`, `""`)}\"").join(separator))
-  expect body_rows("A{separator}B\r\n{lines.join("\r\n")}").map(row => row.cells) == rows
+  lines = rows.map(cells => cells.map(cell => "\"{cell.replace(`"`, `""`)}\"").join("{separator}"))
+  read = body_rows("A{separator}B\r\n{lines.join("\r\n")}").map(row => row.cells)
+  if rows.find_where(cells => cells.any(cell => is_between_dittos(cell, separator))) is some(at) {
+    expect read[..at] == rows[..at] and read[at].is_empty()
+  } else {
+    expect read == rows
+  }
+}
+
+test "only the spreadsheet's own separator makes a ditto mark, in the headings too" {
+  expect split("\"\tA\nB\t\",ZIP\n\"\tC\nD\t\",1") == ["1: \tA\nB\t|ZIP", "3: \tC\nD\t|1"]
+  expect split("\",A\nB,\"\tZIP\n\",C\nD,\"\t1") == ["1: ,A\nB,|ZIP", "3: ,C\nD,|1"]
+  expect split("A,\",ZIP\nB,\",1".replace(",", each(",", "\t"))) == ["1: ", "2: "]
+}
+
+test "many ditto marks are read in good time, even after many open quotes" {
+  rows = body_rows(
+    "Name,ZIP\n" + "Ann\",\"44240\n".repeat(each(0, 50_000)) + "A\",\"\n" + "B,\"\n".repeat(50_000)
+  )
+  expect rows.size > 50_000 and rows.all(row => row.is_broken())
 }

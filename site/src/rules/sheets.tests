@@ -135,3 +135,31 @@ test "rows with ditto marks are each reported, whichever column has them" {
   list = sheet_of(text.replace(",", each(",", "\t")))
   expect zips(list) == [44240, 44303] and reports(list) == [(3, :broken_quote), (4, :broken_quote)]
 }
+
+table Cell  | text: Str {
+  plain     | "Kent"
+  empty     | ""
+  ditto     | `"`
+  quoted    | `"Lee, Ann"`
+  no_text   | `""`
+  suffix    | `", Jr"`
+  two_lines | "\"9 Elm St\nSuite 2\""
+}
+
+// Each row has a code of its own, so a row that was swallowed by another can't go unseen.
+test "a row with a ditto mark is reported, and every other gives its piece" (rows: [[Cell; 3]; 5]) {
+  (zip_column, separator, line_end) = (each(0..=3), each(",", "\t"), each("\n", "\r\n", "\r"))
+  var headings: List<Text> = ["A", "B", "C"], kept = List<Int>(), with_dittos = List<Int>()
+  headings.insert(zip_column, "ZIP")
+  var text = headings.join(separator)
+  for at, row in rows {
+    var cells = row.map(cell => Text(cell.text))
+    cells.insert(zip_column, "4424{at}")
+    if row.has(:ditto) { with_dittos.push(text.count("\n") + 2) } else { kept.push(44240 + at) }
+    text.add("\n{cells.join(separator)}")
+  }
+
+  list = sheet_of(text.replace("\n", line_end))
+  expect zips(list) == kept
+  expect with_dittos.all(line => list.skipped.any(entry => entry.line == line))
+}
