@@ -121,7 +121,9 @@ These must always hold:
 
 - Cells are parted by tabs if the heading row has one, and otherwise by commas. A tab inside a quoted heading is part of that heading, and doesn't count.
 - A cell that begins with a quote must end with one, and may hold separators, line breaks and doubled quotes. If it doesn't end so, the row's first line is left out, and reading goes on from the next. Any other quote is ordinary text.
-- If the heading row has such a broken cell, there are no columns to pick, and the page says why. The next row isn't taken for the headings, since it may be a customer's.
+- A quoted cell is broken too if it runs over several lines, and its text both begins and ends with a line break or the spreadsheet's separator. That's what two ditto marks (`"`) make, so each of their rows is left out. A real cell of that shape is left out as well.
+- **Any other quoted cell is taken at its word.** So if a later cell ends in a stray quote, as `5"` does, a ditto mark or another unclosed quote can still make one row of several, with no report.
+- If the heading row has a broken cell, there are no columns to pick, and the page says why. The next row isn't taken for the headings, since it may be a customer's.
 - Blank rows are passed over. Any other row is left out whole if it has more or fewer cells than the heading row, if its ZIP cell isn't one ZIP code or ZIP+4, if its count isn't a whole number from 1 up, or if it would take the list past 50,000 pieces. The first of those that applies is reported. A count may have commas only at its thousands, and no decimal point.
 - If a row is left out for its ZIP cell or its count cell, the report on screen shows that whole cell, or says that it's blank. A count that there's no room for is shown too. The download has just the row.
 - A piece's address is its row's other filled cells, untrimmed, joined by ", ". A search on the sorting floor offers just the first piece of each row. A long address scrolls, on the envelope and in Postage.

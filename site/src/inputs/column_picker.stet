@@ -22,7 +22,7 @@ pub view ColumnPicker() {
         none => <p>"Paste the spreadsheet, beginning with its headings."</p>
         some(row) if row.is_broken() => <p class="danger">
           "The headings on line {row.line.with_commas()} can't be read. "
-          "A cell that begins with a quote must end with one."
+          "A cell that begins with a quote must end with one. Write out a ditto mark in full."
         </p>
         else => <ColumnChoices/>
       }

@@ -20,7 +20,7 @@ pub table Problem | advice: Str {
   bad_count       | "Straight after the x, write a whole number from 1 up, with no comma or tab."
   too_many        | "It would take the list past 50,000 pieces."
   // These are for a spreadsheet's rows.
-  broken_quote    | "A cell that begins with a quote must end with one. Write any quote inside it twice."
+  broken_quote    | "A cell that begins with a quote must end with one. Write any quote inside it twice, and write out a ditto mark in full."
   extra_cells     | "It has more cells than the heading row. Remove the extra ones, or put quotes round a cell that was split."
   missing_cells   | "It has fewer cells than the heading row. Give it a cell for each column, even an empty one."
   bad_zip_cell    | "Its ZIP code cell needs one ZIP code, such as 43215 or 43215-1234, and nothing else."

@@ -89,9 +89,10 @@ fn Reader.next_row(edit self) -> Row {
 
 fn line_breaks_in(text: Str) -> Size { text.count("\n") + text.count("\r") - text.count("\r\n") }
 
-// Whether the row that starts here has a tab, other than inside a quoted cell.
+// Whether the row that starts here has a tab, other than inside a quoted cell. Ditto marks can't
+// be told until the separator is known.
 fn has_tab(text: Str, start: Size) -> Bool {
-  (cells, end) = read_cells(text, start, either_ends) catch _ {
+  (cells, end) = read_cells(text, start, either_ends, refuses_dittos: false) catch _ {
     (List<Text>(), next_in(line_ends, text, start))
   }
 
@@ -101,11 +102,20 @@ fn has_tab(text: Str, start: Size) -> Bool {
 type BrokenQuote { at: Size }
 
 // Gives the cells of the row that starts here, and where it ends.
-fn read_cells(text: Str, start: Size, cell_ends: AsciiSet) -> (List<Text>, Size) {
+fn read_cells(
+  text: Str,
+  start: Size,
+  cell_ends: AsciiSet,
+  refuses_dittos: Bool = true,
+) -> (List<Text>, Size) {
   var cells = List<Text>(), at = start
   loop {
     is_quoted = text.get(at) == '"'
     end = if is_quoted { end_of_quoted(text, at, cell_ends) } else { next_in(cell_ends, text, at) }
+    if is_quoted and refuses_dittos and lies_between_dittos(text[at + 1..end - 1], cell_ends) {
+      fail BrokenQuote { at: end - 1 }
+    }
+
     cells.push(if is_quoted { text[at + 1..end - 1].replace(`""`, `"`) } else { text[at..end] })
     if end == text.size or line_ends.has(text[end]) { return (cells, end) }
     at = end + 1
@@ -118,6 +128,14 @@ fn end_of_quoted(text: Str, start: Size, cell_ends: AsciiSet) -> Size {
   if at == text.size { fail BrokenQuote { at } }
   if text.get(at + 1) is some(after) and not cell_ends.has(after) { fail BrokenQuote { at } }
   at + 1
+}
+
+// A ditto mark is a quote that has a cell to itself. So the text from one to the next, on a later
+// line, begins and ends where a cell does.
+fn lies_between_dittos(quoted: Str, cell_ends: AsciiSet) -> Bool {
+  quoted.bytes.find_in(line_ends) is not none
+    and cell_ends.has(quoted[0])
+    and cell_ends.has(quoted[quoted.size - 1])
 }
 
 // This is the text's end if there's no such byte.
