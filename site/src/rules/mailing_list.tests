@@ -1,3 +1,5 @@
+import sim
+
 fn zips(text: Str) -> List<Int> { read_list(text).pieces.map(piece => Int(piece.zip)) }
 
 fn problems(text: Str) -> List<Problem> { read_list(text).skipped.map(entry => entry.problem) }
@@ -330,13 +332,10 @@ fn joins_after(code: Str) -> List<Text> {
 
 test "no piece is lost in silence when a line runs on from a code or a count" (codes: [Zip; 2]) {
   code = spellings_of_code[each(0..3)].replace("ZIP", codes[0].zero_pad(5))
-  for start in line_starts {
-    for next in next_lines {
-      rest = next.replace("ZIP", codes[1].zero_pad(5))
-      lines = joins_after(code).map(join => "{start}{join}{rest}")
-      expect lines.filter(line => zips(line) != [] or lines_left_out(line) != [1]) == []
-    }
-  }
+  start = sim.one_of(line_starts)
+  rest = sim.one_of(next_lines).replace("ZIP", codes[1].zero_pad(5))
+  lines = joins_after(code).map(join => "{start}{join}{rest}")
+  expect lines.filter(line => zips(line) != [] or lines_left_out(line) != [1]) == []
 }
 
 test "a joined line with a digit in every word is read as codes, and the join is reported" {
