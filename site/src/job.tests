@@ -4,6 +4,7 @@ import ./pages { open_sheet, totals }
 with test_tabs
 
 const field = "ZIP codes or addresses"
+const headings = "First row has headings"
 const zeros = "Restore dropped zeros"
 const two_zips = "Name,ZIP,Mailing ZIP,Qty\nAnn,43215,44240,200\nBo,43215,44107,200"
 
@@ -41,4 +42,122 @@ test "a list comes back with its own columns, whatever was chosen for one that w
   expect tab.value(field) == two_zips and totals(tab)[..3] == ["400", "2", "$148.800"]
   expect (tab.value("ZIP code column"), tab.value("Count column")) == ("2", "3")
   expect not tab.is_checked(zeros)
+}
+
+// Two of these share a heading row, so the choices for one carry over to the other.
+table Sheet | text: Str {
+  first     | "ID,ZIP,Count\n10001,44240,3\n10002,2134,5"
+  second    | "ID,ZIP,Count\n10003,44303,7\n10004,501,11"
+  unknown   | "ID,Postcode,Qty\n10005,45202,13"
+  empty     | ""
+}
+
+type Column = Int where 0 <= it < 3
+
+type Step =
+  | paste(Sheet, is_large: Bool)
+  | open(Sheet, is_large: Bool)
+  | tick
+  | pick_zip(Column)
+  | pick_count(Column)
+  | restore_zeros
+  | reload
+
+fn take_step(tab: BrowserTab, step: Step) {
+  has_columns = tab.is_visible(zeros)
+  match step {
+    :paste(sheet, is_large) => {
+      tab.press_in(field, "ctrl+a")
+      tab.paste(field, if is_large { too_large(sheet.text) } else { "{sheet.text}\n" })
+    }
+    :open(sheet, is_large) =>
+      open_file(tab, if is_large { too_large(sheet.text) } else { sheet.text })
+    :tick => tab.click(headings)
+    :pick_zip(at) => if has_columns { pick(tab, "ZIP code column", "#zip-column", at) }
+    :pick_count(at) => if has_columns { pick(tab, "Count column", "select:not(#zip-column)", at) }
+    :restore_zeros => if has_columns { tab.click(zeros) }
+    :reload => reload(tab)
+  }
+}
+
+fn pick(tab: BrowserTab, label: Str, select: Str, at: Column) {
+  options = tab.texts(css("{select} option"))
+  tab.type(label, options[options.size - 1 - at])
+}
+
+data OnScreen { text: Text, has_headings: Bool, columns: (Text, Text, Bool)?, totals: List<Text> }
+
+fn on_screen(tab: BrowserTab) -> OnScreen {
+  columns = if tab.is_visible(zeros) {
+    some((tab.value("ZIP code column"), tab.value("Count column"), tab.is_checked(zeros)))
+  } else {
+    none
+  }
+
+  OnScreen {
+    text: tab.value(field),
+    has_headings: tab.is_checked(headings),
+    columns,
+    totals: totals(tab),
+  }
+}
+
+fn OnScreen.fits(self) -> Bool { @text.size < 4000 }
+
+fn check_session(steps: [Step]) {
+  tab = open_nearly_full(Sheet.first.text)
+  tab.click(zeros)
+  var last_saved = on_screen(tab)
+  for step in steps + [Step.reload] {
+    take_step(tab, step)
+    shown = on_screen(tab)
+    if step == :reload { expect shown == last_saved }
+    if shown.fits() { last_saved = shown }
+  }
+}
+
+test "a reload brings back the last list that fitted, as it last was on screen" (
+  steps: [Step; 10],
+) {
+  set_time_limit(5m)
+  check_session(steps)
+}
+
+test "choices stay with a list that's too large, and are saved with it once it's cut down" {
+  tab = open_nearly_full(Sheet.first.text)
+  open_file(tab, too_large(two_zips))
+  tab.type("ZIP code column", "Mailing ZIP")
+  tab.type("Count column", "Qty")
+  expect totals(tab)[0] == "400"
+  open_file(tab, two_zips)
+  reload(tab)
+  expect totals(tab)[..3] == ["400", "2", "$148.800"]
+}
+
+test "choices for a list that isn't saved leave another tab's list alone" {
+  tab = open_nearly_full(Sheet.first.text)
+  other = open_tab("/")
+  other.click("Mailing list")
+  tab.show()
+  open_file(tab, too_large(Sheet.second.text))
+  tab.click(zeros)
+  other.show()
+  expect totals(other)[0] == "3"
+  other.type("Count column", "None")
+  tab.show()
+  expect totals(tab)[0] == "18"
+  reload(tab)
+  expect totals(tab)[0] == "1"
+}
+
+test "a list and choices that an earlier version saved open as they were" {
+  tab = open_tab("/")
+  tab.store(:local, "list", `"Name,ZIP,Mailing ZIP,Qty\nAnn,43215,2134,200"`)
+  tab.store(
+    :local,
+    "columns",
+    `{"heading_row":"Name,ZIP,Mailing ZIP,Qty","has_headings":true,"zip_column":2,"count_column":3,"restores_zeros":true}`,
+  )
+  reload(tab)
+  expect totals(tab)[..3] == ["200", "1", "$74.400"] and tab.is_checked(zeros)
 }
