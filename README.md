@@ -54,6 +54,7 @@ These hold for any list and any rate card. They're about the answers that the pa
 
 - The last column above.
 - That the page passes these functions the current list, choices, card and step, and keeps the list, the choices and the card through a reload.
+- That a reload brings back the last list that was saved, with its own choices and the same pieces, whatever was chosen for a list that wasn't.
 - That a card which was saved before there was a box opens with it unticked.
 - That the choices about columns start afresh when the heading row changes.
 - That the screens, their printouts, the labels and the download in tray order say when prices are made up.
@@ -82,7 +83,7 @@ Any index, sum or limit on a type that the compiler can't prove safe is checked,
 - Two lines that were joined are left out if, before the last code, a ZIP code runs straight into a letter (`44240Bo Day`) or has an x and a count (`43215 x 200 Bo Day`). That leaves out `12345B Elm St` too, unless # or a word such as Apt comes before it.
 - **Other joins may lose a piece with no report,** so begin a new line before you paste. A code isn't seen if it runs into a digit, as in `442409 Elm St`, or begins in the middle of a word, as in `OH44240Bo`. And `43215 Bo Day, Kent OH 44240` is one piece.
 - Five digits that end an address are its ZIP code, unless they follow a word such as Box, Room, No. or Total. [address.stet](site/src/rules/address.stet) lists those words.
-- The browser keeps about 5 MB. A larger list is sorted, with a notice that it wasn't saved, and a reload brings back the list before it.
+- The browser keeps about 5 MB. A larger list is sorted, with a notice that it wasn't saved, and a reload brings back the list before it. That has the tick, the columns and the "Restore dropped zeros" that it last had, since choices are saved only while their list is.
 - In the download in tray order, a ZIP code with a leading zero has a `'` before it, so that a spreadsheet keeps the zero.
 - The screen lists 50 entries that are left out. "Download what's left out" has them all, with a `'` before anything that a spreadsheet would run or change.
 - Changing the list, a choice about its columns or the card starts the steps over.

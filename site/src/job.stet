@@ -11,11 +11,15 @@ live saved_list = storage.slot("list", Text(sample.list))
 live saved_form = storage.slot("rate-card", sample.form)
 live saved_choices = storage.slot<Choices?>("columns", none)
 
+// The saved choices belong to the saved list. While another is on screen, its choices wait here.
+var unsaved_choices: Choices? = none
+live chosen = if @saved_list.has_failed { @unsaved_choices } else { @saved_choices.value }
+
 pub live list_text = @saved_list.value
 pub live form = @saved_form.value
 
 pub live heading = heading_row(@list_text)
-pub live choices = choices_for(@heading, @saved_choices.value)
+pub live choices = choices_for(@heading, @chosen)
 
 pub live needs_zip_column =
   @heading is not none and @choices.has_headings and @choices.zip_column is none
@@ -41,15 +45,20 @@ pub live sorted: Mailing? = if @list.pieces.is_empty() {
 }
 
 pub fn set_list(text: Str) {
+  before = copy @chosen
   @saved_list.set(text)
 
   // The choices are forgotten, so that they don't come back if their heading row does.
-  if @saved_choices.value is some(saved) and not saved.are_for(@heading) {
-    @saved_choices.set(none)
-  }
+  choose(if before is some(made) and made.are_for(@heading) { made } else { none })
 }
 
-pub fn choose(chosen: Choices) { @saved_choices.set(chosen) }
+pub fn choose(wanted: Choices?) {
+  if @saved_list.has_failed {
+    @unsaved_choices = wanted
+  } else if wanted != @saved_choices.value or @saved_choices.has_failed {
+    @saved_choices.set(wanted)
+  }
+}
 
 pub fn enter(field: Field, text: Str) { @saved_form.change(it => it.enter(field, text)) }
 

@@ -1,3 +1,4 @@
+import random { Rng }
 import test_tabs { BrowserTab, css, open_tab, wait }
 import ./pages { open_sheet, totals }
 
@@ -52,37 +53,31 @@ table Sheet | text: Str {
   empty     | ""
 }
 
-type Column = Int where 0 <= it < 3
+type Step = paste | open | tick | pick_zip | pick_count | restore_zeros | reload
 
-type Step =
-  | paste(Sheet, is_large: Bool)
-  | open(Sheet, is_large: Bool)
-  | tick
-  | pick_zip(Column)
-  | pick_count(Column)
-  | restore_zeros
-  | reload
-
-fn take_step(tab: BrowserTab, step: Step) {
-  has_columns = tab.is_visible(zeros)
-  match step {
-    :paste(sheet, is_large) => {
-      tab.press_in(field, "ctrl+a")
-      tab.paste(field, if is_large { too_large(sheet.text) } else { "{sheet.text}\n" })
-    }
-    :open(sheet, is_large) =>
-      open_file(tab, if is_large { too_large(sheet.text) } else { sheet.text })
-    :tick => tab.click(headings)
-    :pick_zip(at) => if has_columns { pick(tab, "ZIP code column", "#zip-column", at) }
-    :pick_count(at) => if has_columns { pick(tab, "Count column", "select:not(#zip-column)", at) }
-    :restore_zeros => if has_columns { tab.click(zeros) }
-    :reload => reload(tab)
-  }
+fn draw_list(edit rng: Rng) -> Text {
+  text = Sheet.all[rng.below(Sheet.all.size)].text
+  if rng.below(2) == 0 { too_large(text) } else { "{text}\n" }
 }
 
-fn pick(tab: BrowserTab, label: Str, select: Str, at: Column) {
+fn pick(tab: BrowserTab, label: Str, select: Str, edit rng: Rng) {
   options = tab.texts(css("{select} option"))
-  tab.type(label, options[options.size - 1 - at])
+  if not options.is_empty() { tab.type(label, options[rng.below(options.size)]) }
+}
+
+fn take_step(tab: BrowserTab, step: Step, edit rng: Rng) {
+  match step {
+    :paste => {
+      tab.press_in(field, "ctrl+a")
+      tab.paste(field, draw_list(edit rng))
+    }
+    :open => open_file(tab, draw_list(edit rng))
+    :tick => tab.click(headings)
+    :pick_zip => pick(tab, "ZIP code column", "#zip-column", edit rng)
+    :pick_count => pick(tab, "Count column", "select:not(#zip-column)", edit rng)
+    :restore_zeros => if tab.is_visible(zeros) { tab.click(zeros) }
+    :reload => reload(tab)
+  }
 }
 
 data OnScreen { text: Text, has_headings: Bool, columns: (Text, Text, Bool)?, totals: List<Text> }
@@ -104,23 +99,19 @@ fn on_screen(tab: BrowserTab) -> OnScreen {
 
 fn OnScreen.fits(self) -> Bool { @text.size < 4000 }
 
-fn check_session(steps: [Step]) {
+// A session takes seconds in Chromium, so there are a few seeds in place of 200 generated runs.
+test "a reload brings back the last list that fitted, as it last was on screen" {
+  set_time_limit(5m)
+  var rng = random.new(each(0..8))
   tab = open_nearly_full(Sheet.first.text)
   tab.click(zeros)
   var last_saved = on_screen(tab)
-  for step in steps + [Step.reload] {
-    take_step(tab, step)
+  for step in List.filled_by(25, _ => Step.all[rng.below(Step.all.size)]) + [Step.reload] {
+    take_step(tab, step, edit rng)
     shown = on_screen(tab)
     if step == :reload { expect shown == last_saved }
     if shown.fits() { last_saved = shown }
   }
-}
-
-test "a reload brings back the last list that fitted, as it last was on screen" (
-  steps: [Step; 10],
-) {
-  set_time_limit(5m)
-  check_session(steps)
 }
 
 test "choices stay with a list that's too large, and are saved with it once it's cut down" {
