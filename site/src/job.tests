@@ -7,6 +7,7 @@ with test_tabs
 const field = "ZIP codes or addresses"
 const headings = "First row has headings"
 const zeros = "Restore dropped zeros"
+const notice = "Your changes couldn't be saved on this device."
 const two_zips = "Name,ZIP,Mailing ZIP,Qty\nAnn,43215,44240,200\nBo,43215,44107,200"
 
 // The browser has room for a few short lists, so a list needn't be slow to be too large. The script
@@ -151,4 +152,18 @@ test "a list and choices that an earlier version saved open as they were" {
   )
   reload(tab)
   expect totals(tab)[..3] == ["200", "1", "$74.400"] and tab.is_checked(zeros)
+}
+
+test "a second list that's too large gets the notice, though the first's was dismissed" {
+  tab = open_nearly_full("43215 x 300")
+  open_file(tab, too_large("43001 x 2"))
+  expect tab.is_visible(notice)
+  tab.click("Dismiss")
+  expect not tab.is_visible(notice)
+
+  // It may even be the same file again.
+  open_file(tab, too_large(each("43001", "43001 x 2")))
+  expect tab.is_visible(notice)
+  reload(tab)
+  expect totals(tab)[..3] == ["300", "2", "$111.600"] and not tab.is_visible(notice)
 }
