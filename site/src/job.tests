@@ -1,5 +1,5 @@
 import random { Rng }
-import test_tabs { BrowserTab, css, open_tab, wait }
+import test_tabs { BrowserTab, css, open_tab, role, wait }
 import ./pages { open_sheet, totals }
 
 with test_tabs
@@ -112,6 +112,10 @@ test "a reload brings back the last list that fitted, as it last was on screen" 
     shown = on_screen(tab)
     if step == :reload { expect shown == last_saved }
     if shown.fits() { last_saved = shown }
+
+    // Any list that didn't fit is told of as it comes, whatever was dismissed before it.
+    if shown.fits() or step is :paste | :open { expect tab.is_visible(notice) != shown.fits() }
+    if tab.is_visible(notice) and rng.below(4) > 0 { tab.click("Dismiss") }
   }
 }
 
@@ -166,4 +170,33 @@ test "a second list that's too large gets the notice, though the first's was dis
   expect tab.is_visible(notice)
   reload(tab)
   expect totals(tab)[..3] == ["300", "2", "$111.600"] and not tab.is_visible(notice)
+}
+
+type Change = typing | pasting | opening | choosing | card
+
+// `times` makes each change differ from the one before it.
+fn make_change(tab: BrowserTab, change: Change, times: Int) {
+  tab.click(css("[role=tab]", text: if change == :card { "Rate card" } else { "Mailing list" }))
+  match change {
+    :typing => tab.press_in(field, "7")
+    :pasting => tab.paste(field, "\n44101")
+    :opening => open_file(tab, "43215 x {times}")
+    :choosing => tab.click(headings)
+    :card => tab.type(css(".level-mixed input[inputmode=decimal]"), "0.5{times}")
+  }
+}
+
+test "every change that can't be saved gets one notice, which goes when it's saved" {
+  change = Change.all[each(0..5)]
+  tab = open_sheet("43215")
+  tab.set_storage_full(true)
+  for times in 1..=3 {
+    make_change(tab, change, times)
+    expect tab.texts(role(:alert)) == ["{notice} Dismiss"]
+    if times == 1 { tab.click("Dismiss") }
+  }
+
+  tab.set_storage_full(false)
+  make_change(tab, change, 4)
+  expect tab.texts(role(:alert)).is_empty()
 }
