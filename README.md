@@ -55,6 +55,7 @@ These hold for any list and any rate card. They're about the answers that the pa
 - The last column above.
 - That the page passes these functions the current list, choices, card and step, and keeps the list, the choices and the card through a reload.
 - That a reload brings back the last list that was saved, with its own choices and the same pieces, whatever was chosen for a list that wasn't.
+- That every list that isn't saved gets the notice.
 - That a card which was saved before there was a box opens with it unticked.
 - That the choices about columns start afresh when the heading row changes.
 - That the screens, their printouts, the labels and the download in tray order say when prices are made up.
@@ -84,6 +85,8 @@ Any index, sum or limit on a type that the compiler can't prove safe is checked,
 - **Other joins may lose a piece with no report,** so begin a new line before you paste. A code isn't seen if it runs into a digit, as in `442409 Elm St`, or begins in the middle of a word, as in `OH44240Bo`. And `43215 Bo Day, Kent OH 44240` is one piece.
 - Five digits that end an address are its ZIP code, unless they follow a word such as Box, Room, No. or Total. [address.stet](site/src/rules/address.stet) lists those words.
 - The browser keeps about 5 MB. A larger list is sorted, with a notice that it wasn't saved, and a reload brings back the list before it. That has the tick, the columns and the "Restore dropped zeros" that it last had, since choices are saved only while their list is.
+- Every list that's pasted, opened or typed and isn't saved gets that notice, even if the last was dismissed. So does a change to the rate card. The notice goes when all is saved.
+- If there's room for a list but not for a choice about it, that gets the notice too, and a reload brings back the list without that choice.
 - In the download in tray order, a ZIP code with a leading zero has a `'` before it, so that a spreadsheet keeps the zero.
 - The screen lists 50 entries that are left out. "Download what's left out" has them all, with a `'` before anything that a spreadsheet would run or change.
 - Changing the list, a choice about its columns or the card starts the steps over.
@@ -138,4 +141,4 @@ These must always hold:
 
 In site/src, rules/ has plain functions with no vars or views, and job.stet has what the clerk typed. The `_spec` files in rules/ define the words that claims use, and they and rules/proofs/ have the lemmas. The screens are in inputs/, floor/ and results/.
 
-The page uses Stet's look, data table, tabs, dialog, toasts, tooltips, shortcuts, combobox, file button and icons. The list is a plain text area and not extra/code_view's `CodeField`, which takes over Tab and Enter to indent code. Instead of line numbers, each entry that's left out has a link to its line. A column is picked from a plain select and not a combobox, since there are seldom enough to search. Stet's csv module writes the downloads, but rows.stet reads a spreadsheet, since csv's readers can't go on from the next line after a broken quote.
+The page uses Stet's look, data table, tabs, dialog, toasts, tooltips, shortcuts, combobox, file button and icons. The list is a plain text area and not extra/code_view's `CodeField`, which takes over Tab and Enter to indent code. Instead of line numbers, each entry that's left out has a link to its line. A column is picked from a plain select and not a combobox, since there are seldom enough to search. The notice that a change wasn't saved is the look's alert. A slot's own notice doesn't come back once it's dismissed, and a toast can be taken down at the next save only if it has a button besides its ×. Stet's csv module writes the downloads, but rows.stet reads a spreadsheet, since csv's readers can't go on from the next line after a broken quote.

@@ -56,10 +56,12 @@ body::before { content: ""; display: block; height: 6px; background: var(--airma
   .app * { transition: none !important; }
 }
 
+.unsaved { position: fixed; z-index: 10; inset: auto 1rem 1rem; width: fit-content; margin: 0 auto; box-shadow: 0 2px 12px rgb(0 0 0 / 0.25); }
+
 .printed-warning { display: none; margin: 0; font-weight: 700; }
 
 @media print {
   .printed-warning { display: block; }
   html, body { background: none; color-scheme: light; }
-  body::before, .masthead, .app [role="tablist"] { display: none; }
+  body::before, .masthead, .unsaved, .app [role="tablist"] { display: none; }
 }

@@ -36,6 +36,7 @@ view Page() {
         <CurrentScreen/>
       </tabs.Panel>
     </main>
+    if job.needs_unsaved_notice { <UnsavedNotice/> }
     <tooltips.Tooltips/>
     <toasts.ToastList/>
     <dialog.ConfirmDialog/>
@@ -101,6 +102,14 @@ view SkippedWarning() {
       </span>
     </p>
   }
+}
+
+view UnsavedNotice() {
+  <p class="alert danger unsaved" role="alert">
+    <span>"Your changes couldn't be saved on this device."</span>
+    " "
+    <button class="link" on.click={job.dismiss_notice()}>"Dismiss"</button>
+  </p>
 }
 
 view NothingToSort() {

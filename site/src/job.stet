@@ -7,9 +7,15 @@ import ./rules/mailing_list { read_list, read_sheet }
 import ./rules/rows { heading_row }
 import ./sample
 
-live saved_list = storage.slot("list", Text(sample.list))
-live saved_form = storage.slot("rate-card", sample.form)
-live saved_choices = storage.slot<Choices?>("columns", none)
+// A slot's own notice, once it's dismissed, doesn't come back for the next save that fails.
+live saved_list = storage.slot("list", Text(sample.list), shows_notice: false)
+live saved_form = storage.slot("rate-card", sample.form, shows_notice: false)
+live saved_choices = storage.slot<Choices?>("columns", none, shows_notice: false)
+
+var is_notice_dismissed = false
+
+pub live needs_unsaved_notice = not @is_notice_dismissed
+  and (@saved_list.has_failed or @saved_choices.has_failed or @saved_form.has_failed)
 
 // The saved choices belong to the saved list. While another is on screen, its choices wait here.
 var unsaved_choices: Choices? = none
@@ -44,9 +50,18 @@ pub live sorted: Mailing? = if @list.pieces.is_empty() {
   @reading.card.map(card => Mailing(@list, card))
 }
 
+pub fn dismiss_notice() { @is_notice_dismissed = true }
+
+task notice_unsaved_card {
+  restart on @form
+
+  if @saved_form.has_failed { @is_notice_dismissed = false }
+}
+
 pub fn set_list(text: Str) {
   before = copy @chosen
   @saved_list.set(text)
+  if @saved_list.has_failed { @is_notice_dismissed = false }
 
   // The choices are forgotten, so that they don't come back if their heading row does.
   choose(if before is some(made) and made.are_for(@heading) { made } else { none })
@@ -57,6 +72,7 @@ pub fn choose(wanted: Choices?) {
     @unsaved_choices = wanted
   } else if wanted != @saved_choices.value or @saved_choices.has_failed {
     @saved_choices.set(wanted)
+    if @saved_choices.has_failed { @is_notice_dismissed = false }
   }
 }
 

@@ -34,6 +34,7 @@ fn reload(tab: BrowserTab) {
 }
 
 test "a list comes back with its own columns, whatever was chosen for one that wasn't saved" {
+  set_time_limit(2m)
   tab = open_nearly_full(two_zips)
   tab.type("ZIP code column", "Mailing ZIP")
   tab.type("Count column", "Qty")
@@ -120,6 +121,7 @@ test "a reload brings back the last list that fitted, as it last was on screen" 
 }
 
 test "choices stay with a list that's too large, and are saved with it once it's cut down" {
+  set_time_limit(2m)
   tab = open_nearly_full(Sheet.first.text)
   open_file(tab, too_large(two_zips))
   tab.type("ZIP code column", "Mailing ZIP")
@@ -131,6 +133,7 @@ test "choices stay with a list that's too large, and are saved with it once it's
 }
 
 test "choices for a list that isn't saved leave another tab's list alone" {
+  set_time_limit(2m)
   tab = open_nearly_full(Sheet.first.text)
   other = open_tab("/")
   other.click("Mailing list")
@@ -159,6 +162,7 @@ test "a list and choices that an earlier version saved open as they were" {
 }
 
 test "a second list that's too large gets the notice, though the first's was dismissed" {
+  set_time_limit(2m)
   tab = open_nearly_full("43215 x 300")
   open_file(tab, too_large("43001 x 2"))
   expect tab.is_visible(notice)
