@@ -204,3 +204,26 @@ test "every change that can't be saved gets one notice, which goes when it's sav
   make_change(tab, change, 4)
   expect tab.texts(role(:alert)).is_empty()
 }
+
+const postcodes = "ID,Postcode\n10001,44240\n10002,44240"
+
+fn clear(tab: BrowserTab) {
+  tab.click("Clear")
+  tab.click("Clear it")
+}
+
+test "a tick on an empty list holds for the spreadsheet that comes next, and no longer" {
+  tab = open_sheet("43215")
+  clear(tab)
+  tab.click(headings)
+  if each(false, true) { open_file(tab, postcodes) } else { tab.paste(field, postcodes) }
+  expect tab.is_checked(headings)
+  expect totals(tab).is_empty() and tab.is_visible("Pick the ZIP code column.")
+  tab.type("ZIP code column", "Postcode")
+  expect totals(tab)[..3] == ["2", "1", "$0.936"] and tab.count(css(".skipped")) == 0
+  reload(tab)
+  expect totals(tab)[..3] == ["2", "1", "$0.936"] and tab.count(css(".skipped")) == 0
+  clear(tab)
+  tab.paste(field, "43215 x 10")
+  expect totals(tab)[..3] == ["10", "1", "$4.680"] and not tab.is_checked(headings)
+}
