@@ -1,7 +1,7 @@
 // The job in hand. Only what the clerk typed is kept, and all the rest is worked out from that.
 import storage
 import ./rules/card_form { Field, read_card, read_rate }
-import ./rules/columns { Choices, choices_for }
+import ./rules/columns { Choices, choices_for, choices_kept }
 import ./rules/mailing { Mailing }
 import ./rules/mailing_list { read_list, read_sheet }
 import ./rules/rows { heading_row }
@@ -62,9 +62,7 @@ pub fn set_list(text: Str) {
   before = copy @chosen
   @saved_list.set(text)
   if @saved_list.has_failed { @is_notice_dismissed = false }
-
-  // The choices are forgotten, so that they don't come back if their heading row does.
-  choose(if before is some(made) and made.are_for(@heading) { made } else { none })
+  choose(choices_kept(@heading, before))
 }
 
 pub fn choose(wanted: Choices?) {

@@ -32,6 +32,28 @@ pub fn choices_for(heading: Row?, saved: Choices?) -> Choices {
   }
 }
 
+// What's left of the clerk's choices once the list has changed to one with this heading row.
+pub fn choices_kept(heading: Row?, before: Choices?) -> Choices? {
+  spec was_ticked_empty = before is some(earlier) and earlier.are_for(none) and earlier.has_headings
+
+  // A tick on an empty list holds for any list, whose columns are found as if it had been ticked
+  // afterwards.
+  claim if was_ticked_empty { choices_for(heading, result).has_headings }
+  claim if was_ticked_empty and text_of(heading) != "" {
+    choices_for(heading, result) == Choices { ..choices_for(heading, none), has_headings: true }
+  }
+
+  // Any other choices last just while their heading row does, so they can't come back with it.
+  claim if before is some(earlier) and earlier.are_for(heading) {
+    result == before
+  } else {
+    was_ticked_empty or result is none
+  }
+
+  made = try before
+  if made.are_for(heading) { made } else { none }
+}
+
 pub fn Choices.are_for(self, heading: Row?) -> Bool {
   width = headings_in(heading).size
   @heading_row == text_of(heading)
