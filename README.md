@@ -42,6 +42,7 @@ These hold for any list and any rate card. They're about the answers that the pa
 |-|-|-|
 | A typed list (mailing_list) | Each entry, such as an address or `43215 x 40`, either gives all its pieces, in order, or is reported as left out. No line with a word on it is passed over. Pieces are numbered from 1, and there are at most 50,000. | Splitting the text into lines, words and entries. Which pieces an entry asks for, including which of an address's numbers is its ZIP code, and whether it's two lines that were joined. |
 | A spreadsheet (spreadsheet) | Each row that's found under the headings either gives exactly its count of pieces, in order, or is reported once. Each piece is for the code in its row's ZIP cell, and keeps that row's cells unchanged, but for a short ZIP cell when zeros are being restored. A row with a cell for each heading, a five-digit code and a plain count from 1 up is left out only if it would take the list past 50,000. Rows get the same trays and postage as typed entries that ask for the same pieces. | Splitting the text into rows and cells. Finding the heading row, the blank rows and the columns. Reading other spellings, such as `1,200`. Which cells are refused, and the advice and the cell that a report shows. The zeros that are put in, and a piece's address. That the labels and near misses are the same as for typed lines. |
+| The choices about columns (columns) | A tick on an empty list holds for the next heading row, with the columns that would be found anyway. Any other choices are kept just while their heading row is the same. | That the page applies this at each change of the list. Telling that a list is empty, or that its heading row is the same. |
 | The rate card (card_form, rate_card) | A card with no mistake is always accepted, and any other has a mistake to show. The presort uses each rate, minimum and capacity from its own field, and the box as it's ticked. A plain figure, such as `0.372` or `150`, is read as itself. Each prefix is in just the region that lists it. Falling a level is never cheaper. | Reading other spellings, such as `$0.37` and `1,500`, and which are refused. Reading `430-433, 437` as prefixes. Which field a mistake is shown at. |
 | The sorting floor (steps, tracking, lanes) | The steps fill the trays one at a time, from none to all. At every step, each piece is in exactly one pile or tray, and that's where a followed piece is found. Each pile and tray that's shown has its true count. A level with up to 60 groups has a pile for each. | Which trays a level shows, which piles a crowded one shows, and the level's totals. The captions, the buttons, searching and the flying envelopes. |
 | Why a piece falls (mailing) | Each group that a piece passes through has its true size and minimum. The last is at the level that the piece pays for, and each earlier one missed its discount. | Putting those reasons into words, on screen and in the download. |
@@ -57,7 +58,6 @@ These hold for any list and any rate card. They're about the answers that the pa
 - That a reload brings back the last list that was saved, with its own choices and the same pieces, whatever was chosen for a list that wasn't.
 - That every list that isn't saved gets the notice.
 - That a card which was saved before there was a box opens with it unticked.
-- That the choices about columns start afresh when the heading row changes.
 - That the screens, their printouts, the labels and the download in tray order say when prices are made up.
 - What the page shows. Page tests read it back and compare it with answers worked out by hand, and [a script](test/largest_list.py) checks the built page's totals for 50,000 pieces, with the box and without, and its downloads for a spreadsheet of that size. That the list's text stays readable when it's scrolled sideways is tested only by its style.
 
@@ -118,7 +118,8 @@ These must always hold:
 - The heading row is the first filled row. "First row has headings" ticks itself if that has a cell ZIP, ZIP code, ZIP5 or Postal code, ignoring case, spaces and underscores. The leftmost is the ZIP code column, and the leftmost Count, Copies or Pieces is the count column.
 - The preview has the first four filled rows. A blank heading is shown as "Column 3", and a repeated one gets its column's number.
 - With no ZIP code column there are no results. With no count column each row is one piece. Picking the count column for the ZIP code sets the count column to None.
-- The choices, including the tick, last until the heading row's text changes. Changing it back doesn't bring them back.
+- A tick that's made on an empty list holds for whatever is pasted or opened next, but not for the sample list. If no heading is recognized, the page asks for the ZIP code column.
+- Otherwise the choices, including the tick, last until the heading row's text changes. Changing it back doesn't bring them back.
 - "Restore dropped zeros" pads a ZIP cell of three or four digits to five. It doesn't mend a ZIP+4.
 
 **Reading**

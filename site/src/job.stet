@@ -59,7 +59,8 @@ task notice_unsaved_card {
 }
 
 pub fn set_list(text: Str) {
-  before = copy @chosen
+  // A tick on an empty list is for the clerk's own spreadsheet, and not for the sample.
+  before = if @heading is none and text == sample.list { none } else { copy @chosen }
   @saved_list.set(text)
   if @saved_list.has_failed { @is_notice_dismissed = false }
   choose(choices_kept(@heading, before))

@@ -227,3 +227,29 @@ test "a tick on an empty list holds for the spreadsheet that comes next, and no 
   tab.paste(field, "43215 x 10")
   expect totals(tab)[..3] == ["10", "1", "$4.680"] and not tab.is_checked(headings)
 }
+
+test "a tick on an empty list outlasts blank lines and a reload, and known headings are picked" {
+  tab = open_sheet("")
+  tab.click(headings)
+  tab.paste(field, "\n")
+  reload(tab)
+  tab.paste(field, Sheet.first.text)
+  expect totals(tab)[0] == "3"
+  open_file(tab, postcodes)
+  expect not tab.is_checked(headings)
+}
+
+test "a tick on an empty list holds for a spreadsheet that can't be saved" {
+  tab = open_sheet("")
+  tab.click(headings)
+  tab.set_storage_full(true)
+  tab.paste(field, postcodes)
+  expect tab.is_checked(headings) and tab.is_visible(notice)
+}
+
+test "a tick on an empty list isn't for the sample" {
+  tab = open_sheet("")
+  tab.click(headings)
+  tab.click("Use the sample list")
+  expect not tab.is_checked(headings) and totals(tab)[0] == "2,376"
+}

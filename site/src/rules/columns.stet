@@ -51,7 +51,9 @@ pub fn choices_kept(heading: Row?, before: Choices?) -> Choices? {
   }
 
   made = try before
-  if made.are_for(heading) { made } else { none }
+  if made.are_for(heading) { return made }
+  if not (made.are_for(none) and made.has_headings) { return none }
+  Choices { ..choices_for(heading, none), has_headings: true }
 }
 
 pub fn Choices.are_for(self, heading: Row?) -> Bool {
