@@ -56,7 +56,7 @@ These hold for any list and any rate card. They're about the answers that the pa
 - The last column above.
 - That the page passes these functions the current list, choices, card and step, and keeps the list, the choices and the card through a reload.
 - That a reload brings back the last list that was saved, with its own choices and the same pieces, whatever was chosen for a list that wasn't.
-- That every list that isn't saved gets the notice.
+- That every list that isn't saved gets the notice. [A script](test/unsaved_list.py) tries this rule and the last on the built page, with a spreadsheet of 5.5 MB.
 - That a card which was saved before there was a box opens with it unticked.
 - That the screens, their printouts, the labels and the download in tray order say when prices are made up.
 - What the page shows. Page tests read it back and compare it with answers worked out by hand, and [a script](test/largest_list.py) checks the built page's totals for 50,000 pieces, with the box and without, and its downloads for a spreadsheet of that size. That the list's text stays readable when it's scrolled sideways is tested only by its style.
@@ -66,6 +66,14 @@ These hold for any list and any rate card. They're about the answers that the pa
 Any index, sum or limit on a type that the compiler can't prove safe is checked, so a slip there panics and doesn't give a wrong figure. A test uses the page at random to look for panics.
 
 ## Its other rules and limits
+
+These must always hold:
+
+- No line in which a code runs into a letter or has a count ahead of an address, and no row with a ditto mark, loses a piece without a report. The limits of both are below.
+- A list that a reload brings back gives the same pieces as when it was last on screen, unless the notice said that a change to it wasn't saved.
+- A list is never left unsaved without the clerk being told.
+
+The others are:
 
 - A minimum applies to the group, and not to each tray. So 201 pieces with trays of 200 fill two trays, and the odd piece keeps the discount.
 - The most local level always wins. No piece is held back to help a broader group qualify, even where that would be cheaper.

@@ -118,7 +118,7 @@ class Handler(http.server.SimpleHTTPRequestHandler):
         self.send_response(200)
         self.send_header("Content-Type", "text/html")
         self.end_headers()
-        self.wfile.write((DRIVER if self.path == "/driver" else json.dumps(self.server.job)).encode())
+        self.wfile.write((self.server.driver if self.path == "/driver" else json.dumps(self.server.job)).encode())
 
     def do_POST(self):
         body = self.rfile.read(int(self.headers["Content-Length"]))
@@ -175,18 +175,23 @@ def check_spreadsheet(chromium, server):
         sys.exit("Lines 50,002 to 50,061 should be left out.")
 
 
-def main():
+def serve(driver):
+    """Returns Chromium's path, and a server of the built page and this driver."""
     chromium = os.environ.get("CHROME") or os.environ.get("CHROME_PATH") or shutil.which("chromium")
     if not chromium:
         with open(os.environ["SKIP_FILE"], "w") as file:
             file.write("Chromium isn't installed.")
-        return
+        sys.exit()
 
     handler = functools.partial(Handler, directory=os.environ["SITE"])
     server = http.server.ThreadingHTTPServer(("127.0.0.1", 0), handler)
-    server.reports = queue.Queue()
+    server.driver, server.reports = driver, queue.Queue()
     threading.Thread(target=server.serve_forever, daemon=True).start()
+    return chromium, server
 
+
+def main():
+    chromium, server = serve(DRIVER)
     random.seed(1)
     around_ohio = [f"{int(random.gauss(44_000, random.choice([40, 900]))):05}" for _ in range(PIECES)]
     all_different = [f"{code:05}" for code in random.sample(range(100_000), PIECES)]
@@ -201,4 +206,5 @@ def main():
     check_spreadsheet(chromium, server)
 
 
-main()
+if __name__ == "__main__":
+    main()
