@@ -1,6 +1,6 @@
 import json
 import test_tabs { BrowserTab, css, open_tab }
-import ./pages { open_job, toledo_list, totals }
+import ./pages { downloaded, list_field, open_job, show_screen, toledo_list, totals }
 import ./rules/card_form { CardForm, Field }
 import ./rules/helpers { members, odd_quotes, small_form }
 import ./rules/rate_card { Level }
@@ -8,6 +8,7 @@ import ./rules/rate_card { Level }
 with test_tabs
 
 const made_up = "These prices are made up."
+const in_tray_order = "Download in tray order"
 
 test "the page opens with the sample, already presorted" {
   // That's 913 × 0.372 + 734 × 0.407 + 466 × 0.433 + 263 × 0.468.
@@ -21,7 +22,7 @@ test "a saved job takes the sample's place" {
 test "the clerk's own list isn't priced at the sample's rates without a word" {
   tab = open_tab("/")
   tab.click("Paste your own")
-  tab.paste("ZIP codes or addresses", "43215 x 200")
+  tab.paste(list_field, "43215 x 200")
   tab.click("Tray labels")
   expect totals(tab)[2] == "$74.400" and tab.is_visible(made_up)
   tab.click("Enter your rates")
@@ -44,20 +45,13 @@ test "every screen says so just when the rates are the sample's, however that ca
   tab.store(:local, "rate-card", saved_card)
   tab.reload()
   for screen in Screen.all {
-    tab.click(css("[role=tab]", text: screen.title))
+    show_screen(tab, screen)
     expect tab.is_visible(made_up) == is_made_up
   }
 }
 
 fn labels_that_warn(tab: BrowserTab) -> Int {
   tab.texts(css(".tray-label")).count(label => label.contains("Made-up prices"))
-}
-
-fn download_heading(tab: BrowserTab) -> Text {
-  tab.click("Postage")
-  tab.click("Download in tray order")
-  file = tab.downloads().last() else panic("nothing was downloaded")
-  file.body.utf8_lossy().lines()[0].replace("\u{feff}", "").replace("\"", "")
 }
 
 test "printed labels and the download say that prices are made up, until a rate is changed" {
@@ -76,7 +70,9 @@ test "printed labels and the download say that prices are made up, until a rate 
   tab.set_printing(true)
   expect labels_that_warn(tab) == warnings and tab.is_visible("Made-up prices") == (warnings > 0)
   tab.set_printing(false)
-  expect download_heading(tab) == "Tray,Piece,ZIP code,Address,Level,{rate},Why"
+  tab.click("Postage")
+  expect downloaded(tab, in_tray_order)[0]
+    == ["Tray", "Piece", "ZIP code", "Address", "Level", rate, "Why"]
 }
 
 test "any screen that's printed says that prices are made up, until a rate is changed" {
@@ -87,7 +83,7 @@ test "any screen that's printed says that prices are made up, until a rate is ch
   form.enter(:rate(:mixed), mixed_rate)
   tab = open_job(list: list, form: form)
   for screen in Screen.all {
-    tab.click(css("[role=tab]", text: screen.title))
+    show_screen(tab, screen)
     expect not tab.is_visible(css(".printed-warning"))
     tab.set_printing(true)
     expect tab.is_visible("Made-up prices") == is_made_up
@@ -127,24 +123,29 @@ test "whatever shows prices says that they're made up just when they are" (card:
   expect tab.is_visible(made_up) == is_made_up
   tab.click("Tray labels")
   expect labels_that_warn(tab) == if is_made_up { tab.count(css(".tray-label")) } else { 0 }
-  expect download_heading(tab).contains(",Rate (made up),") == is_made_up
+  tab.click("Postage")
+  expect downloaded(tab, in_tray_order)[0].has("Rate (made up)") == is_made_up
 }
 
 test "the sample's own list says so too, until the clerk types a rate" {
   tab = open_tab("/")
   tab.click("Tray labels")
-  expect labels_that_warn(tab) == 15 and download_heading(tab).contains(",Rate (made up),")
+  expect labels_that_warn(tab) == 15
+  tab.click("Postage")
+  expect downloaded(tab, in_tray_order)[0].has("Rate (made up)")
   tab.click("Rate card")
   tab.type(css(".level-mixed input[inputmode=decimal]"), "0.469")
   tab.click("Tray labels")
-  expect labels_that_warn(tab) == 0 and download_heading(tab).contains(",Rate,")
+  expect labels_that_warn(tab) == 0
+  tab.click("Postage")
+  expect downloaded(tab, in_tray_order)[0].has("Rate")
 }
 
 test "every screen fits a phone" {
   tab = open_tab("/")
   tab.resize(360, 740)
   for screen in Screen.all {
-    tab.click(css("[role=tab]", text: screen.title))
+    show_screen(tab, screen)
     expect not tab.overflows_horizontally(css("html"))
   }
 }
@@ -165,7 +166,7 @@ test "a wide row spoils neither the envelope nor a phone's screen" {
   expect option.height < 80.0 and option.width < 420.0
   tab.press("escape")
   for screen in Screen.all {
-    tab.click(css("[role=tab]", text: screen.title))
+    show_screen(tab, screen)
     expect not tab.overflows_horizontally(css("html"))
   }
 
@@ -176,7 +177,7 @@ test "a wide row spoils neither the envelope nor a phone's screen" {
 test "random use never panics, from whichever screen it starts" {
   set_time_limit(5m)
   tab = open_job()
-  tab.click(css("[role=tab]", text: Screen.all[each(0..6)].title))
+  show_screen(tab, Screen.all[each(0..6)])
   tab.run_random_steps(40)
 }
 

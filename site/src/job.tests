@@ -1,32 +1,23 @@
 import random { Rng }
-import test_tabs { BrowserTab, css, open_tab, role, wait }
-import ./pages { open_sheet, totals }
+import test_tabs { BrowserTab, css, open_tab, role }
+import ./pages {
+  headings_box, list_field, open_file, open_pasted, paste_over, show_screen, totals, zeros_box,
+}
 
 with test_tabs
 
-const field = "ZIP codes or addresses"
-const headings = "First row has headings"
-const zeros = "Restore dropped zeros"
 const notice = "Your changes couldn't be saved on this device."
 const two_zips = "Name,ZIP,Mailing ZIP,Qty\nAnn,43215,44240,200\nBo,43215,44107,200"
 
 // The browser has room for a few short lists, so a list needn't be slow to be too large. The script
 // in test/ opens one of the real size.
 fn open_nearly_full(list: Str) -> BrowserTab {
-  tab = open_sheet(list)
+  tab = open_pasted(list)
   tab.store(:local, "filler", "a".repeat(5 * 1024 * 1024 - 3000))
   tab
 }
 
 fn too_large(list: Str) -> Text { "{list}\n{" ".repeat(4000)}" }
-
-fn open_file(tab: BrowserTab, text: Str) {
-  tab.add_file("list.csv", "text/csv", text.bytes)
-  tab.type(css("input[type=file]"), "list.csv")
-  wait(1s)
-  if tab.is_visible("Replace it") { tab.click("Replace it") }
-  expect tab.value(field) == text
-}
 
 fn reload(tab: BrowserTab) {
   tab.reload()
@@ -40,11 +31,11 @@ test "a list comes back with its own columns, whatever was chosen for one that w
   tab.type("Count column", "Qty")
   expect totals(tab)[..3] == ["400", "2", "$148.800"]
   open_file(tab, too_large("ID,ZIP\n1,43001"))
-  if each(false, true) { tab.click(zeros) }
+  if each(false, true) { tab.click(zeros_box) }
   reload(tab)
-  expect tab.value(field) == two_zips and totals(tab)[..3] == ["400", "2", "$148.800"]
+  expect tab.value(list_field) == two_zips and totals(tab)[..3] == ["400", "2", "$148.800"]
   expect (tab.value("ZIP code column"), tab.value("Count column")) == ("2", "3")
-  expect not tab.is_checked(zeros)
+  expect not tab.is_checked(zeros_box)
 }
 
 // Two of these share a heading row, so the choices for one carry over to the other.
@@ -69,15 +60,12 @@ fn pick(tab: BrowserTab, label: Str, select: Str, edit rng: Rng) {
 
 fn take_step(tab: BrowserTab, step: Step, edit rng: Rng) {
   match step {
-    :paste => {
-      tab.press_in(field, "ctrl+a")
-      tab.paste(field, draw_list(edit rng))
-    }
+    :paste => paste_over(tab, draw_list(edit rng))
     :open => open_file(tab, draw_list(edit rng))
-    :tick => tab.click(headings)
+    :tick => tab.click(headings_box)
     :pick_zip => pick(tab, "ZIP code column", "#zip-column", edit rng)
     :pick_count => pick(tab, "Count column", "select:not(#zip-column)", edit rng)
-    :restore_zeros => if tab.is_visible(zeros) { tab.click(zeros) }
+    :restore_zeros => if tab.is_visible(zeros_box) { tab.click(zeros_box) }
     :reload => reload(tab)
   }
 }
@@ -85,15 +73,15 @@ fn take_step(tab: BrowserTab, step: Step, edit rng: Rng) {
 data OnScreen { text: Text, has_headings: Bool, columns: (Text, Text, Bool)?, totals: List<Text> }
 
 fn on_screen(tab: BrowserTab) -> OnScreen {
-  columns = if tab.is_visible(zeros) {
-    some((tab.value("ZIP code column"), tab.value("Count column"), tab.is_checked(zeros)))
+  columns = if tab.is_visible(zeros_box) {
+    some((tab.value("ZIP code column"), tab.value("Count column"), tab.is_checked(zeros_box)))
   } else {
     none
   }
 
   OnScreen {
-    text: tab.value(field),
-    has_headings: tab.is_checked(headings),
+    text: tab.value(list_field),
+    has_headings: tab.is_checked(headings_box),
     columns,
     totals: totals(tab),
   }
@@ -106,7 +94,7 @@ test "a reload brings back the last list that fitted, as it last was on screen" 
   set_time_limit(5m)
   var rng = random.new(each(0..8))
   tab = open_nearly_full(Sheet.first.text)
-  tab.click(zeros)
+  tab.click(zeros_box)
   var last_saved = on_screen(tab)
   for step in List.filled_by(25, _ => Step.all[rng.below(Step.all.size)]) + [Step.reload] {
     take_step(tab, step, edit rng)
@@ -139,7 +127,7 @@ test "choices for a list that isn't saved leave another tab's list alone" {
   other.click("Mailing list")
   tab.show()
   open_file(tab, too_large(Sheet.second.text))
-  tab.click(zeros)
+  tab.click(zeros_box)
   other.show()
   expect totals(other)[0] == "3"
   other.type("Count column", "None")
@@ -158,7 +146,7 @@ test "a list and choices that an earlier version saved open as they were" {
     `{"heading_row":"Name,ZIP,Mailing ZIP,Qty","has_headings":true,"zip_column":2,"count_column":3,"restores_zeros":true}`,
   )
   reload(tab)
-  expect totals(tab)[..3] == ["200", "1", "$74.400"] and tab.is_checked(zeros)
+  expect totals(tab)[..3] == ["200", "1", "$74.400"] and tab.is_checked(zeros_box)
 }
 
 test "a second list that's too large gets the notice, though the first's was dismissed" {
@@ -180,19 +168,19 @@ type Change = typing | pasting | opening | choosing | card
 
 // `times` makes each change differ from the one before it.
 fn make_change(tab: BrowserTab, change: Change, times: Int) {
-  tab.click(css("[role=tab]", text: if change == :card { "Rate card" } else { "Mailing list" }))
+  show_screen(tab, if change == :card { :card } else { :list })
   match change {
-    :typing => tab.press_in(field, "7")
-    :pasting => tab.paste(field, "\n44101")
+    :typing => tab.press_in(list_field, "7")
+    :pasting => tab.paste(list_field, "\n44101")
     :opening => open_file(tab, "43215 x {times}")
-    :choosing => tab.click(headings)
+    :choosing => tab.click(headings_box)
     :card => tab.type(css(".level-mixed input[inputmode=decimal]"), "0.5{times}")
   }
 }
 
 test "every change that can't be saved gets one notice, which goes when it's saved" {
   change = Change.all[each(0..5)]
-  tab = open_sheet("43215")
+  tab = open_pasted("43215")
   tab.set_storage_full(true)
   for times in 1..=3 {
     make_change(tab, change, times)
@@ -213,43 +201,43 @@ fn clear(tab: BrowserTab) {
 }
 
 test "a tick on an empty list holds for the spreadsheet that comes next, and no longer" {
-  tab = open_sheet("43215")
+  tab = open_pasted("43215")
   clear(tab)
-  tab.click(headings)
-  if each(false, true) { open_file(tab, postcodes) } else { tab.paste(field, postcodes) }
-  expect tab.is_checked(headings)
+  tab.click(headings_box)
+  if each(false, true) { open_file(tab, postcodes) } else { tab.paste(list_field, postcodes) }
+  expect tab.is_checked(headings_box)
   expect totals(tab).is_empty() and tab.is_visible("Pick the ZIP code column.")
   tab.type("ZIP code column", "Postcode")
   expect totals(tab)[..3] == ["2", "1", "$0.936"] and tab.count(css(".skipped")) == 0
   reload(tab)
   expect totals(tab)[..3] == ["2", "1", "$0.936"] and tab.count(css(".skipped")) == 0
   clear(tab)
-  tab.paste(field, "43215 x 10")
-  expect totals(tab)[..3] == ["10", "1", "$4.680"] and not tab.is_checked(headings)
+  tab.paste(list_field, "43215 x 10")
+  expect totals(tab)[..3] == ["10", "1", "$4.680"] and not tab.is_checked(headings_box)
 }
 
 test "a tick on an empty list outlasts blank lines and a reload, and known headings are picked" {
-  tab = open_sheet("")
-  tab.click(headings)
-  tab.paste(field, "\n")
+  tab = open_pasted("")
+  tab.click(headings_box)
+  tab.paste(list_field, "\n")
   reload(tab)
-  tab.paste(field, Sheet.first.text)
+  tab.paste(list_field, Sheet.first.text)
   expect totals(tab)[0] == "3"
   open_file(tab, postcodes)
-  expect not tab.is_checked(headings)
+  expect not tab.is_checked(headings_box)
 }
 
 test "a tick on an empty list holds for a spreadsheet that can't be saved" {
-  tab = open_sheet("")
-  tab.click(headings)
+  tab = open_pasted("")
+  tab.click(headings_box)
   tab.set_storage_full(true)
-  tab.paste(field, postcodes)
-  expect tab.is_checked(headings) and tab.is_visible(notice)
+  tab.paste(list_field, postcodes)
+  expect tab.is_checked(headings_box) and tab.is_visible(notice)
 }
 
 test "a tick on an empty list isn't for the sample" {
-  tab = open_sheet("")
-  tab.click(headings)
+  tab = open_pasted("")
+  tab.click(headings_box)
   tab.click("Use the sample list")
-  expect not tab.is_checked(headings) and totals(tab)[0] == "2,376"
+  expect not tab.is_checked(headings_box) and totals(tab)[0] == "2,376"
 }

@@ -1,20 +1,10 @@
 import test_tabs { BrowserTab, css, open_tab }
-import ../pages { downloaded, open_sheet, rows, step_title, totals }
+import ../pages {
+  downloaded, headings_box, left_out, open_pasted, paste_over, rows, step_title, totals, zeros_box,
+}
 import ../rules/helpers { dropped_zeros, members, odd_quotes, stores }
 
 with test_tabs
-
-const field = "ZIP codes or addresses"
-const headings = "First row has headings"
-
-// Typing the list again, a key at a time, would change its heading row on the way.
-fn paste_over(tab: BrowserTab, text: Str) {
-  tab.press_in(field, "ctrl+a")
-  tab.paste(field, text)
-  expect tab.value(field) == text
-}
-
-fn left_out(tab: BrowserTab) -> List<Text> { tab.texts(css(".skipped .link")) }
 
 // The codes of the pieces, in their order. This goes back to the list.
 fn codes(tab: BrowserTab) -> List<Text> {
@@ -25,13 +15,13 @@ fn codes(tab: BrowserTab) -> List<Text> {
 }
 
 test "a spreadsheet is read by its ZIP column, whatever comes after that" {
-  tab = open_sheet(members)
-  expect tab.is_checked(headings) and totals(tab)[..3] == ["3", "1", "$1.404"]
+  tab = open_pasted(members)
+  expect tab.is_checked(headings_box) and totals(tab)[..3] == ["3", "1", "$1.404"]
   expect left_out(tab).is_empty()
 }
 
 test "the first rows are previewed under their headings, with the chosen columns marked" {
-  tab = open_sheet(stores)
+  tab = open_pasted(stores)
   expect tab.texts(css(".preview thead th")) == ["Store", "Zip_Code", "Copies"]
   expect rows(tab, ".preview", 3)
     == ["North | 43215 | 1,200", "East | 44107 | 149", "West | 44113 | 1", "South | 45202 | 0"]
@@ -40,14 +30,14 @@ test "the first rows are previewed under their headings, with the chosen columns
   expect rows(tab, ".preview", 2) == ["Ann | ", "\"Cy,44107 | "]
   paste_over(tab, "Name,ZIP")
   expect tab.is_visible("There are no rows under the headings yet.")
-  tab.click(headings)
+  tab.click(headings_box)
   expect tab.count(css(".preview")) == 0
 }
 
 test "unticked, a list is read as lines, and stays so through edits and a reload" {
-  tab = open_sheet("ID,ZIP\n10001,44240\n10002,44240")
+  tab = open_pasted("ID,ZIP\n10001,44240\n10002,44240")
   expect totals(tab)[..3] == ["2", "1", "$0.936"] and tab.is_visible("ZIP code column")
-  tab.click(headings)
+  tab.click(headings_box)
   expect totals(tab)[0] == "4" and left_out(tab) == ["Line 1"]
   expect not tab.is_visible("ZIP code column")
   paste_over(tab, "ID,ZIP\n10001,44240")
@@ -56,13 +46,13 @@ test "unticked, a list is read as lines, and stays so through edits and a reload
 }
 
 test "a list whose headings are taken away is read as lines" {
-  tab = open_sheet("ID,ZIP\n10001,44240\n10002,44240")
+  tab = open_pasted("ID,ZIP\n10001,44240\n10002,44240")
   paste_over(tab, "10001,44240\n10002,44240")
-  expect not tab.is_checked(headings) and totals(tab)[0] == "4"
+  expect not tab.is_checked(headings_box) and totals(tab)[0] == "4"
 }
 
 test "the count column gives each row's pieces, until it's set to None" {
-  tab = open_sheet(stores)
+  tab = open_pasted(stores)
   expect totals(tab)[..3] == ["1,352", "8", "$508.386"]
   expect left_out(tab) == ["Line 5", "Line 6", "Line 7"]
   tab.click("Near misses")
@@ -74,7 +64,7 @@ test "the count column gives each row's pieces, until it's set to None" {
 }
 
 test "the ZIP code column isn't offered for the count, and takes its column from it" {
-  tab = open_sheet("ZIP,Count,\n43215,44240,2")
+  tab = open_pasted("ZIP,Count,\n43215,44240,2")
   expect tab.texts(css("select:not(#zip-column) option")) == ["None", "Count", "Column 3"]
   tab.type("ZIP code column", "Count")
   expect tab.value("Count column") == "" and codes(tab) == ["44240"]
@@ -83,9 +73,9 @@ test "the ZIP code column isn't offered for the count, and takes its column from
 }
 
 test "the page asks for the ZIP code column, and keeps it until the headings change" {
-  tab = open_sheet("Name,Billing ZIP,Mailing ZIP\nAnn,43215,44240")
-  expect not tab.is_checked(headings)
-  tab.click(headings)
+  tab = open_pasted("Name,Billing ZIP,Mailing ZIP\nAnn,43215,44240")
+  expect not tab.is_checked(headings_box)
+  tab.click(headings_box)
   expect totals(tab).is_empty() and tab.is_visible("Pick the ZIP code column.")
   tab.click("Postage")
   tab.click("Pick the ZIP code column")
@@ -100,23 +90,23 @@ test "the page asks for the ZIP code column, and keeps it until the headings cha
 }
 
 test "old choices don't come back with their heading row" {
-  tab = open_sheet(dropped_zeros)
-  tab.click("Restore dropped zeros")
+  tab = open_pasted(dropped_zeros)
+  tab.click(zeros_box)
   paste_over(tab, dropped_zeros.replace("Name", "Names"))
   paste_over(tab, dropped_zeros)
-  expect not tab.is_checked("Restore dropped zeros") and totals(tab)[0] == "1"
+  expect not tab.is_checked(zeros_box) and totals(tab)[0] == "1"
 }
 
 test "rows that can't be read are listed with advice for a spreadsheet" {
-  tab = open_sheet(odd_quotes)
+  tab = open_pasted(odd_quotes)
   expect codes(tab) == ["44240", "45202", "45202"]
   expect left_out(tab) == ["Line 4", "Line 5", "Line 9"]
   expect tab.texts(css(".skipped li p")).all(advice => advice.contains("cell"))
 }
 
 test "a heading row with a broken quote gives no results, and says why" {
-  tab = open_sheet("\n\"Name,ZIP\nAnn,44240")
-  tab.click(headings)
+  tab = open_pasted("\n\"Name,ZIP\nAnn,44240")
+  tab.click(headings_box)
   expect totals(tab).is_empty()
   expect tab.has_text(css(".picker"), "The headings on line 2 can't be read.")
   tab.click("Postage")
@@ -125,47 +115,47 @@ test "a heading row with a broken quote gives no results, and says why" {
 }
 
 test "an empty list that's ticked asks for the spreadsheet, and not for a column" {
-  tab = open_sheet("")
-  tab.click(headings)
+  tab = open_pasted("")
+  tab.click(headings_box)
   expect tab.is_visible("Paste the spreadsheet, beginning with its headings.")
   tab.click("Postage")
   expect tab.is_visible("There's no mail to sort yet.")
 }
 
 test "the lists of columns follow new headings" {
-  tab = open_sheet("ZIP,Count\n43215,2")
+  tab = open_pasted("ZIP,Count\n43215,2")
   paste_over(tab, "Pieces,Name,Town,ZIP\n3,Ann,Kent,44240")
   expect (tab.value("ZIP code column"), tab.value("Count column")) == ("3", "0")
   expect rows(tab, ".preview", 4) == ["3 | Ann | Kent | 44240"]
 }
 
 test "dropped zeros are restored at a tick" {
-  tab = open_sheet(dropped_zeros)
+  tab = open_pasted(dropped_zeros)
   expect totals(tab)[0] == "1"
-  tab.click("Restore dropped zeros")
+  tab.click(zeros_box)
   expect codes(tab) == ["02134", "00501", "02134"] and left_out(tab) == ["Line 4"]
 }
 
 test "changing a choice starts the steps over, even from another tab" {
-  tab = open_sheet(stores)
+  tab = open_pasted(stores)
   tab.click("Sorting floor")
   tab.click("Pile 44107, 149 pieces")
   tab.click("Next level")
   other = open_tab("/")
   other.click("Mailing list")
-  other.click("Restore dropped zeros")
+  other.click(zeros_box)
   tab.show()
   expect step_title(tab) == "Gather 1,352 pieces by full ZIP code" and tab.is_visible("Piece #1")
 }
 
 test "rows with ditto marks are left out, with advice to write them out" {
-  tab = open_sheet("Name,City,ZIP\nAnn,Kent,44240\nBo,\",44240\nCy,\",44240\nDi,Akron,44303")
+  tab = open_pasted("Name,City,ZIP\nAnn,Kent,44240\nBo,\",44240\nCy,\",44240\nDi,Akron,44303")
   expect totals(tab)[..3] == ["2", "1", "$0.936"] and left_out(tab) == ["Line 3", "Line 4"]
   expect tab.texts(css(".skipped li p")).all(advice => advice.contains("a ditto mark in full"))
 }
 
 test "a quoted cell that has a line break, or only begins with one, is still read" {
-  tab = open_sheet("Name,Street,ZIP\nAnn,\"9 Elm St\nSuite 2\",44240\nBo,\"\n1 Oak St\",44303")
+  tab = open_pasted("Name,Street,ZIP\nAnn,\"9 Elm St\nSuite 2\",44240\nBo,\"\n1 Oak St\",44303")
   expect totals(tab)[..3] == ["2", "1", "$0.936"] and left_out(tab).is_empty()
   tab.click("Postage")
   expect downloaded(tab, "Download for addressing").map(row => copy row[1])

@@ -1,15 +1,16 @@
 import test_tabs { css, open_tab, wait }
-import ../pages { downloaded, open_job, open_sheet, step_title, totals }
+import ../pages {
+  downloaded, left_out, list_field, open_job, open_pasted, pick_file, show_screen, step_title,
+  totals,
+}
 import ../rules/helpers { stores }
 
 with test_tabs
 
-const field = "ZIP codes or addresses"
-
 test "a new list is sorted at once, and is kept through a reload" {
   tab = open_job()
   tab.click("Mailing list")
-  tab.type(field, "43215 x 4\n44101")
+  tab.type(list_field, "43215 x 4\n44101")
   expect tab.is_visible("5 pieces for 2 ZIP codes")
   tab.reload()
   expect totals(tab) == ["5", "3", "$1.708", "$0.812"]
@@ -20,14 +21,14 @@ test "what was left out is listed, and the other screens warn of it" {
   expect tab.has_text(css(".alert"), "This mailing leaves out 2 entries of the list.")
   tab.click("See why")
   expect tab.texts(css(".skipped strong")) == ["Line 2: 2134", "Line 3: PO Box 44101"]
-  tab.type(field, "02134")
+  tab.type(list_field, "02134")
   tab.click("Sorting floor")
   expect tab.count(css(".alert")) == 0
 }
 
 test "every other screen warns of even one entry that was left out" {
   tab = open_job(list: "43215\n2134")
-  tab.click(css("[role=tab]", text: each("Rate card", "Tray labels", "Postage", "Near misses")))
+  show_screen(tab, each(:card, :labels, :postage, :misses))
   expect tab.has_text(css(".alert"), "This mailing leaves out 1 entry of the list.")
 }
 
@@ -46,7 +47,7 @@ test "everything that's left out can be downloaded, in order" {
     == ["1", "2134", "It has only four digits. A spreadsheet may have dropped a leading zero."]
   expect rows[53][..2] == ["3", "PO Box 44101"]
   expect tab.downloads().map(file => file.name) == ["left-out.csv"]
-  tab.type(field, "43215")
+  tab.type(list_field, "43215")
   expect not tab.is_visible("Download what's left out")
 }
 
@@ -55,7 +56,7 @@ test "the clerk's own list is cleared only after a question" {
   tab.click("Mailing list")
   tab.click("Clear")
   tab.click("Cancel")
-  expect tab.value(field) == "43215"
+  expect tab.value(list_field) == "43215"
   tab.click("Clear")
   tab.click("Clear it")
   tab.click("Sorting floor")
@@ -68,12 +69,8 @@ test "the clerk's own list is cleared only after a question" {
 test "a text file can be opened, and any other leaves the list alone" {
   tab = open_tab("/")
   tab.click("Mailing list")
-  tab.add_file("list.csv", "text/csv", "\u{feff}43215\r\nAnn,Kent,44240\r\n".bytes)
-  tab.add_file("list.xlsx", "application/zip", [0x50, 0xff, 0xfe])
-  tab.type(css("input[type=file]"), "list.csv")
-  wait(1s)
-  tab.type(css("input[type=file]"), "list.xlsx")
-  wait(1s)
+  pick_file(tab, "\u{feff}43215\r\nAnn,Kent,44240\r\n".bytes)
+  pick_file(tab, [0x50, 0xff, 0xfe], name: "list.xlsx", kind: "application/zip")
   expect tab.is_visible("That file isn't plain text. Save it as UTF-8 CSV.")
   expect tab.is_visible("2 pieces for 2 ZIP codes")
 }
@@ -85,7 +82,7 @@ test "a list that's changed in another tab, in mid-play, starts the floor over" 
   tab.click("Play")
   other = open_tab("/")
   other.click("Mailing list")
-  other.type(field, "45202 x 4")
+  other.type(list_field, "45202 x 4")
   tab.show()
   wait(5s)
   expect step_title(tab) == "Gather 4 pieces by full ZIP code"
@@ -96,15 +93,15 @@ test "a list is still sorted when there's no room to save it" {
   tab = open_job()
   tab.click("Mailing list")
   tab.set_storage_full(true)
-  tab.type(field, "43215 x 7")
+  tab.type(list_field, "43215 x 7")
   expect totals(tab)[0] == "7"
 }
 
 test "a pasted list takes the sample's place" {
   tab = open_tab("/")
   tab.click("Paste your own")
-  expect tab.is_focused(field)
-  tab.paste(field, "43215")
+  expect tab.is_focused(list_field)
+  tab.paste(list_field, "43215")
   expect totals(tab)[0] == "1"
 }
 
@@ -113,7 +110,7 @@ test "a line's number takes the caret to its end" {
   tab.click("See why")
   tab.click("Line 2")
   tab.press("7")
-  expect tab.value(field) == "43215\n44107\n45202"
+  expect tab.value(list_field) == "43215\n44107\n45202"
 }
 
 test "an address that may have several ZIP codes is left out with advice that works" {
@@ -127,7 +124,7 @@ test "an address that may have several ZIP codes is left out with advice that wo
   expect tab.texts(css(".skipped p")) == [
     "It may have several ZIP codes. Give each address its own line, or put # before a number that isn't a ZIP code.",
   ]
-  tab.type(field, address.replace("12345", "#12345"))
+  tab.type(list_field, address.replace("12345", "#12345"))
   expect tab.is_visible("1 piece for 1 ZIP code") and tab.count(css(".skipped")) == 0
   tab.click("Tray labels")
   expect tab.is_visible("ZIP {zip}")
@@ -173,10 +170,10 @@ test "the download of what's left out has the row, and no column for its cell" {
 test "an address that's pasted onto the list's last line is reported, and counts once it's parted" {
   (list, more) =
     ("44240 x 149\nAnn Lee, 9 Elm St, Kent OH 44240", "Bo Day, 1 Oak St, Akron OH 44303")
-  tab = open_sheet(list)
-  tab.paste(field, more)
+  tab = open_pasted(list)
+  tab.paste(list_field, more)
   expect totals(tab)[..3] == ["149", "1", "$69.732"]
-  expect tab.texts(css(".skipped .link")) == ["Line 2"]
-  tab.type(field, "{list}\n{more}")
+  expect left_out(tab) == ["Line 2"]
+  tab.type(list_field, "{list}\n{more}")
   expect totals(tab)[..3] == ["151", "2", "$56.268"] and tab.count(css(".skipped")) == 0
 }

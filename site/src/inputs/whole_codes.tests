@@ -1,6 +1,6 @@
 // These test the rate card's box for keeping each ZIP code in one tray, and what follows from it.
 import test_tabs { BrowserTab, css, open_tab }
-import ../pages { downloaded, open_job, open_sheet, rows, step_title, totals }
+import ../pages { downloaded, open_job, open_pasted, rows, step_title, totals }
 
 with test_tabs
 
@@ -101,7 +101,7 @@ test "one tab can tick the box while another edits the card, and neither's chang
 }
 
 test "the downloads and the floor follow the new trays" {
-  tab = open_sheet("Store,ZIP,Copies\nNorth,43209,50\nEast,43201,120\nWest,43209,50")
+  tab = open_pasted("Store,ZIP,Copies\nNorth,43209,50\nEast,43201,120\nWest,43209,50")
   click_box(tab)
   expect totals(tab)[..3] == ["220", "2", "$89.540"]
   tab.click("Postage")

@@ -1,5 +1,5 @@
 import test_tabs { BrowserTab, css }
-import ../pages { open_job, rows, toledo_list, totals }
+import ../pages { list_field, open_job, rows, toledo_list, totals }
 import ../rules/card_form { CardForm }
 import ../sample
 
@@ -74,7 +74,7 @@ test "a prefix whose pieces are all in 5-digit trays has room, and the figure co
   tab = open_misses(list, sample.form)
   expect totals(tab)[2] == "$242.484" and top_ups(tab).has("Toledo: Costs $0.366")
   tab.click("Mailing list")
-  tab.type("ZIP codes or addresses", "{list}\n43605 x 12")
+  tab.type(list_field, "{list}\n43605 x 12")
   expect totals(tab)[2] == "$242.850"
 }
 

@@ -1,5 +1,7 @@
 import test_tabs { BrowserTab, css, wait }
-import ../pages { downloaded, open_job, open_sheet, rows, step_title, totals }
+import ../pages {
+  downloaded, headings_box, open_job, open_pasted, pick_file, rows, step_title, totals, zeros_box,
+}
 import ../rules/helpers { dropped_zeros, members, odd_quotes, stores }
 
 with test_tabs
@@ -48,7 +50,7 @@ test "the manifest can be downloaded" {
 }
 
 test "a spreadsheet's piece has its row's address, on screen and in the manifest" {
-  tab = open_sheet(members)
+  tab = open_pasted(members)
   tab.click("Postage")
   expect rows(tab, ".pieces", 7)[0].starts_with("#1 | 44240 Lee, Ann, 9 Elm St, Kent, 10234 | 1")
   expect downloaded(tab, "Download in tray order")[1][..4]
@@ -59,8 +61,8 @@ test "a spreadsheet's piece has its row's address, on screen and in the manifest
 }
 
 test "the manifest keeps its safeguards for a spreadsheet" {
-  tab = open_sheet(dropped_zeros)
-  tab.click("Restore dropped zeros")
+  tab = open_pasted(dropped_zeros)
+  tab.click(zeros_box)
   tab.click("Postage")
   expect downloaded(tab, "Download in tray order")[3][..4] == ["1", "3", "'02134", "'=1+1"]
 }
@@ -75,13 +77,12 @@ type Arrival = pasted | pasted_with_tabs | opened
 
 fn open_members(arrival: Arrival) -> BrowserTab {
   match arrival {
-    :pasted => open_sheet(members)
-    :pasted_with_tabs => open_sheet(members.replace(",", "\t").replace("\"Lee\t Ann\"", "Lee, Ann"))
+    :pasted => open_pasted(members)
+    :pasted_with_tabs =>
+      open_pasted(members.replace(",", "\t").replace("\"Lee\t Ann\"", "Lee, Ann"))
     :opened => {
-      tab = open_sheet("")
-      tab.add_file("list.csv", "text/csv", "\u{feff}{members}\n".replace("\n", "\r\n").bytes)
-      tab.type(css("input[type=file]"), "list.csv")
-      wait(1s)
+      tab = open_pasted("")
+      pick_file(tab, "\u{feff}{members}\n".replace("\n", "\r\n").bytes)
       tab
     }
   }
@@ -102,28 +103,28 @@ test "a spreadsheet is given back in tray order, however it came" {
 }
 
 test "only a spreadsheet has an addressing file" {
-  tab = open_sheet("ID,ZIP\n10001,44240\n10002,44240")
+  tab = open_pasted("ID,ZIP\n10001,44240\n10002,44240")
   expect addressing(tab).size == 3
   tab.click("Mailing list")
-  tab.click("First row has headings")
+  tab.click(headings_box)
   tab.click("Postage")
   expect tab.is_visible("Download in tray order") and not tab.is_visible("Download for addressing")
 }
 
 test "the addressing file has a row for each copy, and a break for each tray" {
-  lines = addressing(open_sheet(stores))
+  lines = addressing(open_pasted(stores))
   expect lines.size == 1 + 1352 and lines[1201] == "East| 44107 |149|7|1201|***"
   expect lines.filter(line => line.ends_with("***")).map(line => Text(line.split('|').list()[4]))
     == ["1", "201", "401", "601", "801", "1001", "1201", "1351"]
 }
 
 test "the addressing file keeps a cell's quotes and line breaks" {
-  expect addressing(open_sheet(odd_quotes))[1..]
+  expect addressing(open_pasted(odd_quotes))[1..]
     == ["Ann \"Doc\" Lee\nSuite 2|44240|1|1|***", "Di|45202|1|2|", "Ed O\"Hara|45202|1|3|"]
 }
 
 test "the addressing file has restored zeros, and nothing else is added" {
-  tab = open_sheet(dropped_zeros)
-  tab.click("Restore dropped zeros")
+  tab = open_pasted(dropped_zeros)
+  tab.click(zeros_box)
   expect addressing(tab)[1..] == ["Bo|00501|1|2|***", "Ann|02134|1|1|", "=1+1|02134|1|3|"]
 }
