@@ -1,6 +1,6 @@
 import json
 import test_tabs { BrowserTab, css, open_tab }
-import ./pages { downloaded, list_field, open_job, show_screen, toledo_list, totals }
+import ./pages { downloaded, list_field, mixed_rate_field, open_job, show_screen, toledo_list, totals }
 import ./rules/card_form { CardForm, Field }
 import ./rules/helpers { members, odd_quotes, small_form }
 import ./rules/rate_card { Level }
@@ -134,7 +134,7 @@ test "the sample's own list says so too, until the clerk types a rate" {
   tab.click("Postage")
   expect downloaded(tab, in_tray_order)[0].has("Rate (made up)")
   tab.click("Rate card")
-  tab.type(css(".level-mixed input[inputmode=decimal]"), "0.469")
+  tab.type(mixed_rate_field, "0.469")
   tab.click("Tray labels")
   expect labels_that_warn(tab) == 0
   tab.click("Postage")

@@ -1,7 +1,8 @@
 import random { Rng }
 import test_tabs { BrowserTab, css, open_tab, role }
 import ./pages {
-  headings_box, list_field, open_file, open_pasted, paste_over, show_screen, totals, zeros_box,
+  headings_box, left_out, list_field, mixed_rate_field, open_file, open_pasted, paste_over,
+  show_screen, totals, zeros_box,
 }
 
 with test_tabs
@@ -9,11 +10,18 @@ with test_tabs
 const notice = "Your changes couldn't be saved on this device."
 const two_zips = "Name,ZIP,Mailing ZIP,Qty\nAnn,43215,44240,200\nBo,43215,44107,200"
 
+// Fills the browser's storage, but for this many characters.
+fn leave_room(tab: BrowserTab, room: Size) {
+  keys = tab.stored_keys(:local)
+  used = keys.sum(key => key.size + (tab.stored(:local, key) else panic("it's a key")).size)
+  tab.store(:local, "filler", "a".repeat(5 * 1024 * 1024 - used - "filler".size - room))
+}
+
 // The browser has room for a few short lists, so a list needn't be slow to be too large. The script
 // in test/ opens one of the real size.
 fn open_nearly_full(list: Str) -> BrowserTab {
   tab = open_pasted(list)
-  tab.store(:local, "filler", "a".repeat(5 * 1024 * 1024 - 3000))
+  leave_room(tab, 2500)
   tab
 }
 
@@ -164,6 +172,47 @@ test "a second list that's too large gets the notice, though the first's was dis
   expect totals(tab)[..3] == ["300", "2", "$111.600"] and not tab.is_visible(notice)
 }
 
+test "a change that's saved doesn't bring back the notice for a list that wasn't" {
+  set_time_limit(2m)
+  tab = open_nearly_full("Name,ZIP\nAnn,43215")
+  open_file(tab, too_large(Sheet.first.text))
+  tab.click("Dismiss")
+  tab.click("Rate card")
+  tab.type(mixed_rate_field, "0.6")
+  expect not tab.is_visible(notice)
+  reload(tab)
+  expect tab.value(list_field) == "Name,ZIP\nAnn,43215" and not tab.is_visible(notice)
+  expect totals(tab)[..3] == ["1", "1", "$0.600"]
+}
+
+const short_code = "Name,ZIP\nAnn,44240\nBo,2134"
+
+test "a choice that there's no room for gets the notice, and its list comes back without it" {
+  set_time_limit(2m)
+  tab = open_pasted("")
+  leave_room(tab, 60)
+  tab.paste(list_field, short_code)
+  expect totals(tab)[..3] == ["1", "1", "$0.468"] and left_out(tab) == ["Line 3"]
+  expect not tab.is_visible(notice)
+  tab.click(zeros_box)
+  expect totals(tab)[..3] == ["2", "1", "$0.936"] and tab.is_visible(notice)
+  reload(tab)
+  expect totals(tab)[..3] == ["1", "1", "$0.468"]
+  expect not tab.is_checked(zeros_box) and not tab.is_visible(notice)
+}
+
+test "a choice that wasn't saved is saved with the list's next change, once there's room" {
+  tab = open_pasted(short_code)
+  tab.set_storage_full(true)
+  tab.click(zeros_box)
+  expect tab.is_visible(notice)
+  tab.set_storage_full(false)
+  tab.paste(list_field, "\nCy,501")
+  expect not tab.is_visible(notice)
+  reload(tab)
+  expect tab.is_checked(zeros_box) and totals(tab)[0] == "3"
+}
+
 type Change = typing | pasting | opening | choosing | card
 
 // `times` makes each change differ from the one before it.
@@ -174,7 +223,7 @@ fn make_change(tab: BrowserTab, change: Change, times: Int) {
     :pasting => tab.paste(list_field, "\n44101")
     :opening => open_file(tab, "43215 x {times}")
     :choosing => tab.click(headings_box)
-    :card => tab.type(css(".level-mixed input[inputmode=decimal]"), "0.5{times}")
+    :card => tab.type(mixed_rate_field, "0.5{times}")
   }
 }
 
@@ -238,6 +287,11 @@ test "a tick on an empty list holds for a spreadsheet that can't be saved" {
 test "a tick on an empty list isn't for the sample" {
   tab = open_pasted("")
   tab.click(headings_box)
-  tab.click("Use the sample list")
+  if each(false, true) {
+    tab.paste(list_field, sample.list)
+  } else {
+    tab.click("Use the sample list")
+  }
+
   expect not tab.is_checked(headings_box) and totals(tab)[0] == "2,376"
 }

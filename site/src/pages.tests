@@ -10,6 +10,7 @@ import ./screens { Screen }
 pub const list_field = "ZIP codes or addresses"
 pub const headings_box = "First row has headings"
 pub const zeros_box = "Restore dropped zeros"
+pub const mixed_rate_field = css(".level-mixed input[inputmode=decimal]")
 
 // With the sample card, Toledo is 12 short. Three of its prefixes have filled trays, and the
 // fourth, 458, is 12 short too.

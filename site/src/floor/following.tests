@@ -1,6 +1,7 @@
 import test_tabs { css }
-import ../pages { open_job }
+import ../pages { open_job, totals }
 import ../rules/helpers { members }
+import ../sample
 
 with test_tabs
 
@@ -61,4 +62,14 @@ test "the followed piece stays in sight among many trays" {
   tab = open_job(list: "43215 x 45")
   tab.click("Finish")
   expect tab.texts(css(".pinned .load")) == ["#1 · 3"] and tab.is_visible("and 11 other trays")
+}
+
+test "a search offers the first eight matches, and takes a number with its comma" {
+  addresses = List.filled_by(12, at => "Bo Smith, {at + 1} Oak St, Akron OH 44303")
+  tab = open_job(list: "{addresses.join("\n")}\n43215 x 1200", form: sample.form)
+  expect totals(tab)[..3] == ["1,212", "7", "$452.016"]
+  tab.type("Find a piece", "Smith")
+  expect tab.texts(css(".match")) == List.filled_by(8, at => "#{at + 1} · {addresses[at]}")
+  tab.type("Find a piece", "#1,200")
+  expect tab.texts(css(".match")) == ["#1200 · 43215"]
 }

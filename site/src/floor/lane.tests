@@ -1,5 +1,5 @@
-import test_tabs { css }
-import ../pages { open_job }
+import test_tabs { css, in_row }
+import ../pages { open_job, open_pasted, totals }
 
 with test_tabs
 
@@ -54,4 +54,18 @@ test "a crowded lane counts the piles that it leaves out, and draws the one that
   expect tab.is_visible("and 2 more piles") and not tab.is_visible("Pile 43299, 4 pieces")
   tab.click("Next tray")
   expect tab.is_visible("and 2 more piles") and tab.is_visible("Pile 43299, 1 piece")
+}
+
+test "a level that costs no more, or has no trays or no mail, says so" {
+  tab = open_pasted("43201 x 100\n43209 x 50")
+  tab.click("Rate card")
+  tab.type(in_row("3-digit", "Dollars a piece"), "0.372")
+  expect totals(tab)[..3] == ["150", "1", "$55.800"]
+  tab.click("Sorting floor")
+  tab.click("Next level")
+  expect tab.texts(css(".caption p"))
+    == ["A piece costs the same here. Of 1 pile, 1 meets the minimum of 150."]
+  expect tab.texts(css("#lane-zip .note")) == ["No trays at this level."]
+  expect tab.texts(css("#lane-mixed .note"))
+    == ["Nothing falls this far.", "No trays at this level."]
 }

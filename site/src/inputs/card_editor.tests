@@ -1,5 +1,6 @@
 import test_tabs { css, in_row, open_tab }
 import ../pages { open_job, step_title, totals }
+import ../sample
 
 with test_tabs
 
@@ -75,4 +76,24 @@ test "the sample card comes back only after a question" {
   tab.click("Use the sample card")
   tab.click("Replace it")
   expect totals(tab) == ["18", "1", "$8.424", "$0.000"]
+}
+
+test "twenty of the prefixes that are in no region are named, and the rest are counted" {
+  tab = open_job(list: List.filled_by(22, at => "{100 + at}01").join("\n"), form: sample.form)
+  expect totals(tab)[..3] == ["22", "1", "$10.296"]
+  tab.click("Rate card")
+  named = List.filled_by(20, at => "{100 + at}").join(", ")
+  expect tab.texts(css(".strays")) == ["In the list, but in no region: {named} and 2 more."]
+}
+
+test "with no regions, the card says that nothing gets the regional rate" {
+  warning = "With no regions, nothing gets the regional rate."
+  tab = open_tab("/")
+  tab.click("Rate card")
+  for _ in 0..4 {
+    expect not tab.is_visible(warning)
+    tab.click("Remove region 1")
+  }
+
+  expect tab.is_visible(warning) and totals(tab)[..3] == ["2,376", "14", "$979.546"]
 }

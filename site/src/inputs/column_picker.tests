@@ -161,3 +161,8 @@ test "a quoted cell that has a line break, or only begins with one, is still rea
   expect downloaded(tab, "Download for addressing").map(row => copy row[1])
     == ["Street", "9 Elm St\nSuite 2", "\n1 Oak St"]
 }
+
+test "a ditto mark that a later stray quote closes makes one row of two, with no report" {
+  tab = open_pasted("Name,Size,ZIP\nAnn,\",44240\nBo,5\",44303")
+  expect totals(tab)[..3] == ["1", "1", "$0.468"] and left_out(tab).is_empty()
+}

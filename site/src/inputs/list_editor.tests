@@ -1,7 +1,7 @@
 import test_tabs { css, open_tab, wait }
 import ../pages {
-  downloaded, left_out, list_field, open_job, open_pasted, pick_file, show_screen, step_title,
-  totals,
+  downloaded, left_out, list_field, open_job, open_pasted, paste_over, pick_file, show_screen,
+  step_title, totals,
 }
 import ../rules/helpers { stores }
 
@@ -176,4 +176,31 @@ test "an address that's pasted onto the list's last line is reported, and counts
   expect left_out(tab) == ["Line 2"]
   tab.type(list_field, "{list}\n{more}")
   expect totals(tab)[..3] == ["151", "2", "$56.268"] and tab.count(css(".skipped")) == 0
+}
+
+test "a file replaces the clerk's own list only after a question, and never if it's over 10 MB" {
+  set_time_limit(2m)
+  tab = open_pasted("43215 x 10")
+  expect totals(tab)[..3] == ["10", "1", "$4.680"]
+  pick_file(tab, "44101 x 3".bytes)
+  expect tab.is_visible("Replace your list with this file?")
+  tab.click("Cancel")
+  expect totals(tab)[..3] == ["10", "1", "$4.680"]
+  pick_file(tab, "4".repeat(10_000_001).bytes, name: "large.csv")
+  expect tab.is_visible("That file is over 10 MB.")
+  expect tab.value(list_field) == "43215 x 10" and totals(tab)[..3] == ["10", "1", "$4.680"]
+}
+
+test "lines at the limits that the README gives are read with no report" {
+  joined = """
+    Ann Lee, Kent OH 442409 Elm St, Akron OH 44303
+    Ann Lee, Kent OH44240Bo Day, Akron OH 44303
+    """
+
+  tab = open_pasted("{joined}\nInvoice 12345\n43215 x 44101")
+  expect totals(tab)[..3] == ["44,104", "222", "$16,406.976"] and left_out(tab).is_empty()
+  paste_over(tab, joined)
+  expect tab.is_visible("2 pieces for 1 ZIP code")
+  tab.click("Tray labels")
+  expect tab.is_visible("ZIP 44303")
 }

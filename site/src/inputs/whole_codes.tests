@@ -1,6 +1,6 @@
 // These test the rate card's box for keeping each ZIP code in one tray, and what follows from it.
 import test_tabs { BrowserTab, css, open_tab }
-import ../pages { downloaded, open_job, open_pasted, rows, step_title, totals }
+import ../pages { downloaded, mixed_rate_field, open_job, open_pasted, rows, step_title, totals }
 
 with test_tabs
 
@@ -94,7 +94,7 @@ test "one tab can tick the box while another edits the card, and neither's chang
   (first, second) = (open_job(list: "10001, 20001 x 2, 30001"), open_tab("/"))
   for tab in [first, second] { tab.click("Rate card") }
   first.click(box)
-  second.type(css(".level-mixed input[inputmode=decimal]"), "0.6")
+  second.type(mixed_rate_field, "0.6")
   for tab in [first, second] {
     expect tab.is_checked(box) and totals(tab)[..3] == ["4", "3", "$2.400"]
   }

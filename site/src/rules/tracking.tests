@@ -51,3 +51,18 @@ test "the piece that's picked from a place is in that place" (job: SmallJob) {
     expect piece_from(place, mailing).map(picked => place_of(picked, mailing, step)) == place
   }
 }
+
+test "a typed address is matched as it was typed, and a row's by its code or as it's shown" {
+  (typed, row) = (mailing_of("Ann\tLee 44240").list, sheet_of("Name,ZIP\n\"Ann\tLee\",44240"))
+  query = each("Ann Lee", "44240-0042")
+  expect find_pieces(typed, query).is_empty() and find_pieces(row, query).size == 1
+}
+
+test "a repeated address is offered for each line or row, and a bare code just once" {
+  list = each(
+    mailing_of("Ann 44240\nAnn 44240\n44240, 44241, 44240\n44241").list,
+    sheet_of("Name,ZIP\nAnn,44240\nAnn,44240\n,44240\n,44241\n,44240\n,44241"),
+  )
+
+  expect find_pieces(list, "4424").map(piece => piece.number) == [1, 2, 3, 4]
+}
