@@ -15,6 +15,7 @@ import ./results/postage { Postage }
 import ./results/tray_labels { TrayLabels }
 import ./rules/mailing { Mailing }
 import ./sample
+import ./saving
 import ./screens { Screen }
 
 view Page() {
@@ -36,7 +37,7 @@ view Page() {
         <CurrentScreen/>
       </tabs.Panel>
     </main>
-    if job.needs_unsaved_notice { <UnsavedNotice/> }
+    if saving.needs_notice { <UnsavedNotice/> }
     <tooltips.Tooltips/>
     <toasts.ToastList/>
     <dialog.ConfirmDialog/>
@@ -108,7 +109,7 @@ view UnsavedNotice() {
   <p class="alert danger unsaved" role="alert">
     <span>"Your changes couldn't be saved on this device."</span>
     " "
-    <button class="link" on.click={job.dismiss_notice()}>"Dismiss"</button>
+    <button class="link" on.click={saving.dismiss_notice()}>"Dismiss"</button>
   </p>
 }
 

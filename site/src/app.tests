@@ -1,6 +1,8 @@
 import json
 import test_tabs { BrowserTab, css, open_tab }
-import ./pages { downloaded, list_field, mixed_rate_field, open_job, show_screen, toledo_list, totals }
+import ./pages {
+  downloaded, list_field, mixed_rate_field, open_job, show_screen, toledo_list, totals,
+}
 import ./rules/card_form { CardForm, Field }
 import ./rules/helpers { members, odd_quotes, small_form }
 import ./rules/rate_card { Level }

@@ -1,31 +1,19 @@
-// The job in hand. Only what the clerk typed is kept, and all the rest is worked out from that.
-import storage
+// The job in hand, which is all worked out from the list, choices and card that saving.stet keeps.
 import ./rules/card_form { Field, read_card, read_rate }
 import ./rules/columns { Choices, choices_for, choices_kept }
 import ./rules/mailing { Mailing }
 import ./rules/mailing_list { read_list, read_sheet }
 import ./rules/rows { heading_row }
 import ./sample
+import ./saving
 
-// A slot's own notice, once it's dismissed, doesn't come back for the next save that fails.
-live saved_list = storage.slot("list", Text(sample.list), shows_notice: false)
-live saved_form = storage.slot("rate-card", sample.form, shows_notice: false)
-live saved_choices = storage.slot<Choices?>("columns", none, shows_notice: false)
-
-var is_notice_dismissed = false
-
-pub live needs_unsaved_notice = not @is_notice_dismissed
-  and (@saved_list.has_failed or @saved_choices.has_failed or @saved_form.has_failed)
-
-// The saved choices belong to the saved list. While another is on screen, its choices wait here.
-var unsaved_choices: Choices? = none
-live chosen = if @saved_list.has_failed { @unsaved_choices } else { @saved_choices.value }
-
-pub live list_text = @saved_list.value
-pub live form = @saved_form.value
+pub live list_text = saving.list_text
+pub live form = saving.form
 
 pub live heading = heading_row(@list_text)
-pub live choices = choices_for(@heading, @chosen)
+
+// The list is read by these. They're the clerk's, or else the ones that its headings suggest.
+pub live choices = choices_for(@heading, saving.choices_made)
 
 pub live needs_zip_column =
   @heading is not none and @choices.has_headings and @choices.zip_column is none
@@ -50,44 +38,31 @@ pub live sorted: Mailing? = if @list.pieces.is_empty() {
   @reading.card.map(card => Mailing(@list, card))
 }
 
-pub fn dismiss_notice() { @is_notice_dismissed = true }
+pub fn set_list(text: Str) { saving.save_list(text, choices_carried_to(text)) }
 
-task notice_unsaved_card {
-  restart on @form
-
-  if @saved_form.has_failed { @is_notice_dismissed = false }
-}
-
-pub fn set_list(text: Str) {
+// What would be left of the clerk's choices if this text took the list's place.
+fn choices_carried_to(text: Str) -> Choices? {
   // A tick on an empty list is for the clerk's own spreadsheet, and not for the sample.
-  before = if @heading is none and text == sample.list { none } else { copy @chosen }
-  @saved_list.set(text)
-  if @saved_list.has_failed { @is_notice_dismissed = false }
-  choose(choices_kept(@heading, before))
+  is_empty = @heading is none
+  if is_empty and text == sample.list { return none }
+  choices_kept(heading_row(text), try saving.choices_made)
 }
 
-pub fn choose(wanted: Choices?) {
-  if @saved_list.has_failed {
-    @unsaved_choices = wanted
-  } else if wanted != @saved_choices.value or @saved_choices.has_failed {
-    @saved_choices.set(wanted)
-    if @saved_choices.has_failed { @is_notice_dismissed = false }
-  }
-}
+pub fn choose(wanted: Choices) { saving.save_choices(wanted) }
 
-pub fn enter(field: Field, text: Str) { @saved_form.change(it => it.enter(field, text)) }
+pub fn enter(field: Field, text: Str) { saving.change_form(it => it.enter(field, text)) }
 
 pub fn keep_codes_whole(is_ticked: Bool) {
-  @saved_form.change(it => it.keeps_codes_whole = is_ticked)
+  saving.change_form(it => it.keeps_codes_whole = is_ticked)
 }
 
-pub fn use_sample_card() { @saved_form.set(sample.form) }
+pub fn use_sample_card() { saving.change_form(it => it = sample.form) }
 
 // Returns the new row's id.
 pub fn insert_region(at: Size, name: Str = "", prefixes: Str = "") -> Int {
-  @saved_form.change(it => it.insert_region(at, name: name, prefixes: prefixes))
+  saving.change_form(it => it.insert_region(at, name: name, prefixes: prefixes))
 }
 
 pub fn remove_region(id: Int) {
-  @saved_form.change(it => it.regions.retain(row => row.id != id))
+  saving.change_form(it => it.regions.retain(row => row.id != id))
 }

@@ -242,6 +242,18 @@ test "every change that can't be saved gets one notice, which goes when it's sav
   expect tab.texts(role(:alert)).is_empty()
 }
 
+test "a rate that's pasted over itself doesn't bring back a notice that was dismissed" {
+  tab = open_pasted("43215")
+  tab.set_storage_full(true)
+  tab.click("Rate card")
+  tab.type(mixed_rate_field, "0.6")
+  tab.click("Dismiss")
+  rate = each("0.6", "0.7")
+  tab.press_in(mixed_rate_field, "ctrl+a")
+  tab.paste(mixed_rate_field, rate)
+  expect tab.is_visible(notice) == (rate != "0.6")
+}
+
 const postcodes = "ID,Postcode\n10001,44240\n10002,44240"
 
 fn clear(tab: BrowserTab) {
