@@ -6,7 +6,8 @@ import widgets/toasts
 import ../downloads { download_for_people }
 import ../job
 import ../rules/left_out { left_out_file }
-import ../rules/mailing_list { FaultyCell, Skipped, lines_of, max_pieces }
+import ../rules/lines { lines_of }
+import ../rules/mailing_list { FaultyCell, Skipped, max_pieces }
 import ../rules/wording { piece_count }
 import ../sample
 import ../screens

@@ -4,6 +4,7 @@ import unicode
 import ./card_form_spec {
   are_rows_valid, are_terms_valid, folded_name, has_regions_of, has_terms_of, is_used,
 }
+import ./numbers { read_whole_number }
 import ./rate_card { Count, Discount, Level, Rate, RateCard, Usd }
 import ./zip { Prefix, read_prefix }
 
@@ -133,13 +134,7 @@ fn Reading.count(edit self, field: Field, text: Str) -> Count? {
   count
 }
 
-// A comma is allowed only where it marks thousands, so that "1,5" isn't read as 15.
-pub fn read_count(typed: Str) -> Count? {
-  text = typed.trim()
-  number = try text.replace(",", "").parse_digits(10)
-  if text.has(',') and text != number.with_commas() { return none }
-  Count.of(number)
-}
+pub fn read_count(text: Str) -> Count? { Count.of(try read_whole_number(text.trim())) }
 
 fn Reading.regions(edit self, rows: [RegionRow]) -> Map<Prefix, Text> {
   claim (@mistakes.size == 0) == (old @mistakes.size == 0 and are_rows_valid(rows))

@@ -1,6 +1,7 @@
 // What the clerk has chosen about a list's columns, and what's chosen at first.
 import json { Json }
 import unicode
+import ./lines { with_line_feeds }
 import ./rows { Row }
 
 const zip_headings: List<Text> = ["zip", "zipcode", "zip5", "postalcode"]
@@ -75,9 +76,7 @@ pub fn Choices.with_count_column(self, column: Size?) -> Choices {
 pub fn headings_in(heading: Row?) -> List<Text> { heading?.cells else [] }
 
 // The text box rewrites a file's line breaks at the first edit, which isn't a change of headings.
-fn text_of(heading: Row?) -> Text {
-  (heading?.text else "").replace("\r\n", "\n").replace("\r", "\n")
-}
+fn text_of(heading: Row?) -> Text { with_line_feeds(heading?.text else "") }
 
 fn plain_name(heading: Str) -> Text {
   unicode.split_where(heading, char => char == '_' or char.is_space()).join("").lower_ascii()

@@ -2,6 +2,8 @@
 import unicode
 import ./address { doubt_about }
 import ./columns { Choices, headings_in }
+import ./lines { lines_of }
+import ./numbers { read_whole_number }
 import ./presort { Piece }
 import ./rows { Row, are_in_line_order, body_rows, heading_row }
 import ./zip { Zip, read_zip }
@@ -121,11 +123,6 @@ pub fn MailingList.in_zip_order(self) -> List<Piece> {
   claim is_permutation(result, @pieces)
 
   @pieces.sorted_by(piece => piece.zip)
-}
-
-// Some spreadsheets end each line with a carriage return alone.
-pub fn lines_of(text: Str) -> List<Text> {
-  text.replace("\r\n", "\n").replace("\r", "\n").lines().map(line => Text(line))
 }
 
 // A row has commas or semicolons between its cells in a file, and tabs when it's pasted.

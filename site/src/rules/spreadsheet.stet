@@ -139,17 +139,7 @@ fn is_short_zip(cell: Str) -> Bool {
   digits.size is 3 | 4 and digits.parse_digits(10) is not none
 }
 
-// A comma is allowed only where it marks thousands, so that "1,5" isn't read as 15.
-fn read_copies(cell: Str) -> Copies? {
-  text = unicode.trim(cell)
-  digits = text.replace(",", "")
-  if digits.is_empty() or not digits.bytes.all(byte => byte.is_digit()) { return none }
-
-  // Too many digits for an Int are still a whole number, and there's no room for that many either.
-  number = digits.parse_digits(10) else return Int.max_value()
-  if text.has(',') and text != number.with_commas() { return none }
-  Copies.of(number)
-}
+fn read_copies(cell: Str) -> Copies? { Copies.of(try read_whole_number(unicode.trim(cell))) }
 
 fn Layout.source_of(self, row: Row) -> SourceRow {
   var cells = copy row.cells, address = List<Str>()
