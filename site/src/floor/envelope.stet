@@ -5,7 +5,7 @@ import ../rules/wording { dollars }
 
 pub view Envelope(piece: Piece, mailing: Mailing, is_trayed: Bool) {
   level = mailing.level_of(piece)
-  address = mailing.list.address_of(piece)
+  address = mailing.list.source_of(piece).address
 
   <div class="envelope">
     <span class="sender">"Piece #{piece.number}"</span>

@@ -66,7 +66,7 @@ view Finder() {
     }
   >
     view row(piece) {
-      address = job.list.address_of(piece)
+      address = job.list.source_of(piece).address
       <span class="match">
         "#{piece.number} · {if address.is_empty() { piece.zip.zero_pad(5) } else { address }}"
       </span>

@@ -45,7 +45,7 @@ pub view Postage(mailing: Mailing, is_made_up: Bool) {
       <button on.click={download_for_people("presort.csv", manifest(mailing, is_made_up))}>
         <Icon name={icons.download}/>"Download in tray order"
       </button>
-      if not mailing.list.headings.is_empty() {
+      if mailing.list.kind is :spreadsheet(_) {
         <button on.click={download_for_programs("addressing.csv", addressing_file(mailing))}>
           <Icon name={icons.download}/>"Download for addressing"
         </button>

@@ -18,14 +18,15 @@ spec fn spells(cells: [Text], lines: [PieceLine], at: Int, mailing: Mailing) -> 
 }
 
 pub fn addressing_file(mailing: Mailing) -> Text {
-  require mailing.list.sources.size == mailing.list.pieces.size
+  require mailing.list.kind is :spreadsheet(_)
 
   // After the headings, each piece is written once, in tray order, and no other row is.
   claim csv.Writer.write_row.calls.size == 1 + mailing.list.pieces.size
   claim before csv.Writer.write_row(_, cells) {
     written = csv.Writer.write_row.calls.size
     if written == 0 {
-      cells == mailing.list.headings + ["Tray", "Piece", "Tray break"]
+      mailing.list.kind is :spreadsheet(theirs)
+        and cells == theirs + ["Tray", "Piece", "Tray break"]
     } else {
       last in_tray_order(sorted) returned lines
         and identical(sorted, mailing)
@@ -33,9 +34,11 @@ pub fn addressing_file(mailing: Mailing) -> Text {
     }
   }
 
+  :spreadsheet(headings) = mailing.list.kind else never
+
   // A printer would print the ' that makes a cell safe for a spreadsheet.
   var writer = csv.Writer.for_programs(',')
-  writer.write_row(mailing.list.headings + ["Tray", "Piece", "Tray break"])
+  writer.write_row(headings + ["Tray", "Piece", "Tray break"])
   lines = in_tray_order(mailing)
   for at in 0..lines.size { writer.write_row(cells_for(lines, at, mailing)) }
   writer.take_text()

@@ -37,87 +37,106 @@ pub type FaultyCell = zip(Text) | count(Text)
 pub data Skipped { line: Int, text: Text, problem: Problem, cell: FaultyCell? = none }
 
 type Copies = Int where it >= 1
-type Meaning = address(Zip) | codes(Zip, Copies) | unreadable(Problem)
 
-// An entry is an address, or a code with its count. `cell` is the one to show if it's left out.
-data Entry { line: Int, text: Text, meaning: Meaning, cell: FaultyCell? = none }
+// What a typed entry or a spreadsheet's row asks for.
+type Meaning = pieces(Zip, Copies) | unreadable(Problem)
+
+// What a piece keeps of the entry or the row that it came from. `address` is empty if that had
+// nothing but a code and a count. Only a row has cells, and they have any restored zeros.
+pub data Source { line: Int, address: Text, cells: List<Text> = [] }
+
+pub type Kind = typed | spreadsheet(headings: List<Text>)
 
 pub type MailingList {
+  pub readonly kind: Kind,
   pub readonly pieces: List<Piece> = [],
-  // The pieces that were given as whole addresses, by their numbers.
-  pub readonly addresses: Map<Int, Text> = Map(),
+  pub readonly sources: List<Frozen<Source>> = [],
   pub readonly skipped: List<Skipped> = [],
-  // A spreadsheet's headings, and each piece's row. Both are empty for any other list.
-  pub readonly headings: List<Text> = [],
-  pub readonly sources: List<Frozen<SourceRow>> = [],
 }
-  // The pieces are numbered from 1, so a piece's number is enough to find it.
+  // The pieces are numbered from 1, so a piece's number is enough to find it, and its source.
   claim every at, piece in @pieces { piece.number == at + 1 }
+  claim @sources.size == @pieces.size
   claim @pieces.size <= 50_000
 
-spec fn zips_asked_by(entry: Entry) -> [Zip] {
-  match entry.meaning {
-    :address(zip) => [zip]
-    :codes(zip, count) => range_list(0, count).map(_ => zip)
+spec fn zips_asked_by(meaning: Meaning) -> [Zip] {
+  match meaning {
+    :pieces(zip, count) => range_list(0, count).map(_ => zip)
     :unreadable(_) => []
   }
 }
 
-// An entry gives all the pieces that it asks for, or none if there's no room for them all.
-spec fn zips_given_by(entries: [Entry]) -> [Zip] {
-  last = entries.last() else return []
-  earlier = zips_given_by(entries[..entries.size - 1])
+// Each gives all the pieces that it asks for, or none if there's no room for them all.
+spec fn zips_given_by(meanings: [Meaning]) -> [Zip] {
+  last = meanings.last() else return []
+  earlier = zips_given_by(meanings[..meanings.size - 1])
   asked = zips_asked_by(last)
   if earlier.size + asked.size <= 50_000 { earlier + asked } else { earlier }
 }
 
+// The last of these has a problem just if it gives no piece.
+spec fn problem_with_last(meanings: [Meaning]) -> Problem? {
+  last = try meanings.last()
+  earlier = meanings[..meanings.size - 1]
+  if zips_given_by(meanings).size > zips_given_by(earlier).size { return none }
+  if last is :unreadable(why) { why } else { Problem.too_many }
+}
+
+// An entry is an address, or a code with its count.
+type Entry { line: Int, text: Text, meaning: Meaning, is_address: Bool = false }
+  claim if @is_address and @meaning is :pieces(_, count) { count == 1 }
+
+spec fn meanings_of(entries: [Entry]) -> [Meaning] { entries.map(entry => entry.meaning) }
+
 // A report for each entry that gives no piece, and for no other.
 spec fn reports_on(entries: [Entry]) -> [Skipped] {
   last = entries.last() else return []
-  earlier = entries[..entries.size - 1]
-  if zips_given_by(entries).size > zips_given_by(earlier).size { return reports_on(earlier) }
-  problem: Problem = if last.meaning is :unreadable(why) { why } else { :too_many }
-  reports_on(earlier) + [Skipped { line: last.line, text: last.text, problem, cell: last.cell }]
+  earlier = reports_on(entries[..entries.size - 1])
+  problem = problem_with_last(meanings_of(entries)) else return earlier
+  earlier + [Skipped { line: last.line, text: last.text, problem }]
 }
 
 spec fn are_addressed_by(entries: [Entry], list: MailingList) -> Bool {
-  every number, address in list.addresses {
-    list.pieces.get(number - 1) is some(piece) and any entry in entries {
-      entry.text == address and entry.meaning == :address(piece.zip)
+  every at, piece in list.pieces {
+    list.sources[at].address.is_empty() or any entry in entries {
+      entry.is_address
+        and entry.text == list.sources[at].address
+        and entry.meaning == :pieces(piece.zip, 1)
     }
   }
 }
 
 pub fn read_list(text: Str) -> MailingList {
   // Each entry either gives its pieces, in the list's order, or is reported as left out.
-  claim result.pieces.map(piece => piece.zip) == zips_given_by(entries_of(text))
+  claim result.pieces.map(piece => piece.zip) == zips_given_by(meanings_of(entries_of(text)))
   claim result.skipped == reports_on(entries_of(text))
 
   // An address goes only with a piece for its own ZIP code.
   claim are_addressed_by(entries_of(text), result)
 
-  var list = MailingList {}
+  var list = MailingList { kind: :typed }
   entries = entries_of(text)
   for at, entry in entries {
-    invariant list.pieces.map(piece => piece.zip) == zips_given_by(entries[..at])
+    invariant list.pieces.map(piece => piece.zip) == zips_given_by(meanings_of(entries[..at]))
     invariant list.skipped == reports_on(entries[..at])
     invariant are_addressed_by(entries, list)
 
     match entry.meaning {
-      :address(zip) => if list.add(entry, zip, 1) { list.addresses[list.pieces.size] = entry.text }
-      :codes(zip, count) => _ = list.add(entry, zip, count)
-      :unreadable(problem) => list.skip(entry, problem)
+      :pieces(zip, count) if list.has_room_for(count) => list.add(zip, count, entry.source())
+      :pieces(_, _) => list.skip(entry.report(:too_many))
+      :unreadable(problem) => list.skip(entry.report(problem))
     }
   }
 
   list
 }
 
-// This is empty for a piece that has nothing but a ZIP code.
-pub fn MailingList.address_of(self, piece: Piece) -> Str {
-  if @sources.get(piece.number - 1) is some(row) { return row.address }
-  @addresses.get(piece.number) else ""
+fn Entry.source(self) -> Source {
+  Source { line: @line, address: if @is_address { @text } else { "" } }
 }
+
+fn Entry.report(self, problem: Problem) -> Skipped { Skipped { line: @line, text: @text, problem } }
+
+pub fn MailingList.source_of(self, piece: Piece) -> read Source { @sources[piece.number - 1].value }
 
 pub fn MailingList.in_zip_order(self) -> List<Piece> {
   claim is_permutation(result, @pieces)
@@ -159,13 +178,14 @@ fn entries_on(line: Int, text: Str) -> List<Entry> {
     runs_of(code_words(text))
       .map(run => Entry { line, text: run.join(" "), meaning: read_code(run) })
   } else {
-    [Entry { line, text: text.trim(), meaning: read_address(text, words[words.size - 1]) }]
+    meaning = read_address(text, words[words.size - 1])
+    [Entry { line, text: text.trim(), meaning, is_address: true }]
   }
 }
 
 fn read_address(text: Str, last_word: Str) -> Meaning {
   zip = read_zip(last_word) else return :unreadable(:no_final_zip)
-  if doubt_about(text) is some(problem) { :unreadable(problem) } else { :address(zip) }
+  if doubt_about(text) is some(problem) { :unreadable(problem) } else { :pieces(zip, 1) }
 }
 
 // Splits a line's words into a run for each entry.
@@ -215,7 +235,7 @@ fn read_code(words: [Text]) -> Meaning {
     return :unreadable(if is_short { :four_digits } else { :not_a_zip })
   }
 
-  :codes(zip, count_in(words) else return :unreadable(:bad_count))
+  :pieces(zip, count_in(words) else return :unreadable(:bad_count))
 }
 
 fn count_in(entry: [Text]) -> Copies? {
@@ -224,22 +244,15 @@ fn count_in(entry: [Text]) -> Copies? {
   Copies.of(try digits.parse_digits(10))
 }
 
-// Returns false if there's no room for that many.
-fn MailingList.add(edit self, entry: Entry, zip: Zip, count: Copies) -> Bool {
-  claim if result {
-    @pieces.map(piece => piece.zip)
-      == (old @pieces).map(piece => piece.zip) + range_list(0, count).map(_ => zip)
-  }
+fn MailingList.has_room_for(self, count: Copies) -> Bool { count <= max_pieces - @pieces.size }
 
-  if count > max_pieces - @pieces.size {
-    @skip(entry, :too_many)
-    return false
-  }
+fn MailingList.add(edit self, zip: Zip, count: Copies, take source: Source) {
+  proved require @has_room_for(count)
+  claim @pieces.map(piece => piece.zip)
+    == (old @pieces).map(piece => piece.zip) + range_list(0, count).map(_ => zip)
 
   for _ in 0..count { @pieces.push(Piece { number: @pieces.size + 1, zip }) }
-  true
+  @sources.grow_by(count, Frozen.of(source))
 }
 
-fn MailingList.skip(edit self, entry: Entry, problem: Problem) {
-  @skipped.push(Skipped { line: entry.line, text: entry.text, problem, cell: entry.cell })
-}
+fn MailingList.skip(edit self, take report: Skipped) { @skipped.push(report) }

@@ -20,8 +20,8 @@ test "a count repeats a code" {
 test "an address is one piece, and its house number isn't a ZIP code" {
   list = read_list("43215\n12345 Elm St, Austin TX 78701\n\"Ann\",\"Kent\",\"44240\"")
   expect list.pieces.map(piece => (piece.number, piece.zip)) == [(1, 43215), (2, 78701), (3, 44240)]
-  expect list.addresses.keys() == [2, 3]
-  expect list.addresses.get(2) == "12345 Elm St, Austin TX 78701"
+  expect list.sources.map(source => source.address)
+    == ["", "12345 Elm St, Austin TX 78701", `"Ann","Kent","44240"`]
 }
 
 test "what can't be read adds no piece, and is reported" {
@@ -95,7 +95,7 @@ test "a slip doesn't spoil the rest of its line" {
 
 test "the list stops at its limit, and says so" {
   list = read_list("43215 x 49999\n44101\n44102\nAnn, Kent 44240")
-  expect list.pieces.size == 50_000 and list.addresses.size == 0
+  expect list.pieces.size == 50_000 and list.sources.all(source => source.address.is_empty())
   expect list.skipped.map(entry => (entry.line, entry.problem)) == [(3, :too_many), (4, :too_many)]
 }
 
@@ -252,8 +252,8 @@ test "a spreadsheet's row means the same whether it's pasted or opened" (row: [C
     :blank => ""
   })
 
-  meanings = entries_of(cells.join(each("\t", ";"))).map(entry => entry.meaning)
-  expect meanings == entries_of(cells.join(",")).map(entry => entry.meaning)
+  meanings = entries_of(cells.join(each("\t", ";"))).map(entry => (entry.meaning, entry.is_address))
+  expect meanings == entries_of(cells.join(",")).map(entry => (entry.meaning, entry.is_address))
 }
 
 // Does to some addresses on one line what the clerk is told to, and no more. In them, NUM stands

@@ -1,9 +1,6 @@
 // Reads a list whose first row has headings, by the columns that the clerk has chosen.
 part of mailing_list
 
-// What a piece keeps of the row that it came from. Its cells have any restored zeros.
-pub data SourceRow { line: Int, cells: List<Text>, address: Text }
-
 data Layout { width: Size, zip_column: Size, count_column: Size?, restores_zeros: Bool }
 
 fn layout_of(text: Str, choices: Choices) -> Layout? {
@@ -21,26 +18,27 @@ pub fn read_sheet(text: Str, choices: Choices) -> MailingList {
   // Every filled row gives exactly its count of pieces, for its own code, or is reported as left
   // out, and never both.
   claim if layout_of(text, choices) is some(layout) {
-    result.headings == headings_in(heading_row(text))
+    result.kind == :spreadsheet(headings_in(heading_row(text)))
       and is_read_from(body_rows(text), result, layout)
       and are_sourced(result, body_rows(text), layout)
       and every row in body_rows(text) { is_accounted_for(row, result, layout) }
   }
 
-  layout = layout_of(text, choices) else return MailingList {}
-  read_rows(headings_in(heading_row(text)), body_rows(text), layout)
+  headings = headings_in(heading_row(text))
+  layout = layout_of(text, choices) else return MailingList { kind: :spreadsheet(headings) }
+  read_rows(headings, body_rows(text), layout)
 }
 
 fn read_rows(headings: [Text], rows: [Row], layout: Layout) -> MailingList {
   proved require are_in_line_order(rows)
-  claim result.headings == headings
+  claim result.kind == :spreadsheet(headings)
   claim is_read_from(rows, result, layout)
   claim are_sourced(result, rows, layout)
   claim every row in rows { is_accounted_for(row, result, layout) }
 
-  var list = MailingList { headings }
+  var list = MailingList { kind: :spreadsheet(headings) }
   for at, row in rows {
-    invariant list.headings == headings
+    invariant list.kind == :spreadsheet(headings)
     invariant is_read_from(rows[..at], list, layout)
     invariant are_sourced(list, rows, layout)
     invariant every done in 0..at { is_accounted_for(rows[done], list, layout) }
@@ -56,19 +54,18 @@ fn read_rows(headings: [Text], rows: [Row], layout: Layout) -> MailingList {
 
 fn MailingList.add_row(edit self, row: Row, layout: Layout) {
   // The row's pieces are added if it can be read and there's room, and otherwise its report is.
-  spec entry = layout.entry_for(row)
-  spec asked = zips_asked_by(entry)
+  spec meaning = layout.meaning_of(row)
+  spec asked = zips_asked_by(meaning)
   spec is_kept = asked.size > 0 and old @pieces.size + asked.size <= 50_000
-  claim @headings == old @headings
+  claim @kind == old @kind
   claim if is_kept {
     @pieces.map(piece => piece.zip) == (old @pieces).map(piece => piece.zip) + asked
       and @skipped == old @skipped
   } else {
-    problem: Problem = if entry.meaning is :unreadable(why) { why } else { :too_many }
+    problem: Problem = if meaning is :unreadable(why) { why } else { :too_many }
     @pieces == old @pieces
       and @sources == old @sources
-      and @skipped
-        == old @skipped + [Skipped { line: row.line, text: row.text, problem, cell: entry.cell }]
+      and @skipped == old @skipped + [layout.report_on(row, problem)]
   }
 
   claim every line: Int {
@@ -82,36 +79,29 @@ fn MailingList.add_row(edit self, row: Row, layout: Layout) {
   }
 
   claim if is_kept { count_asked_by(row, layout) == asked.size }
-  claim if old @sources.size == old @pieces.size {
-    @sources.size == @pieces.size and every at, piece in @pieces {
-      if at < old @pieces.size {
-        piece == (old @pieces)[at] and @sources[at] == (old @sources)[at]
-      } else {
-        comes_from(piece, @sources[at].value, row, layout)
-      }
+  claim every at, piece in @pieces {
+    if at < old @pieces.size {
+      piece == (old @pieces)[at] and @sources[at] == (old @sources)[at]
+    } else {
+      comes_from(piece, @sources[at].value, row, layout)
     }
   }
 
-  read = layout.entry_for(row)
-  match read.meaning {
-    :codes(zip, count) => if @add(read, zip, count) {
-      @sources.grow_by(count, Frozen.of(layout.source_of(row)))
-    }
-    :unreadable(problem) => @skip(read, problem)
-    :address(_) => panic("a row's code is in a cell of its own")
+  match layout.meaning_of(row) {
+    :pieces(zip, count) if @has_room_for(count) => @add(zip, count, layout.source_of(row))
+    :pieces(_, _) => @skip(layout.report_on(row, :too_many))
+    :unreadable(problem) => @skip(layout.report_on(row, problem))
   }
 }
 
-fn Layout.entry_for(self, row: Row) -> Entry {
-  meaning = @meaning_of(row)
-  Entry { line: row.line, text: row.text, meaning, cell: @cell_to_blame(row, meaning) }
+fn Layout.report_on(self, row: Row, problem: Problem) -> Skipped {
+  Skipped { line: row.line, text: row.text, problem, cell: @cell_at_fault(row, problem) }
 }
 
-// A row that can be read is left out only if there's no room for its count.
-fn Layout.cell_to_blame(self, row: Row, meaning: Meaning) -> FaultyCell? {
-  match meaning {
-    :unreadable(:bad_zip_cell | :short_zip_cell) => FaultyCell.zip(row.cells[@zip_column])
-    :unreadable(:bad_count_cell) | :codes(_, _) => FaultyCell.count(row.cells[try @count_column])
+fn Layout.cell_at_fault(self, row: Row, problem: Problem) -> FaultyCell? {
+  match problem {
+    :bad_zip_cell | :short_zip_cell => FaultyCell.zip(row.cells[@zip_column])
+    :bad_count_cell | :too_many => FaultyCell.count(row.cells[try @count_column])
     else => none
   }
 }
@@ -123,8 +113,8 @@ fn Layout.meaning_of(self, row: Row) -> Meaning {
   cell = @zip_cell(row)
   zip = read_zip(unicode.trim(cell))
     else return :unreadable(if is_short_zip(cell) { :short_zip_cell } else { :bad_zip_cell })
-  count_column = @count_column else return :codes(zip, 1)
-  :codes(zip, read_copies(row.cells[count_column]) else return :unreadable(:bad_count_cell))
+  count_column = @count_column else return :pieces(zip, 1)
+  :pieces(zip, read_copies(row.cells[count_column]) else return :unreadable(:bad_count_cell))
 }
 
 fn Layout.zip_cell(self, row: Row) -> Text {
@@ -141,12 +131,12 @@ fn is_short_zip(cell: Str) -> Bool {
 
 fn read_copies(cell: Str) -> Copies? { Copies.of(try read_whole_number(unicode.trim(cell))) }
 
-fn Layout.source_of(self, row: Row) -> SourceRow {
+fn Layout.source_of(self, row: Row) -> Source {
   var cells = copy row.cells, address = List<Str>()
   cells[@zip_column] = @zip_cell(row)
   for at, cell in row.cells {
     if at != @zip_column and at != @count_column and not cell.is_blank() { address.push(cell) }
   }
 
-  SourceRow { line: row.line, cells, address: address.join(", ") }
+  Source { line: row.line, cells, address: address.join(", ") }
 }

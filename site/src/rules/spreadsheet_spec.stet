@@ -4,7 +4,7 @@ part of mailing_list
 
 // The piece is for the code in this row's ZIP cell, and has the row's cells. Only that cell can
 // differ, and only if zeros are being restored.
-spec fn comes_from(piece: Piece, source: SourceRow, row: Row, layout: Layout) -> Bool {
+spec fn comes_from(piece: Piece, source: Source, row: Row, layout: Layout) -> Bool {
   code = source.cells.get(layout.zip_column) else return false
   source.line == row.line
     and row.cells.size == layout.width
@@ -15,7 +15,7 @@ spec fn comes_from(piece: Piece, source: SourceRow, row: Row, layout: Layout) ->
 }
 
 spec fn are_sourced(list: MailingList, rows: [Row], layout: Layout) -> Bool {
-  list.sources.size == list.pieces.size and every at, piece in list.pieces {
+  every at, piece in list.pieces {
     any row in rows { comes_from(piece, list.sources[at].value, row, layout) }
   }
 }
@@ -39,27 +39,37 @@ spec fn is_accounted_for(row: Row, list: MailingList, layout: Layout) -> Bool {
   if given == 0 { reports == 1 } else { reports == 0 and count_asked_by(row, layout) == given }
 }
 
+spec fn Layout.meanings_of(self, rows: [Row]) -> [Meaning] { rows.map(row => @meaning_of(row)) }
+
+// A report for each row that gives no piece, and for no other.
+spec fn Layout.reports_on(self, rows: [Row]) -> [Skipped] {
+  last = rows.last() else return []
+  earlier = @reports_on(rows[..rows.size - 1])
+  problem = problem_with_last(@meanings_of(rows)) else return earlier
+  cell = @cell_at_fault(last, problem)
+  earlier + [Skipped { line: last.line, text: last.text, problem, cell }]
+}
+
 // As with typed entries, each row that can be read and has room gives its pieces, in order.
 spec fn is_read_from(rows: [Row], list: MailingList, layout: Layout) -> Bool {
-  entries = rows.map(row => layout.entry_for(row))
-  list.pieces.map(piece => piece.zip) == zips_given_by(entries)
-    and list.skipped == reports_on(entries)
+  list.pieces.map(piece => piece.zip) == zips_given_by(layout.meanings_of(rows))
+    and list.skipped == layout.reports_on(rows)
 }
 
 // A row isn't refused if it fits the headings and its code and count are written plainly.
 pub proof fn plain_rows_are_read(row: Row, layout: Layout, zip: Zip, count: Copies) {
   require row.cells.size == layout.width and row.cells.get(layout.zip_column) == zip.zero_pad(5)
   require if layout.count_column is some(at) { row.cells.get(at) == "{count}" } else { count == 1 }
-  claim layout.meaning_of(row) == :codes(zip, count)
+  claim layout.meaning_of(row) == :pieces(zip, count)
 }
 
 // Typed entries that ask for the same codes as a spreadsheet's rows give the very same pieces. The
 // first two conditions are what `read_sheet` and `read_list` claim.
 pub proof fn same_pieces_as_typed(
   sheet: MailingList,
-  rows: [Entry],
+  rows: [Meaning],
   typed: MailingList,
-  lines: [Entry],
+  lines: [Meaning],
 ) {
   require sheet.pieces.map(piece => piece.zip) == zips_given_by(rows)
   require typed.pieces.map(piece => piece.zip) == zips_given_by(lines)
@@ -69,12 +79,12 @@ pub proof fn same_pieces_as_typed(
   give_alike(rows, lines)
 }
 
-spec fn ask_alike(first: [Entry], second: [Entry]) -> Bool {
+spec fn ask_alike(first: [Meaning], second: [Meaning]) -> Bool {
   first.size == second.size
-    and every at, entry in first { zips_asked_by(entry) == zips_asked_by(second[at]) }
+    and every at, meaning in first { zips_asked_by(meaning) == zips_asked_by(second[at]) }
 }
 
-proof fn give_alike(first: [Entry], second: [Entry]) {
+proof fn give_alike(first: [Meaning], second: [Meaning]) {
   require ask_alike(first, second)
   claim zips_given_by(first) == zips_given_by(second)
 

@@ -66,10 +66,7 @@ fn line_for(level: Level, mailing: Mailing) -> LevelLine {
 spec fn describes(line: PieceLine, piece: Piece, mailing: Mailing) -> Bool {
   (line.number, line.zip) == (piece.number, piece.zip)
     and line.code == zero_padded(piece.zip, 5)
-    and line.address == match mailing.list.sources.get(piece.number - 1) {
-      some(row) => row.address
-      none => mailing.list.addresses.get(piece.number) else ""
-    }
+    and line.address == mailing.list.sources.get(piece.number - 1)?.address
     and line.level == earned_level(piece, mailing.list.pieces, mailing.card)
     and line.rate == mailing.card.rate(line.level)
     and mailing.plan.trays.get(line.tray - 1) is some(tray)
@@ -85,7 +82,7 @@ pub fn piece_lines(mailing: Mailing) -> List<PieceLine> {
     number: piece.number,
     zip: piece.zip,
     code: piece.zip.zero_pad(5),
-    address: mailing.list.address_of(piece),
+    address: mailing.list.source_of(piece).address,
     tray: mailing.tray_number(piece),
     level: mailing.level_of(piece),
     rate: mailing.card.rate(mailing.level_of(piece)),

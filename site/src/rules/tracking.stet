@@ -50,9 +50,8 @@ pub fn piece_from(place: Place, mailing: Mailing) -> Piece? {
   }
 }
 
-// Finds a piece by its number, as in "#12", by the start of its ZIP code, or by its address. Pieces
-// that have nothing but a ZIP code look alike, so only the first for each code is offered. So
-// do the pieces from one row of a spreadsheet.
+// Finds a piece by its number, as in "#12", by the start of its ZIP code, or by its address. Of
+// pieces that look alike, only the first is offered.
 pub fn find_pieces(list: MailingList, query: Str) -> List<Piece> {
   wanted = query.trim()
   if wanted.strip_prefix("#") is some(number) {
@@ -61,24 +60,36 @@ pub fn find_pieces(list: MailingList, query: Str) -> List<Piece> {
 
   // A piece keeps only the first five digits of a ZIP+4.
   digits = if read_zip(wanted) is none { wanted } else { wanted.first_bytes(5) }
-  var found = List<Piece>(), offered = Set<Int>(), last_line = 0
-  for piece in list.pieces {
+  var found = List<Piece>()
+  for at, piece in list.pieces {
     if found.size == max_matches { break }
-    if list.sources.get(piece.number - 1) is some(row) and not row.address.is_empty() {
-      is_new_row = row.line != last_line
-      last_line = row.line
-      if is_new_row and (has_code(piece, digits) or shows(row.address, wanted)) {
-        found.push(piece)
-      }
-    } else if list.addresses.get(piece.number) is some(address) {
-      if text_search.contains(address, wanted) { found.push(piece) }
-    } else if not offered.has(piece.zip) and has_code(piece, digits) {
-      offered.add(piece.zip)
+
+    // A row may have thousands of copies, and its address needn't be searched for each.
+    if at > 0 and look_alike(list.pieces[at - 1], piece, list) { continue }
+    if is_match(piece, wanted, digits, list) and not found.any(it => look_alike(it, piece, list)) {
       found.push(piece)
     }
   }
 
   found
+}
+
+// They're for the same code, and either come from the same line or have no address.
+fn look_alike(one: Piece, other: Piece, list: MailingList) -> Bool {
+  if one.zip != other.zip { return false }
+  first = list.source_of(one)
+  second = list.source_of(other)
+  first.line == second.line or (first.address.is_empty() and second.address.is_empty())
+}
+
+// A typed address has its ZIP code in it, but a row's address leaves that cell out.
+fn is_match(piece: Piece, wanted: Str, digits: Str, list: MailingList) -> Bool {
+  address = list.source_of(piece).address
+  if address.is_empty() { return has_code(piece, digits) }
+  match list.kind {
+    :typed => text_search.contains(address, wanted)
+    :spreadsheet(_) => has_code(piece, digits) or shows(address, wanted)
+  }
 }
 
 fn has_code(piece: Piece, digits: Str) -> Bool { piece.zip.zero_pad(5).starts_with(digits) }
