@@ -2,8 +2,9 @@
 import ./rules/card_form { Field, read_card, read_rate }
 import ./rules/columns { Choices, choices_for, choices_kept }
 import ./rules/mailing { Mailing }
-import ./rules/mailing_list { read_list, read_sheet }
 import ./rules/rows { heading_row }
+import ./rules/spreadsheet { read_sheet }
+import ./rules/typed_list { read_list }
 import ./sample
 import ./saving
 

@@ -7,7 +7,8 @@ import ../downloads { download_for_people }
 import ../job
 import ../rules/left_out { left_out_file }
 import ../rules/lines { lines_of }
-import ../rules/mailing_list { FaultyCell, Skipped, max_pieces }
+import ../rules/mailing_list { max_pieces }
+import ../rules/problems { FaultyCell, Skipped }
 import ../rules/wording { piece_count }
 import ../sample
 import ../screens

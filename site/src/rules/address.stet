@@ -1,6 +1,7 @@
 // Tells an address's ZIP code from the other numbers that look like one.
 import unicode
-import ./mailing_list { Problem, cells_of }
+import ./lines { cells_of }
+import ./problems { Problem }
 import ./zip { read_zip }
 
 // A number that follows one of these words isn't a ZIP code, even if it has five digits.

@@ -1,6 +1,6 @@
 import ./columns { Choices }
 import ./helpers { SmallJob, is_between_dittos, sheet_of, small_card }
-import ./mailing_list { read_sheet }
+import ./spreadsheet { read_sheet }
 
 test "each tray's pieces come in turn, with their own rows and a break on the first" (
   job: SmallJob,

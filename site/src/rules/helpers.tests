@@ -1,10 +1,12 @@
 import ./card_form { CardForm, RegionRow, Terms }
 import ./columns { choices_for }
 import ./mailing { Mailing }
-import ./mailing_list { MailingList, read_list, read_sheet }
+import ./mailing_list { MailingList }
 import ./presort { Piece }
 import ./rate_card { Discount, RateCard }
 import ./rows { heading_row }
+import ./spreadsheet { read_sheet }
+import ./typed_list { read_list }
 import ./zip { Zip }
 
 // No two of its numbers for a level are alike, so that a mix-up gives a wrong answer.

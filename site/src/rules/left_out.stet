@@ -1,6 +1,6 @@
 // The file that lists every entry that was left out.
 import csv
-import ./mailing_list { Skipped }
+import ./problems { Skipped }
 
 spec fn spells(cells: [Text], entry: Skipped) -> Bool {
   [line, text, advice] = cells else return false

@@ -1,6 +1,6 @@
 import ./helpers { SmallJob, mailing_of, small_card, small_list }
-import ./mailing_list { read_list }
 import ./near_misses { near_misses }
+import ./typed_list { read_list }
 import ./wording { verdict }
 
 test "a journey says why a piece falls at each level" {

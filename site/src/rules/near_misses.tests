@@ -1,7 +1,7 @@
 import ./helpers { SmallJob, mailing_of, small_card }
-import ./mailing_list { read_list }
 import ./presort { presort }
 import ./tracking { piece_from }
+import ./typed_list { read_list }
 
 test "the margin decides what's near" {
   mailing = mailing_of("45202 x 2, 45402 x 3")

@@ -1,5 +1,16 @@
 // Reads a list whose first row has headings, by the columns that the clerk has chosen.
-part of mailing_list
+import unicode
+import ./columns { Choices, headings_in }
+import ./mailing_list {
+  Copies, MailingList, Meaning, Source, problem_with_last, zips_asked_by, zips_given_by,
+}
+import ./numbers { read_whole_number }
+import ./presort { Piece }
+import ./problems { FaultyCell, Problem, Skipped }
+import ./rows { Row, are_in_line_order, body_rows, heading_row }
+import ./zip { Zip, read_zip }
+
+part spreadsheet_spec
 
 data Layout { width: Size, zip_column: Size, count_column: Size?, restores_zeros: Bool }
 
@@ -25,7 +36,7 @@ pub fn read_sheet(text: Str, choices: Choices) -> MailingList {
   }
 
   headings = headings_in(heading_row(text))
-  layout = layout_of(text, choices) else return MailingList { kind: :spreadsheet(headings) }
+  layout = layout_of(text, choices) else return MailingList(:spreadsheet(headings))
   read_rows(headings, body_rows(text), layout)
 }
 
@@ -36,7 +47,7 @@ fn read_rows(headings: [Text], rows: [Row], layout: Layout) -> MailingList {
   claim are_sourced(result, rows, layout)
   claim every row in rows { is_accounted_for(row, result, layout) }
 
-  var list = MailingList { kind: :spreadsheet(headings) }
+  var list = MailingList(:spreadsheet(headings))
   for at, row in rows {
     invariant list.kind == :spreadsheet(headings)
     invariant is_read_from(rows[..at], list, layout)
@@ -46,51 +57,51 @@ fn read_rows(headings: [Text], rows: [Row], layout: Layout) -> MailingList {
       given_by(rows[later].line, list) == 0 and reports_at(rows[later].line, list) == 0
     }
 
-    list.add_row(row, layout)
+    add_row(edit list, row, layout)
   }
 
   list
 }
 
-fn MailingList.add_row(edit self, row: Row, layout: Layout) {
+fn add_row(edit list: MailingList, row: Row, layout: Layout) {
   // The row's pieces are added if it can be read and there's room, and otherwise its report is.
   spec meaning = layout.meaning_of(row)
   spec asked = zips_asked_by(meaning)
-  spec is_kept = asked.size > 0 and old @pieces.size + asked.size <= 50_000
-  claim @kind == old @kind
+  spec is_kept = asked.size > 0 and old list.pieces.size + asked.size <= 50_000
+  claim list.kind == old list.kind
   claim if is_kept {
-    @pieces.map(piece => piece.zip) == (old @pieces).map(piece => piece.zip) + asked
-      and @skipped == old @skipped
+    list.pieces.map(piece => piece.zip) == (old list.pieces).map(piece => piece.zip) + asked
+      and list.skipped == old list.skipped
   } else {
     problem: Problem = if meaning is :unreadable(why) { why } else { :too_many }
-    @pieces == old @pieces
-      and @sources == old @sources
-      and @skipped == old @skipped + [layout.report_on(row, problem)]
+    list.pieces == old list.pieces
+      and list.sources == old list.sources
+      and list.skipped == old list.skipped + [layout.report_on(row, problem)]
   }
 
   claim every line: Int {
-    given_by(line, self)
-      == given_by(line, old self) + if is_kept and line == row.line { asked.size } else { 0 }
+    given_by(line, list)
+      == given_by(line, old list) + if is_kept and line == row.line { asked.size } else { 0 }
   }
 
   claim every line: Int {
-    reports_at(line, self)
-      == reports_at(line, old self) + if not is_kept and line == row.line { 1 } else { 0 }
+    reports_at(line, list)
+      == reports_at(line, old list) + if not is_kept and line == row.line { 1 } else { 0 }
   }
 
   claim if is_kept { count_asked_by(row, layout) == asked.size }
-  claim every at, piece in @pieces {
-    if at < old @pieces.size {
-      piece == (old @pieces)[at] and @sources[at] == (old @sources)[at]
+  claim every at, piece in list.pieces {
+    if at < old list.pieces.size {
+      piece == (old list.pieces)[at] and list.sources[at] == (old list.sources)[at]
     } else {
-      comes_from(piece, @sources[at].value, row, layout)
+      comes_from(piece, list.sources[at].value, row, layout)
     }
   }
 
   match layout.meaning_of(row) {
-    :pieces(zip, count) if @has_room_for(count) => @add(zip, count, layout.source_of(row))
-    :pieces(_, _) => @skip(layout.report_on(row, :too_many))
-    :unreadable(problem) => @skip(layout.report_on(row, problem))
+    :pieces(zip, count) if list.has_room_for(count) => list.add(zip, count, layout.source_of(row))
+    :pieces(_, _) => list.skip(layout.report_on(row, :too_many))
+    :unreadable(problem) => list.skip(layout.report_on(row, problem))
   }
 }
 

@@ -1,6 +1,6 @@
 // The words that the claims about a spreadsheet are written in, and their lemmas. None of this runs
 // on the page.
-part of mailing_list
+part of spreadsheet
 
 // The piece is for the code in this row's ZIP cell, and has the row's cells. Only that cell can
 // differ, and only if zeros are being restored.

@@ -3,9 +3,9 @@ import ./card_form { read_card }
 import ./helpers { SmallJob }
 import ./labels { labels_for }
 import ./mailing { Mailing }
-import ./mailing_list { read_list }
 import ./near_misses { Percent, near_misses }
 import ./rate_card { Count, RateCard }
+import ./typed_list { read_list }
 import ./wording { name_of }
 import ../sample
 

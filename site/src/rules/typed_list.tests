@@ -1,4 +1,5 @@
 import sim
+import ./zip { Zip }
 
 fn zips(text: Str) -> List<Int> { read_list(text).pieces.map(piece => Int(piece.zip)) }
 

@@ -1,11 +1,8 @@
-// These test spreadsheet.stet, which is a part of mailing_list.
-import ./columns { Choices }
 import ./helpers { SmallJob, dropped_zeros, members, odd_quotes, sheet_of, stores }
 import ./labels { labels_for }
 import ./mailing { Mailing }
-import ./mailing_list { FaultyCell, MailingList, Problem, Skipped, read_list, read_sheet }
 import ./near_misses { near_misses }
-import ./zip { Zip }
+import ./typed_list { read_list }
 
 fn zips(list: MailingList) -> List<Int> { list.pieces.map(piece => Int(piece.zip)) }
 
