@@ -1,8 +1,10 @@
 // Tells an address's ZIP code from the other numbers that look like one.
 import unicode
-import ./lines { cells_of }
 import ./problems { Problem }
+import ./words { loose_words }
 import ./zip { read_zip }
+
+part joins
 
 // A number that follows one of these words isn't a ZIP code, even if it has five digits.
 const numbered_things = set_of("""
@@ -44,18 +46,6 @@ fn ends_in_numbered_thing(words: [Text]) -> Bool {
   word.ends_with("#") or numbered_things.has(word) or words.ends_with(["p", "o", "b"])
 }
 
-// Any other punctuation only parts words, so that a code can't hide in "43215/44101".
-fn is_in_word(char: Char) -> Bool { char is '-' | '#' | '×' or unicode.is_word_char(char) }
-
-fn words_by_cell(line: Str) -> List<List<Text>> {
-  // Only in capitals is this word Oregon.
-  plain = line.replace(" or ", " and ").replace("×", " × ").lower_ascii()
-  cells_of(plain).map(cell => {
-    words = unicode.split_where(cell, char => not is_in_word(char))
-    words.filter(word => word is not ("" | "-")).map(word => Text(word))
-  })
-}
-
 fn leads_in(line: [List<Text>]) -> List<Lead> {
   var leads = List<Lead>(), cells = List<List<Text>>()
   for cell in line {
@@ -65,7 +55,7 @@ fn leads_in(line: [List<Text>]) -> List<Lead> {
         leads.push(Lead { cells: cells + [words], is_first: leads.is_empty() })
         cells.clear()
         words.clear()
-      } else if word != "×" {
+      } else {
         words.push(word)
       }
     }
@@ -78,43 +68,18 @@ fn leads_in(line: [List<Text>]) -> List<Lead> {
 
 // Says why the code that ends this line can't be trusted to be its one ZIP code, if it can't.
 pub fn doubt_about(line: Str) -> Problem? {
-  cells = words_by_cell(line)
+  // Only in capitals is this word Oregon.
+  cells = loose_words(line.replace(" or ", " and "))
   leads = leads_in(cells)
   last = leads.last() else panic("the line ends with a code")
   if ends_in_numbered_thing(last.words()) { return :no_final_zip }
-  if has_join(cells) { return :several_zips }
+  if has_join(line, cells) { return :several_zips }
   state = last.state()
   for at in 1..leads.size {
     if not is_other_number(leads[at - 1], leads[at], state) { return :several_zips }
   }
 
   none
-}
-
-// Whether one line seems to have run on into the next, as in "44240Bo Day" or "43215 x 200 Bo Day".
-fn has_join(cells: [List<Text>]) -> Bool {
-  words = cells.flat_map(cell => cell)
-  var end = 0
-  for cell in cells {
-    for at, word in cell {
-      end += 1
-      is_joined = runs_into_letter(word) or (read_zip(word) is not none and has_count(words[end..]))
-      if is_joined and not ends_in_numbered_thing(cell[..at]) { return true }
-    }
-  }
-
-  false
-}
-
-fn runs_into_letter(word: Str) -> Bool {
-  (code, rest) = unicode.split_prefix_where(word, char => not unicode.is_letter(char))
-  not rest.is_empty() and read_zip(code) is not none
-}
-
-// Whether the words after a code begin with a count, which may be "x 200" or "x200".
-fn has_count(after: [Text]) -> Bool {
-  ['x', first, ..] = after[..min(after.size, 2)].join("").replace("×", "x").bytes else return false
-  first.is_digit()
 }
 
 // An earlier number may be another piece's ZIP code, unless the words round it show that it isn't.

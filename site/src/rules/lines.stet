@@ -1,13 +1,7 @@
 // A line ends with a line feed, a carriage return or both, by which program wrote it.
-import unicode
 
 pub fn with_line_feeds(text: Str) -> Text { text.replace("\r\n", "\n").replace("\r", "\n") }
 
 pub fn lines_of(text: Str) -> List<Text> { with_line_feeds(text).lines().map(line => Text(line)) }
-
-// A row has commas or semicolons between its cells in a file, and tabs when it's pasted.
-pub fn cells_of(line: Str) -> List<Str> {
-  unicode.split_where(line, char => char is ',' | ';' | '\t')
-}
 
 expect lines_of("a\r\nb\rc\n\nd\n") == ["a", "b", "c", "", "d"]

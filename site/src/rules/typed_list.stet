@@ -1,8 +1,9 @@
 // Reads a list of codes and addresses. Whatever can't be read is reported, and is never guessed at.
 import ./address { doubt_about }
-import ./lines { cells_of, lines_of }
+import ./lines { lines_of }
 import ./mailing_list { Copies, MailingList, Meaning, Source, problem_with_last, zips_given_by }
 import ./problems { Problem, Skipped }
+import ./words { strict_words }
 import ./zip { read_zip }
 
 // An entry is an address, or a code with its count.
@@ -60,22 +61,18 @@ fn Entry.source(self) -> Source {
 
 fn Entry.report(self, problem: Problem) -> Skipped { Skipped { line: @line, text: @text, problem } }
 
-fn words_of(line: Str) -> List<Text> {
-  var plain = line.lower_ascii().replace("×", "x")
-  for separator in [",", ";", "\"", "\u{a0}"] { plain = plain.replace(separator, " ") }
-  plain.words().list().map(word => Text(word))
-}
+spec fn has_word(line: Str) -> Bool { not code_words(strict_words(line)).is_empty() }
 
 fn entries_of(text: Str) -> List<Entry> {
   // No line that has a word in it is passed over.
   claim every index, line in lines_of(text) {
-    code_words(line).is_empty() or any entry in result { entry.line == index + 1 }
+    not has_word(line) or any entry in result { entry.line == index + 1 }
   }
 
   var entries = List<Entry>()
   for index, line in lines_of(text) {
     on_line = entries_on(index + 1, line)
-    prove code_words(line).is_empty() or on_line.first()?.line == index + 1
+    prove not has_word(line) or on_line.first()?.line == index + 1
     entries.append(on_line)
   }
 
@@ -84,9 +81,10 @@ fn entries_of(text: Str) -> List<Entry> {
 
 // A line is either one address, or any number of codes, each with an optional count such as "x 40".
 fn entries_on(line: Int, text: Str) -> List<Entry> {
-  words = words_of(text)
+  cells = strict_words(text)
+  words = cells.flat_map(cell => cell)
   if words.all(word => word == "x" or word.bytes.any(byte => byte.is_digit())) {
-    runs_of(code_words(text))
+    runs_of(code_words(cells))
       .map(run => Entry { line, text: run.join(" "), meaning: read_code(run) })
   } else {
     meaning = read_address(text, words[words.size - 1])
@@ -114,12 +112,13 @@ fn runs_of(words: [Text]) -> List<List<Text>> {
   runs
 }
 
-// Each x is a word of its own. A comma is kept only in a place like "43215 x, 44101", where it's
-// the one sign that a count may be missing, and that the clerk may not want 44,101 pieces.
-fn code_words(line: Str) -> List<Text> {
+// Joins a line's cells, with each x as a word of its own. A comma is kept only in a place like
+// "43215 x, 44101", where it's the one sign that a count may be missing, and that the clerk may not
+// want 44,101 pieces.
+fn code_words(cells: [List<Text>]) -> List<Text> {
   var words = List<Text>()
-  for cell in cells_of(line) {
-    in_cell = words_of(words_of(cell).join(" ").replace("x", " x "))
+  for cell in cells {
+    in_cell = cell.join(" ").replace("x", " x ").words().list().map(word => Text(word))
     if words.last() == "x" and read_zip(in_cell.first() else "") is not none { words.push(",") }
     words.append(in_cell)
   }

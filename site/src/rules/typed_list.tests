@@ -369,3 +369,10 @@ test "a number that's no code, or has no count, isn't taken for a join" {
 
   expect zips("Ann Lee, {part}, Kent OH 44240") == [44240]
 }
+
+test "a × begins a count as an x does, but doesn't name the number after it" {
+  expect zips("Ann, x 12345B, Kent OH 44240") == [44240]
+    and problems("Ann x 44240") == [:no_final_zip]
+  expect problems("Ann, × 12345B, Kent OH 44240") == [:several_zips]
+    and zips("Ann, ×, Kent 44240") == [44240]
+}
