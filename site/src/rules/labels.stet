@@ -1,7 +1,7 @@
 // What goes on each tray's label.
 import ./mailing { Mailing }
 import ./presort { Tray }
-import ./presort_spec
+import ./proofs/level_lemmas
 import ./rate_card { Destination, Usd }
 import ./zip { Zip }
 
@@ -46,8 +46,8 @@ pub fn labels_for(mailing: Mailing) -> List<Label> {
   claim result.sum(label => label.postage.units) == mailing.plan.postage.units
   claim result.sum(label => label.pieces) == mailing.list.pieces.size
 
-  proof presort_spec.postage_adds_up(mailing.plan.trays, mailing.list.pieces, mailing.card)
-  proof presort_spec.sizes_add_up(mailing.plan.trays)
+  proof level_lemmas.postage_adds_up(mailing.plan.trays, mailing.list.pieces, mailing.card)
+  proof level_lemmas.sizes_add_up(mailing.plan.trays)
 
   var labels = List<Label>(), tray_counts = Map<Destination, Int>()
   for at, tray in mailing.plan.trays {

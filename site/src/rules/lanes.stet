@@ -2,6 +2,7 @@
 import ./mailing { Group, Mailing }
 import ./presort { Piece, Tray }
 import ./presort_spec { contents, earned_level, pieces_labeled, reaches }
+import ./proofs/level_lemmas
 import ./rate_card { Destination, Level, RateCard }
 import ./steps { Step }
 import ./tracking { Place, is_at, is_trayed }

@@ -1,12 +1,13 @@
 // A list that has been presorted, and the questions that the page asks about it.
-import ./filling_spec
+import ./filling_spec { are_filled_in_turn, are_parted_by_code, pieces_for }
 import ./mailing_list { MailingList }
 import ./presort { Piece, Plan, Tray, presort }
 import ./presort_spec {
-  are_counted, are_earned, are_filled_in_turn, are_in_level_order, are_in_zip_order,
-  are_parted_by_code, contents, earned_level, group_size, have_same_terms, meet_minimums,
-  pieces_for, reaches,
+  are_counted, are_earned, are_in_level_order, are_in_zip_order, contents, earned_level, group_size,
+  have_same_terms, meet_minimums, reaches,
 }
+import ./proofs/filling_lemmas
+import ./proofs/level_lemmas
 import ./rate_card { Count, Destination, Level, RateCard, Usd }
 import ./zip { Prefix, Zip, prefix_of }
 
@@ -58,9 +59,9 @@ pub type Mailing {
 pub fn Mailing.new(list: MailingList, card: RateCard) -> Mailing {
   in_order = list.in_zip_order()
   plan = presort(in_order, card)
-  proof presort_spec.order_is_ignored(in_order, list.pieces, card)
-  proof filling_spec.holds_of_more(plan.trays, in_order, list.pieces, card)
-  proof presort_spec.numbers_are_unique(plan.trays, list.pieces)
+  proof level_lemmas.order_is_ignored(in_order, list.pieces, card)
+  proof filling_lemmas.holds_of_more(plan.trays, in_order, list.pieces, card)
+  proof level_lemmas.numbers_are_unique(plan.trays, list.pieces)
   Mailing { list, card, tray_numbers: tray_numbers_of(plan.trays, list.pieces.size), plan }
 }
 
@@ -87,7 +88,7 @@ pub proof fn box_changes_no_price(one: Mailing, other: Mailing) {
 
   claim one.plan.postage == other.plan.postage
 
-  presort_spec.box_is_ignored(one.list.pieces, one.card, other.card)
+  level_lemmas.box_is_ignored(one.list.pieces, one.card, other.card)
 }
 
 // With codes kept whole, a reprinted piece's code leads to just one tray, if a tray can hold it
@@ -100,7 +101,7 @@ pub proof fn a_code_has_one_tray(mailing: Mailing, piece: Piece, other: Piece) {
 }
 
 fn tray_numbers_of(trays: [Tray], pieces: Size) -> List<Int> {
-  proved require presort_spec.share_no_number(trays)
+  proved require level_lemmas.share_no_number(trays)
   claim result.size == pieces and are_noted(trays, result)
 
   var numbers = List.filled(pieces, 0)
@@ -149,7 +150,7 @@ pub fn Mailing.group(self, destination: Destination) -> Group {
       result.is_accepted == (earned_level(piece, @list.pieces, @card) == destination.level())
     }
   } by {
-    presort_spec.stops_where_accepted(piece, destination, @list.pieces, @card)
+    level_lemmas.stops_where_accepted(piece, destination, @list.pieces, @card)
   }
 
   size = @plan.group_sizes.get(destination) else 0

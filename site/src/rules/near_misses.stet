@@ -1,8 +1,9 @@
 // The groups that narrowly missed a discount, and what it would be worth to top them up.
-import ./addition_spec { Addition, depth, enclosing, fallen, paid_along, postage_for }
 import ./mailing { Group, Mailing, differ_only_by_box }
 import ./presort { Piece }
-import ./presort_spec { count_for, earned_level, group_size, reaches }
+import ./presort_spec { earned_level, group_size, postage_for, reaches }
+import ./proofs/addition_lemmas { Addition, depth, enclosing, fallen, paid_along }
+import ./proofs/level_lemmas { count_for }
 import ./rate_card { Destination, Level, RateCard, Usd }
 import ./zip { Prefix, Zip }
 
@@ -124,7 +125,7 @@ pub proof fn box_changes_no_miss(one: Mailing, other: Mailing, margin: Percent) 
     }
   }
 
-  presort_spec.box_is_ignored(one.list.pieces, one.card, other.card)
+  level_lemmas.box_is_ignored(one.list.pieces, one.card, other.card)
   prove every miss: NearMiss {
     every twin: NearMiss {
       if is_weighed(miss, one)
@@ -156,7 +157,7 @@ fn weigh(group: Group, mailing: Mailing) -> NearMiss {
       }
     }
   } by {
-    presort_spec.stops_where_accepted(piece, link.destination, mailing.list.pieces, mailing.card)
+    level_lemmas.stops_where_accepted(piece, link.destination, mailing.list.pieces, mailing.card)
   }
 
   prove every piece in mailing.list.pieces {

@@ -1,10 +1,11 @@
 // The presort itself: four passes over the mail, each taking what the one before it left.
-import ./filling_spec { are_filled_up_to, fillings_join, is_cut }
+import ./filling_spec { are_filled_in_turn, are_parted_by_code }
 import ./presort_spec {
-  are_counted, are_earned, are_filled_in_turn, are_in_level_order, are_in_zip_order,
-  are_parted_by_code, contents, count_for, earned_level, left_over, meet_minimums, minimums_join,
-  qualifies,
+  are_counted, are_earned, are_in_level_order, are_in_zip_order, contents, earned_level, left_over,
+  meet_minimums, qualifies,
 }
+import ./proofs/filling_lemmas { are_filled_up_to, fillings_join, is_cut }
+import ./proofs/level_lemmas { count_for, minimums_join }
 import ./rate_card { Count, Destination, Level, RateCard, Usd }
 import ./zip { Zip }
 
@@ -53,7 +54,7 @@ pub fn presort(pieces: [Piece], card: RateCard) -> Plan {
   mixed = sort_level(by_region.leftovers, card, :mixed)
   trays = by_zip.trays + by_prefix.trays + by_region.trays + mixed.trays
 
-  proof presort_spec.mixed_takes_all(by_region.leftovers, card)
+  proof level_lemmas.mixed_takes_all(by_region.leftovers, card)
   prove identical(
     contents(trays),
     contents(by_zip.trays)
@@ -84,16 +85,16 @@ pub fn presort(pieces: [Piece], card: RateCard) -> Plan {
     pieces,
     card,
   )
-  proof presort_spec.postage_adds_up(trays, pieces, card)
+  proof level_lemmas.postage_adds_up(trays, pieces, card)
   prove every destination: Destination {
     presort_spec.group_size(destination, pieces, card) == count_for(
       destination,
-      presort_spec.waiting_at(destination.level(), pieces, card),
+      level_lemmas.waiting_at(destination.level(), pieces, card),
       card,
       destination.level(),
     )
   } by {
-    presort_spec.group_is_of_those_waiting(destination, pieces, card)
+    level_lemmas.group_is_of_those_waiting(destination, pieces, card)
   }
 
   Plan {
@@ -183,13 +184,13 @@ fn sort_level(waiting: [Piece], card: RateCard, level: Level) -> Pass {
       contents(trays).count_of(piece) == if is_trayed { waiting.count_of(piece) } else { 0 }
     }
 
-    proof presort_spec.filter_keeps_order(
+    proof level_lemmas.filter_keeps_order(
       waiting,
       other => card.destination(level, other.zip) == destination,
     )
     if card.accepts(destination, group.size) {
       filled = fill_trays(destination, group, card)
-      proof filling_spec.filter_has_fewer(
+      proof filling_lemmas.filter_has_fewer(
         waiting,
         other => card.destination(level, other.zip) == destination,
       )
@@ -236,7 +237,7 @@ fn fill_trays(destination: Destination, group: [Piece], card: RateCard) -> List<
 
     end = end_of_tray(group, start, card.capacity(destination.level()), card.keeps_codes_whole)
     tray = Tray { destination, pieces: group[start..end] }
-    proof filling_spec.one_more_tray(trays, tray, start, end, group, card)
+    proof filling_lemmas.one_more_tray(trays, tray, start, end, group, card)
     trays.push(tray)
     start = end
   }

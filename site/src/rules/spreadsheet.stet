@@ -11,6 +11,7 @@ import ./rows { Row, are_in_line_order, body_rows, heading_row }
 import ./zip { Zip, read_zip }
 
 part spreadsheet_spec
+part proofs/spreadsheet
 
 data Layout { width: Size, zip_column: Size, count_column: Size?, restores_zeros: Bool }
 
@@ -38,6 +39,29 @@ pub fn read_sheet(text: Str, choices: Choices) -> MailingList {
   headings = headings_in(heading_row(text))
   layout = layout_of(text, choices) else return MailingList(:spreadsheet(headings))
   read_rows(headings, body_rows(text), layout)
+}
+
+// A row isn't refused if it fits the headings and its code and count are written plainly.
+pub proof fn plain_rows_are_read(row: Row, layout: Layout, zip: Zip, count: Copies) {
+  require row.cells.size == layout.width and row.cells.get(layout.zip_column) == zip.zero_pad(5)
+  require if layout.count_column is some(at) { row.cells.get(at) == "{count}" } else { count == 1 }
+  claim layout.meaning_of(row) == :pieces(zip, count)
+}
+
+// Typed entries that ask for the same codes as a spreadsheet's rows give the very same pieces. The
+// first two conditions are what `read_sheet` and `read_list` claim.
+pub proof fn same_pieces_as_typed(
+  sheet: MailingList,
+  rows: [Meaning],
+  typed: MailingList,
+  lines: [Meaning],
+) {
+  require sheet.pieces.map(piece => piece.zip) == zips_given_by(rows)
+  require typed.pieces.map(piece => piece.zip) == zips_given_by(lines)
+  require ask_alike(rows, lines)
+  claim identical(sheet.pieces, typed.pieces)
+
+  give_alike(rows, lines)
 }
 
 fn read_rows(headings: [Text], rows: [Row], layout: Layout) -> MailingList {

@@ -1,5 +1,4 @@
-// The words that the claims about a spreadsheet are written in, and their lemmas. None of this runs
-// on the page.
+// The words that the claims about a spreadsheet are written in. None of this runs on the page.
 part of spreadsheet
 
 // The piece is for the code in this row's ZIP cell, and has the row's cells. Only that cell can
@@ -56,39 +55,7 @@ spec fn is_read_from(rows: [Row], list: MailingList, layout: Layout) -> Bool {
     and list.skipped == layout.reports_on(rows)
 }
 
-// A row isn't refused if it fits the headings and its code and count are written plainly.
-pub proof fn plain_rows_are_read(row: Row, layout: Layout, zip: Zip, count: Copies) {
-  require row.cells.size == layout.width and row.cells.get(layout.zip_column) == zip.zero_pad(5)
-  require if layout.count_column is some(at) { row.cells.get(at) == "{count}" } else { count == 1 }
-  claim layout.meaning_of(row) == :pieces(zip, count)
-}
-
-// Typed entries that ask for the same codes as a spreadsheet's rows give the very same pieces. The
-// first two conditions are what `read_sheet` and `read_list` claim.
-pub proof fn same_pieces_as_typed(
-  sheet: MailingList,
-  rows: [Meaning],
-  typed: MailingList,
-  lines: [Meaning],
-) {
-  require sheet.pieces.map(piece => piece.zip) == zips_given_by(rows)
-  require typed.pieces.map(piece => piece.zip) == zips_given_by(lines)
-  require ask_alike(rows, lines)
-  claim identical(sheet.pieces, typed.pieces)
-
-  give_alike(rows, lines)
-}
-
 spec fn ask_alike(first: [Meaning], second: [Meaning]) -> Bool {
   first.size == second.size
     and every at, meaning in first { zips_asked_by(meaning) == zips_asked_by(second[at]) }
-}
-
-proof fn give_alike(first: [Meaning], second: [Meaning]) {
-  require ask_alike(first, second)
-  claim zips_given_by(first) == zips_given_by(second)
-
-  if first.size > 0 {
-    give_alike(first[..first.size - 1], second[..second.size - 1])
-  }
 }

@@ -4,6 +4,7 @@ import fields
 import ./mailing { Mailing }
 import ./presort { Piece }
 import ./presort_spec { earned_level }
+import ./proofs/level_lemmas
 import ./rate_card { Level, Usd }
 import ./wording { reasons }
 import ./zip { Zip }
@@ -51,7 +52,7 @@ pub fn level_lines(mailing: Mailing) -> List<LevelLine> {
 fn line_for(level: Level, mailing: Mailing) -> LevelLine {
   claim result.level == level and sums_up(result, mailing)
 
-  proof presort_spec.count_by_tray(
+  proof level_lemmas.count_by_tray(
     mailing.plan.trays,
     mailing.list.pieces,
     tray => tray.destination.level() == level,

@@ -29,7 +29,7 @@ proof fn count_pile(group: Group, mailing: Mailing, step: Step) {
         earned_level(piece, pieces, card) == group.level()
       }
     } by {
-      presort_spec.stops_where_accepted(piece, destination, pieces, card)
+      level_lemmas.stops_where_accepted(piece, destination, pieces, card)
     }
 
     prove every tray in mailing.plan.trays {
@@ -43,7 +43,7 @@ proof fn count_pile(group: Group, mailing: Mailing, step: Step) {
       }
     }
 
-    presort_spec.numbers_are_unique(mailing.plan.trays, pieces)
+    level_lemmas.numbers_are_unique(mailing.plan.trays, pieces)
     count_within(
       0,
       step.filled,
@@ -87,9 +87,9 @@ proof fn count_within(
     })
 
   trays = mailing.plan.trays
-  presort_spec.count_contents(trays[..start], _ => false, is_counted)
-  presort_spec.count_contents(trays[start..end], is_picked, is_counted)
-  presort_spec.count_contents(trays[end..], _ => false, is_counted)
+  level_lemmas.count_contents(trays[..start], _ => false, is_counted)
+  level_lemmas.count_contents(trays[start..end], is_picked, is_counted)
+  level_lemmas.count_contents(trays[end..], _ => false, is_counted)
   prove identical(trays, trays[..start] + trays[start..end] + trays[end..])
   prove identical(
     contents(trays),

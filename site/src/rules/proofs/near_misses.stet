@@ -38,7 +38,7 @@ proof fn fall_if_they_fit(added: [Piece], level: Level, next: Level, mailing: Ma
       == (count_for(group, added, card, level) <= room(group, mailing))
   } by {
     addition.grows(card.destination(level, new.zip))
-    addition_spec.falls_unless_met(new, level, addition.after(), card)
+    addition_lemmas.falls_unless_met(new, level, addition.after(), card)
   }
 }
 
@@ -385,7 +385,7 @@ proof fn top_up_ignores_box(added: [Piece], group: Group, one: Mailing, other: M
   claim postage_for(one.list.pieces + added, one.card)
     == postage_for(other.list.pieces + added, other.card)
 
-  presort_spec.box_is_ignored(one.list.pieces + added, one.card, other.card)
+  level_lemmas.box_is_ignored(one.list.pieces + added, one.card, other.card)
 }
 
 proof fn weigh_alike(miss: NearMiss, twin: NearMiss, one: Mailing, other: Mailing) {
@@ -394,7 +394,7 @@ proof fn weigh_alike(miss: NearMiss, twin: NearMiss, one: Mailing, other: Mailin
   require miss.group.destination == twin.group.destination
   claim miss == twin
 
-  presort_spec.box_is_ignored(one.list.pieces, one.card, other.card)
+  level_lemmas.box_is_ignored(one.list.pieces, one.card, other.card)
   prove one.plan.postage == other.plan.postage
   prove miss.group == twin.group
   prove any piece in one.list.pieces {

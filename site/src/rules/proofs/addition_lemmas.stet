@@ -1,8 +1,8 @@
-// What new pieces do to a mailing. None of this runs on the page.
-import ./presort { Piece }
-import ./presort_spec { count_for, earned_level, group_size, qualifies, reaches, waiting_at }
-import ./rate_card { Destination, Level, RateCard }
-import ./zip { Zip }
+// The lemmas about what new pieces do to a mailing.
+import ../presort { Piece }
+import ../presort_spec { earned_level, group_size, postage_for, qualifies, reaches }
+import ../rate_card { Destination, Level, RateCard }
+import ./level_lemmas { count_for, waiting_at }
 
 // How many levels a piece falls.
 pub spec fn depth(piece: Piece, pieces: [Piece], card: RateCard) -> Int {
@@ -23,7 +23,7 @@ pub proof fn falls_unless_met(piece: Piece, level: Level, pieces: [Piece], card:
   claim (depth(piece, pieces, card) == Int(level))
     == meets_minimum(card.destination(level, piece.zip), pieces, card)
 
-  presort_spec.group_is_of_those_waiting(card.destination(level, piece.zip), pieces, card)
+  level_lemmas.group_is_of_those_waiting(card.destination(level, piece.zip), pieces, card)
   prove (earned_level(piece, pieces, card) == level)
       == qualifies(piece, waiting_at(level, pieces, card), card, level) by {
     cases level
@@ -171,7 +171,7 @@ proof fn counts_by_verdict(group: Destination, pieces: [Piece], card: RateCard) 
       (depth(piece, pieces, card) == Int(group.level())) == meets_minimum(group, pieces, card)
     }
   } by {
-    presort_spec.stops_where_accepted(piece, group, pieces, card)
+    level_lemmas.stops_where_accepted(piece, group, pieces, card)
   }
 }
 
@@ -206,10 +206,6 @@ pub proof fn Addition.passes_change_on(self, group: Destination, target: Destina
       @spares_outsider(piece, group.level(), target)
     }
   }
-}
-
-pub spec fn postage_for(pieces: [Piece], card: RateCard) -> Int {
-  pieces.sum(piece => card.rate(earned_level(piece, pieces, card)).units)
 }
 
 // What's paid in the trays of a group and of those that enclose it, at the first few levels.
