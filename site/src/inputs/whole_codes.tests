@@ -1,14 +1,14 @@
-// These test the rate card's box for keeping each ZIP code in one tray, and what follows from it.
+// These test "Keep each ZIP code in one tray" on the rate card, and what follows from it.
 import test_tabs { BrowserTab, css, open_tab }
 import ../pages { downloaded, mixed_rate_field, open_job, open_pasted, rows, step_title, totals }
 
 with test_tabs
 
-const box = "Keep each ZIP code in one tray"
+const whole_codes_box = "Keep each ZIP code in one tray"
 
-fn click_box(tab: BrowserTab) {
+fn toggle_whole_codes(tab: BrowserTab) {
   tab.click("Rate card")
-  tab.click(box)
+  tab.click(whole_codes_box)
 }
 
 // Each label's group, codes, part, pieces and postage.
@@ -26,7 +26,7 @@ fn misses(tab: BrowserTab) -> List<Text> {
 test "the sample takes one more tray, for the same postage and near misses" {
   tab = open_tab("/")
   (old_labels, old_misses) = (labels(tab), misses(tab))
-  click_box(tab)
+  toggle_whole_codes(tab)
   expect totals(tab) == ["2,376", "16", "$963.236", "$148.732"]
   expect labels(tab)
     == old_labels[..7] + [
@@ -46,34 +46,34 @@ test "the sample takes one more tray, for the same postage and near misses" {
   expect rows(tab, ".statement", 5)[1] == "3-digit | 6 | 734 | $0.407 | $298.738"
 }
 
-test "the box is kept through a reload, and the prices are still made up" {
+test "keeping codes whole lasts through a reload, and the prices are still made up" {
   tab = open_tab("/")
-  click_box(tab)
+  toggle_whole_codes(tab)
   tab.reload()
   tab.click("Tray labels")
   expect totals(tab)[1] == "16" and tab.count(css(".tray-label"), showing: "Made-up prices") == 16
   tab.click("Rate card")
-  expect tab.is_checked(box)
+  expect tab.is_checked(whole_codes_box)
 }
 
-test "ticking or unticking the box starts the steps over" {
+test "turning whole codes on or off starts the steps over" {
   tab = open_tab("/")
   for trays in ["16", "15"] {
     for _ in 0..3 { tab.click("Next tray") }
     expect step_title(tab).starts_with("Tray 3 of ")
-    click_box(tab)
+    toggle_whole_codes(tab)
     tab.click("Sorting floor")
     expect step_title(tab) == "Gather 2,376 pieces by full ZIP code"
     expect totals(tab)[1..3] == [trays, "$963.236"]
   }
 }
 
-test "the sample card has the box unticked" {
+test "the sample card doesn't keep codes whole" {
   tab = open_tab("/")
-  click_box(tab)
+  toggle_whole_codes(tab)
   tab.click("Use the sample card")
   tab.click("Replace it")
-  expect not tab.is_checked(box) and totals(tab)[1] == "15"
+  expect not tab.is_checked(whole_codes_box) and totals(tab)[1] == "15"
 }
 
 const card_from_before = `{"terms":[{"rate":"0.301","minimum":"4","capacity":"3"},`
@@ -81,28 +81,28 @@ const card_from_before = `{"terms":[{"rate":"0.301","minimum":"4","capacity":"3"
   + `{"rate":"0.504","minimum":"","capacity":"2"}],`
   + `"regions":[{"id":1,"name":"Columbus","prefixes":"430, 432"}]}`
 
-test "a card that was saved before there was a box opens with its own figures, unticked" {
+test "a card that was saved before codes could be kept whole opens with its own figures, unticked" {
   tab = open_job()
   tab.store(:local, "rate-card", card_from_before)
   tab.reload()
   tab.click("Rate card")
-  expect not tab.is_checked(box) and totals(tab)[..3] == ["18", "8", "$6.954"]
+  expect not tab.is_checked(whole_codes_box) and totals(tab)[..3] == ["18", "8", "$6.954"]
   expect tab.count(css(".region")) == 1
 }
 
-test "one tab can tick the box while another edits the card, and neither's change is lost" {
+test "one tab can keep codes whole while another edits the card, and neither's change is lost" {
   (first, second) = (open_job(list: "10001, 20001 x 2, 30001"), open_tab("/"))
   for tab in [first, second] { tab.click("Rate card") }
-  first.click(box)
+  first.click(whole_codes_box)
   second.type(mixed_rate_field, "0.6")
   for tab in [first, second] {
-    expect tab.is_checked(box) and totals(tab)[..3] == ["4", "3", "$2.400"]
+    expect tab.is_checked(whole_codes_box) and totals(tab)[..3] == ["4", "3", "$2.400"]
   }
 }
 
 test "the downloads and the floor follow the new trays" {
   tab = open_pasted("Store,ZIP,Copies\nNorth,43209,50\nEast,43201,120\nWest,43209,50")
-  click_box(tab)
+  toggle_whole_codes(tab)
   expect totals(tab)[..3] == ["220", "2", "$89.540"]
   tab.click("Postage")
   expect rows(tab, ".pieces", 7)[0].starts_with("#1 | 43209 North | 2 | 3-digit")

@@ -9,7 +9,7 @@ test "a ZIP heading is found, whatever its case, spaces and underscores" {
   expect choices.count_column is none and not choices.restores_zeros
 }
 
-test "any other first row leaves the box unticked" {
+test "any other first row isn't taken for headings" {
   choices = at_first(each("", "43215\nZIP", "Name,Billing ZIP", "ZIP+4", "Name;ZIP", "\"Name,ZIP"))
   expect not choices.has_headings and choices.zip_column is none
 }

@@ -74,13 +74,13 @@ pub proof fn same_pieces_sort_alike(first: MailingList, second: MailingList, car
 }
 
 // These are the same pieces and the same card, but perhaps for its keeping codes whole.
-pub spec fn differ_only_by_box(one: Mailing, other: Mailing) -> Bool {
+pub spec fn differ_only_in_whole_codes(one: Mailing, other: Mailing) -> Bool {
   identical(one.list.pieces, other.list.pieces) and have_same_terms(one.card, other.card)
 }
 
 // Keeping codes whole changes no piece's level or rate, nor the total postage.
-pub proof fn box_changes_no_price(one: Mailing, other: Mailing) {
-  require differ_only_by_box(one, other)
+pub proof fn whole_codes_change_no_price(one: Mailing, other: Mailing) {
+  require differ_only_in_whole_codes(one, other)
   claim every piece in one.list.pieces {
     one.level_of(piece) == other.level_of(piece)
       and one.card.rate(one.level_of(piece)) == other.card.rate(other.level_of(piece))
@@ -88,7 +88,7 @@ pub proof fn box_changes_no_price(one: Mailing, other: Mailing) {
 
   claim one.plan.postage == other.plan.postage
 
-  level_lemmas.box_is_ignored(one.list.pieces, one.card, other.card)
+  level_lemmas.whole_codes_are_ignored(one.list.pieces, one.card, other.card)
 }
 
 // With codes kept whole, a reprinted piece's code leads to just one tray, if a tray can hold it

@@ -1,5 +1,5 @@
 // The groups that narrowly missed a discount, and what it would be worth to top them up.
-import ./mailing { Group, Mailing, differ_only_by_box }
+import ./mailing { Group, Mailing, differ_only_in_whole_codes }
 import ./presort { Piece }
 import ./presort_spec { earned_level, group_size, postage_for, reaches }
 import ./proofs/addition_lemmas { Addition, depth, enclosing, fallen, paid_along }
@@ -117,15 +117,15 @@ pub fn near_misses(mailing: Mailing, margin: Percent) -> List<NearMiss> {
 
 // Keeping codes whole changes no near miss, nor any of its figures. The two can be given either way
 // round, so neither has one that the other lacks.
-pub proof fn box_changes_no_miss(one: Mailing, other: Mailing, margin: Percent) {
-  require differ_only_by_box(one, other)
+pub proof fn whole_codes_change_no_miss(one: Mailing, other: Mailing, margin: Percent) {
+  require differ_only_in_whole_codes(one, other)
   claim if near_misses(one, margin) returns misses {
     if near_misses(other, margin) returns others {
       every miss in misses { others.has(miss) }
     }
   }
 
-  level_lemmas.box_is_ignored(one.list.pieces, one.card, other.card)
+  level_lemmas.whole_codes_are_ignored(one.list.pieces, one.card, other.card)
   prove every miss: NearMiss {
     every twin: NearMiss {
       if is_weighed(miss, one)

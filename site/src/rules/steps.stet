@@ -7,7 +7,7 @@ import ./wording { dollars, name_of, piece_count, verdict }
 // `filled` counts the trays of every level so far. If the step fills one, that's also its number.
 pub data Step { level: Level, filled: Size, fills_tray: Bool }
 
-pub type Move = first | level_back | back | forward | level_forward | last
+pub type Move = first | level_back | back | forward | level_forward
 
 pub data Caption { title: Text, detail: Text }
 
@@ -60,7 +60,6 @@ pub fn position_after(move: Move, steps: [Step], at: Size) -> Size {
     :back => max(at - 1, 0)
     :forward => min(at + 1, last)
     :level_forward => steps.find_where(step => Int(step.level) > Int(steps[at].level)) else last
-    :last => last
   }
 }
 

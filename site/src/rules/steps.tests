@@ -33,10 +33,10 @@ test "a caption gives the numbers behind its step" {
 
 test "a move goes by a tray or by a level, and stops at either end" {
   steps = steps_of(mailing_of(small_list))
-  expect Move.all.map(move => position_after(move, steps, 0)) == [0, 0, 0, 1, 3, 11]
-  expect Move.all.map(move => position_after(move, steps, 6)) == [0, 3, 5, 7, 9, 11]
-  expect Move.all.map(move => position_after(move, steps, 8)) == [0, 6, 7, 9, 9, 11]
-  expect Move.all.map(move => position_after(move, steps, 11)) == [0, 9, 10, 11, 11, 11]
+  expect Move.all.map(move => position_after(move, steps, 0)) == [0, 0, 0, 1, 3]
+  expect Move.all.map(move => position_after(move, steps, 6)) == [0, 3, 5, 7, 9]
+  expect Move.all.map(move => position_after(move, steps, 8)) == [0, 6, 7, 9, 9]
+  expect Move.all.map(move => position_after(move, steps, 11)) == [0, 9, 10, 11, 11]
 }
 
 test "the steps fill each tray once, in order" (job: SmallJob) {

@@ -9,8 +9,8 @@ import ./typed_list { read_list }
 import ./wording { name_of }
 import ../sample
 
-// The sample card, with the box ticked.
-fn ticked() -> RateCard {
+// The sample card, but keeping codes whole.
+fn whole_codes_card() -> RateCard {
   RateCard {
     ..read_card(sample.form).card else panic("it has no mistakes"),
     keeps_codes_whole: true,
@@ -26,35 +26,37 @@ fn postage_of(list: Str, card: RateCard) -> Text { "{Mailing(read_list(list), ca
 
 test "a code that just fits joins the tray, and one that doesn't begins the next" {
   fits = "43201 x 120\n43209 x 80\n43221"
-  expect trays_of(fits, ticked()) == ["432xx, ZIPs 43201 to 43209, 200", "432xx, ZIP 43221, 1"]
-  expect postage_of(fits, ticked()) == "81.807"
+  expect trays_of(fits, whole_codes_card())
+    == ["432xx, ZIPs 43201 to 43209, 200", "432xx, ZIP 43221, 1"]
+  expect postage_of(fits, whole_codes_card()) == "81.807"
 
   // 43221 would fit in the first tray, but that's closed.
   over = fits.replace("x 80", "x 81")
-  expect trays_of(over, ticked()) == ["432xx, ZIP 43201, 120", "432xx, ZIPs 43209 to 43221, 82"]
-  expect postage_of(over, ticked()) == "82.214"
+  expect trays_of(over, whole_codes_card())
+    == ["432xx, ZIP 43201, 120", "432xx, ZIPs 43209 to 43221, 82"]
+  expect postage_of(over, whole_codes_card()) == "82.214"
 }
 
 test "regional and mixed trays keep codes whole too" {
   list = "44106 x 140\n44303 x 60\n44709 x 60\n10001 x 130\n60601 x 130"
-  unticked = RateCard { ..ticked(), keeps_codes_whole: false }
-  expect trays_of(list, ticked()) == [
+  splitting_card = RateCard { ..whole_codes_card(), keeps_codes_whole: false }
+  expect trays_of(list, whole_codes_card()) == [
     "Cleveland, ZIPs 44106 to 44303, 200",
     "Cleveland, ZIP 44709, 60",
     "Mixed, ZIP 10001, 130",
     "Mixed, ZIP 60601, 130",
   ]
-  expect trays_of(list, unticked) == [
+  expect trays_of(list, splitting_card) == [
     "Cleveland, ZIPs 44106 to 44709, 250",
     "Cleveland, ZIP 44709, 10",
     "Mixed, ZIPs 10001 to 60601, 250",
     "Mixed, ZIP 60601, 10",
   ]
-  expect postage_of(list, each(ticked(), unticked)) == "234.260"
+  expect postage_of(list, each(whole_codes_card(), splitting_card)) == "234.260"
 }
 
 test "a code that no tray could hold begins a new one, and later codes join its last" {
-  var card = ticked()
+  var card = whole_codes_card()
   card.zip.minimum = 500
   expect trays_of("43201 x 10\n43209 x 450\n43215 x 150\n43221", card) == [
     "432xx, ZIP 43201, 10",
@@ -65,8 +67,8 @@ test "a code that no tray could hold begins a new one, and later codes join its 
   ]
 }
 
-// A slow model that's written from the ticket, and shares no code with the presort. It gives the
-// codes of the pieces in each of one group's trays.
+// A slow model that's written from the README's rules for filling trays, and shares no code with
+// the presort. It gives the codes of the pieces in each of one group's trays.
 fn model_trays(codes: [Int], capacity: Count, keeps_codes_whole: Bool) -> List<List<Int>> {
   var trays = List<List<Int>>(), open = List<Int>()
   for code in Set.of(codes.sorted()) {
@@ -93,7 +95,7 @@ test "each group's trays agree with a plain model" (job: SmallJob) {
   }
 }
 
-test "the box changes no level, postage or near miss" (job: SmallJob, margin: Percent) {
+test "keeping codes whole changes no level, postage or near miss" (job: SmallJob, margin: Percent) {
   one = job.mailing()
   other = SmallJob { ..job, keeps_codes_whole: not job.keeps_codes_whole }.mailing()
   for piece in one.list.pieces { expect one.level_of(piece) == other.level_of(piece) }

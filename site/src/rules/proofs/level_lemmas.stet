@@ -181,7 +181,7 @@ pub proof fn filter_keeps_order(pieces: [Piece], is_kept: fn(Piece) -> Bool) {
   claim if are_in_zip_order(pieces) { are_in_zip_order(pieces.filter(is_kept)) }
 }
 
-pub proof fn box_is_ignored(pieces: [Piece], card: RateCard, other: RateCard) {
+pub proof fn whole_codes_are_ignored(pieces: [Piece], card: RateCard, other: RateCard) {
   require have_same_terms(card, other)
   claim every piece: Piece {
     earned_level(piece, pieces, card) == earned_level(piece, pieces, other)
@@ -191,12 +191,17 @@ pub proof fn box_is_ignored(pieces: [Piece], card: RateCard, other: RateCard) {
     group_size(destination, pieces, card) == group_size(destination, pieces, other)
   }
 
-  level_ignores_box(pieces, card, other, :zip)
-  level_ignores_box(waiting_at(:prefix, pieces, card), card, other, :prefix)
-  level_ignores_box(waiting_at(:region, pieces, card), card, other, :region)
+  level_ignores_whole_codes(pieces, card, other, :zip)
+  level_ignores_whole_codes(waiting_at(:prefix, pieces, card), card, other, :prefix)
+  level_ignores_whole_codes(waiting_at(:region, pieces, card), card, other, :region)
 }
 
-proof fn level_ignores_box(waiting: [Piece], card: RateCard, other: RateCard, level: Level) {
+proof fn level_ignores_whole_codes(
+  waiting: [Piece],
+  card: RateCard,
+  other: RateCard,
+  level: Level,
+) {
   require have_same_terms(card, other)
   claim every piece: Piece {
     qualifies(piece, waiting, card, level) == qualifies(piece, waiting, other, level)

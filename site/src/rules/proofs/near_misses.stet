@@ -379,22 +379,22 @@ spec fn is_weighed(miss: NearMiss, mailing: Mailing) -> Bool {
     }
 }
 
-proof fn top_up_ignores_box(added: [Piece], group: Group, one: Mailing, other: Mailing) {
-  require differ_only_by_box(one, other)
+proof fn top_up_ignores_whole_codes(added: [Piece], group: Group, one: Mailing, other: Mailing) {
+  require differ_only_in_whole_codes(one, other)
   claim tops_up(added, group, one) == tops_up(added, group, other)
   claim postage_for(one.list.pieces + added, one.card)
     == postage_for(other.list.pieces + added, other.card)
 
-  level_lemmas.box_is_ignored(one.list.pieces + added, one.card, other.card)
+  level_lemmas.whole_codes_are_ignored(one.list.pieces + added, one.card, other.card)
 }
 
 proof fn weigh_alike(miss: NearMiss, twin: NearMiss, one: Mailing, other: Mailing) {
-  require differ_only_by_box(one, other)
+  require differ_only_in_whole_codes(one, other)
   require is_weighed(miss, one) and is_weighed(twin, other)
   require miss.group.destination == twin.group.destination
   claim miss == twin
 
-  level_lemmas.box_is_ignored(one.list.pieces, one.card, other.card)
+  level_lemmas.whole_codes_are_ignored(one.list.pieces, one.card, other.card)
   prove one.plan.postage == other.plan.postage
   prove miss.group == twin.group
   prove any piece in one.list.pieces {
@@ -406,6 +406,6 @@ proof fn weigh_alike(miss: NearMiss, twin: NearMiss, one: Mailing, other: Mailin
       and postage_for(one.list.pieces + added, one.card)
         == postage_for(other.list.pieces + added, other.card)
   } by {
-    top_up_ignores_box(added, miss.group, one, other)
+    top_up_ignores_whole_codes(added, miss.group, one, other)
   }
 }
