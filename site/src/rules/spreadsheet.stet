@@ -98,9 +98,11 @@ fn add_row(edit list: MailingList, row: Row, layout: Layout) {
       and list.skipped == old list.skipped
   } else {
     problem: Problem = if meaning is :unreadable(why) { why } else { :too_many }
+    cell = layout.cell_shown_for(row, problem)
     list.pieces == old list.pieces
       and list.sources == old list.sources
-      and list.skipped == old list.skipped + [layout.report_on(row, problem)]
+      and list.skipped
+        == old list.skipped + [Skipped { line: row.line, text: row.text, problem, cell }]
   }
 
   claim every line: Int {

@@ -40,12 +40,22 @@ spec fn is_accounted_for(row: Row, list: MailingList, layout: Layout) -> Bool {
 
 spec fn Layout.meanings_of(self, rows: [Row]) -> [Meaning] { rows.map(row => @meaning_of(row)) }
 
+// A report shows the cell that its problem lies in. Having no room is the count's fault.
+spec fn Layout.cell_shown_for(self, row: Row, problem: Problem) -> FaultyCell? {
+  if problem is :bad_zip_cell | :short_zip_cell {
+    return FaultyCell.zip(try row.cells.get(@zip_column))
+  }
+
+  if problem is not (:bad_count_cell | :too_many) { return none }
+  FaultyCell.count(try row.cells.get(try @count_column))
+}
+
 // A report for each row that gives no piece, and for no other.
 spec fn Layout.reports_on(self, rows: [Row]) -> [Skipped] {
   last = rows.last() else return []
   earlier = @reports_on(rows[..rows.size - 1])
   problem = problem_with_last(@meanings_of(rows)) else return earlier
-  cell = @cell_at_fault(last, problem)
+  cell = @cell_shown_for(last, problem)
   earlier + [Skipped { line: last.line, text: last.text, problem, cell }]
 }
 
