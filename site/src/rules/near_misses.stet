@@ -232,18 +232,6 @@ fn room_in_prefixes(name: Str, mailing: Mailing) -> Int {
   total
 }
 
-spec fn leads_on_from(group: Group, chain: [Group], mailing: Mailing) -> Bool {
-  every at, link in chain {
-    Int(link.level()) == Int(group.level()) + at
-      and mailing.bears_out(link)
-      and every piece in mailing.list.pieces {
-        if mailing.card.destination(group.level(), piece.zip) == group.destination {
-          mailing.card.destination(link.level(), piece.zip) == link.destination
-        }
-      }
-  }
-}
-
 // A group, and each broader one that it's part of. Adding pieces to it can affect no others.
 fn chain_from(group: Group, mailing: Mailing) -> List<Group> {
   proved require mailing.bears_out(group)

@@ -244,6 +244,18 @@ proof fn room_decides(group: Group, mailing: Mailing) {
   }
 }
 
+spec fn leads_on_from(group: Group, chain: [Group], mailing: Mailing) -> Bool {
+  every at, link in chain {
+    Int(link.level()) == Int(group.level()) + at
+      and mailing.bears_out(link)
+      and every piece in mailing.list.pieces {
+        if mailing.card.destination(group.level(), piece.zip) == group.destination {
+          mailing.card.destination(link.level(), piece.zip) == link.destination
+        }
+      }
+  }
+}
+
 // A group, and all those that enclose it, each with its true figures.
 spec fn is_chain(chain: [Group], mailing: Mailing) -> Bool {
   chain.first() is some(first)
