@@ -1,153 +1,151 @@
 # Presorting a Mailing
 
-A web page that steps a mailing list into trays. It gathers full ZIP codes first, then three-digit prefixes, then regions, and sends the rest mixed. It shows why each leftover piece falls to a dearer rate. There's no server, and the list and the rate card are kept in the browser.
+This web page is for a clerk at a mail house, who has to put a mailing into trays and work out its postage. It gathers full ZIP codes first, then three-digit prefixes, then regions, and sends the rest mixed. It shows why each leftover piece falls to a dearer rate, and gives the tray labels, the postage and the groups that narrowly missed a discount.
 
-It's written in Stet, whose pages are experimental. It has been tried only in Chromium.
+There's no server, so the list stays in the browser. The sample's prices aren't the Postal Service's, and the labels aren't in its format.
 
-    stet run --watch                   # serves the page
-    stet prove --thorough              # proves its claims
-    stet test --thorough --scripts     # runs its tests, which need Chromium and Python
-    stet release                       # writes the site to site/dist
+## Presorting a list
 
-## Using it
+Run `stet run --watch`, and open the address that it prints. The page is written in Stet, whose pages are experimental, and has been tried only in Chromium. It opens with a made-up Ohio mailing.
 
-It opens with a made-up Ohio mailing. Its prices aren't the Postal Service's, and its labels aren't in the Postal Service's format.
+1. Press **Paste your own**, and paste codes, addresses or a customer's spreadsheet. What can't be read is listed and left out, and every screen says so.
+2. Under **Rate card**, enter each level's rate, tray capacity and minimum, and each region's prefixes.
+3. On the **Sorting floor**, step by tray (T) or by level (L), go back with Shift, or play (P). Click a pile or a tray, or search, to follow one piece.
+4. Print the **Tray labels**, download the pieces in tray order from **Postage**, and see under **Near misses** what topping up a group would save or cost.
 
-1. **Mailing list.** Paste ZIP codes, counts such as `43215 x 40`, or one-line addresses that end in a ZIP code. Or paste or open a customer's spreadsheet, with its headings, and check its ZIP code and count columns. What can't be read is listed and left out, and every screen says so.
-2. **Rate card.** Enter each level's rate, tray capacity and minimum, and each region's prefixes. Tick "Keep each ZIP code in one tray" if you find trays by their codes. Until you change a rate, every screen warns that your list's prices are made up, and so do the labels, the download in tray order and any printout.
-3. **Sorting floor.** Step by tray (T) or by level (L), go back (with Shift), or play (P). Click a pile or a tray, or search, to follow one piece.
-4. **Tray labels, Postage and Near misses** have the results. You can print the labels, download the pieces in tray order, give a spreadsheet back for an addressing printer, and see what topping up a near miss would save or cost, if it can be done.
+For example, leave the sample rate card as it is, and paste this list:
 
-## The rules that it keeps
+    43215 x 160
+    43201 x 140
+    43209 x 20
+    Ann Lee, 9 Elm St, Kent OH 44240
+
+The page shows 321 pieces in 3 trays, for $125.108.
+
+| Tray | Level | Group | Pieces | Rate | Postage |
+|-|-|-|-:|-:|-:|
+| 1 | 5-digit | 43215 | 160 | $0.372 | $59.520 |
+| 2 | 3-digit | 432xx | 160 | $0.407 | $65.120 |
+| 3 | Mixed | Mixed | 1 | $0.468 | $0.468 |
+
+Each discount needs 150 pieces. Only 43215 has that many, but the next two codes have enough between them. Ann's piece falls all the way.
+
+## What is proved, and what is only tested
 
 ### Proved
 
-These hold for any list and any rate card. They're about the answers that the page works out, and not about how it draws them. Nor is it proved that the page never stops with an error in place of an answer.
+The proofs hold for any list and any rate card. They cover the answers that the page works out, and not how it draws them. The presort's claims are in [mailing.stet](site/src/rules/mailing.stet), and they say this:
 
-**The presort.** All the page's results come from this, and its claims are in [mailing.stet](site/src/rules/mailing.stet). Here "the box" is "Keep each ZIP code in one tray".
-
-- Every piece that was read from the list ends in exactly one tray.
-- No tray is empty, or exceeds its level's capacity.
-- All of a group's trays but its last are full. With the box ticked, a 3-digit, regional or mixed tray may be closed sooner, but only if it can't take all of the next code's pieces.
-- A group's codes go in ascending order, within each tray and from one tray to the next.
-- With the box ticked, all of a code's pieces are in one tray, unless there are more than a tray holds. Such a code begins a new tray.
-- A piece goes with its own group, at the most local level where that group meets the minimum. Only the pieces that fell that far count toward the minimum.
-- A discounted group's trays hold at least its minimum between them. Pieces in no region never get the regional rate.
+- Every piece that was read ends in exactly one tray. No tray is empty or over its capacity.
+- A piece goes with its own group, at the most local level where that group meets the minimum. Only the pieces that fell that far count, and pieces in no region never get the regional rate.
+- A discounted group's trays hold at least its minimum between them.
+- A group's codes ascend, within each tray and from one tray to the next. All its trays but the last are full, unless codes are kept whole.
+- "Keep each ZIP code in one tray" keeps codes whole. It closes a 3-digit, regional or mixed tray early only if that can't take all of the next code. A code is then split only if it has more pieces than a tray holds, and it begins a new tray. No level, rate, total postage or near miss changes.
 - Total postage is exactly the sum of each piece's rate, and the saving is exactly the sum of each piece's discount off the mixed rate.
-- The box changes no piece's level or rate, nor the total postage.
 
-**What goes into it, and what comes out.** The names in parentheses are files in site/src/rules.
+The other parts are partly proved. The names in parentheses are files in site/src/rules.
 
-| Part | What's proved | What's only tested |
+| Part | This is proved | These are only tested |
 |-|-|-|
-| A typed list (mailing_list) | Each entry, such as an address or `43215 x 40`, either gives all its pieces, in order, or is reported as left out. No line with a word on it is passed over. Pieces are numbered from 1, and there are at most 50,000. | Splitting the text into lines, words and entries. Which pieces an entry asks for, including which of an address's numbers is its ZIP code, and whether it's two lines that were joined. |
-| A spreadsheet (spreadsheet) | Each row that's found under the headings either gives exactly its count of pieces, in order, or is reported once. Each piece is for the code in its row's ZIP cell, and keeps that row's cells unchanged, but for a short ZIP cell when zeros are being restored. A row with a cell for each heading, a five-digit code and a plain count from 1 up is left out only if it would take the list past 50,000. Rows get the same trays and postage as typed entries that ask for the same pieces. | Splitting the text into rows and cells. Finding the heading row, the blank rows and the columns. Reading other spellings, such as `1,200`. Which cells are refused, and the advice and the cell that a report shows. The zeros that are put in, and a piece's address. That the labels and near misses are the same as for typed lines. |
-| The choices about columns (columns) | A tick on an empty list holds for the next heading row, with the columns that would be found anyway. Any other choices are kept just while their heading row is the same. | That the page applies this at each change of the list. Telling that a list is empty, or that its heading row is the same. |
-| The rate card (card_form, rate_card) | A card with no mistake is always accepted, and any other has a mistake to show. The presort uses each rate, minimum and capacity from its own field, and the box as it's ticked. A plain figure, such as `0.372` or `150`, is read as itself. Each prefix is in just the region that lists it. Falling a level is never cheaper. | Reading other spellings, such as `$0.37` and `1,500`, and which are refused. Reading `430-433, 437` as prefixes. Which field a mistake is shown at. |
-| The sorting floor (steps, tracking, lanes) | The steps fill the trays one at a time, from none to all. At every step, each piece is in exactly one pile or tray, and that's where a followed piece is found. Each pile and tray that's shown has its true count. A level with up to 60 groups has a pile for each. | Which trays a level shows, which piles a crowded one shows, and the level's totals. The captions, the buttons, searching and the flying envelopes. |
-| Why a piece falls (mailing) | Each group that a piece passes through has its true size and minimum. The last is at the level that the piece pays for, and each earlier one missed its discount. | Putting those reasons into words, on screen and in the download. |
-| Tray labels (labels) | Each tray has one label, with its number, destination, part, count, lowest and highest code, rate and postage. The labels add up to the total postage and pieces. | Their wording, and printing them in batches. |
-| Postage (statement) | Each piece has one line, with the tray that holds it and the rate that it earned. The lines by level and the lines by piece each add up to the total postage. | |
-| Near misses (near_misses) | The groups listed are just those within the margin, each with the level that it fell to and the extra that it paid. A group has a top-up figure just when some new pieces could fill it without earning a more local discount first. Whichever such pieces are added, the total postage changes by exactly that figure. The box changes none of these groups or figures. | Their order, and that none is repeated. Putting the figure into words, and sorting by it. |
-| The downloads (statement, addressing, left_out) | The download in tray order and the addressing file each have one row for every piece, tray by tray, with the tray that holds it. The first gives the piece's code, level and rate. The second gives its own row's cells, and `***` just when it's the first of its tray. The download of what's left out has each such entry once, in order, with its line and advice. | That the codes ascend within each tray's rows. Writing the rows as CSV text, and the `'` that stops a spreadsheet from running a cell. |
+| A typed list (typed_list) | Each entry gives all its pieces, in order, or is reported. No line with a word on it is passed over. Pieces are numbered from 1, and stay within the limit. | Splitting the text, and telling which pieces an entry asks for. |
+| A spreadsheet (spreadsheet) | Each row gives exactly its count of pieces, in order and for its own code, or is reported once. A piece keeps its row's cells, but for restored zeros. A row with a cell for each heading, a five-digit code and a plain count is kept if there's room. Rows get the same trays and postage as typed entries for the same pieces. | Finding the rows, cells and columns, reading other spellings, and which problem a row has. Its address and restored zeros. That its labels and near misses match a typed list's. |
+| Choices about columns (columns) | A tick of "First row has headings" on an empty list holds for the next heading row. Other choices last just while their heading row is the same. | Telling that a list is empty or its heading row is the same, and that the sample list takes no such tick. |
+| The rate card (card_form, rate_card) | A card is accepted just when it has no mistake. Each setting comes from its own field, and a plain figure is read as itself. A prefix is in just the region that lists it. Falling a level is never cheaper. | Reading `$0.37`, `1,500` or `430-433, 437`, what's refused, and where a mistake is shown. |
+| The sorting floor (steps, tracking, lanes) | The steps fill every tray, one at a time. Each piece is always in exactly one pile or tray, and is found there. Each pile and tray shows its true count, and a level with up to 60 groups has a pile for each. | Which trays and other piles are drawn, a level's totals, and the captions, buttons, search and animation. |
+| Why a piece falls (mailing) | Each group that it passes through has its true size and minimum, and all but the last missed their discount. | The wording. |
+| Tray labels (labels) | Each tray has one label, with its true figures, and the labels add up to the totals. | The wording and the printing. |
+| Postage (statement) | Each piece has one line, with its tray and rate. The lines by level and by piece each add up to the total. | |
+| Near misses (near_misses) | Just the groups within the margin are listed, with what they paid. A group has a top-up figure just when it can be topped up, and any top-up changes the postage by exactly that. | Their order and wording, and that none is repeated. |
+| Downloads (statement, addressing, left_out) | Both files in tray order have each piece once, with its tray. One gives its code, level and rate. The other gives its row's cells, and `***` just when it begins a tray. The file of what's left out has each entry once, in order. | The order of codes within a tray, and writing the CSV text. |
 
 ### Only tested
 
-- The last column above.
-- That the page passes these functions the current list, choices, card and step, and keeps the list, the choices and the card through a reload.
-- That a reload brings back the last list that was saved, with its own choices and the same pieces, whatever was chosen for a list that wasn't.
-- That every list that isn't saved gets the notice. [A script](test/unsaved_list.py) tries this rule and the last on the built page, with a spreadsheet of 5.5 MB.
-- That a card which was saved before there was a box opens with it unticked.
-- That the screens, their printouts, the labels and the download in tray order say when prices are made up.
-- What the page shows. Page tests read it back and compare it with answers worked out by hand, and [a script](test/largest_list.py) checks the built page's totals for 50,000 pieces, with the box and without, and its downloads for a spreadsheet of that size. That the list's text stays readable when it's scrolled sideways is tested only by its style.
+The other rules in the next section are only tested, and so is all that the page shows and saves. Page tests read the screens back, and compare them with answers worked out by hand. The scripts in test/ run 50,000 pieces, and a spreadsheet too large to save, through the built page.
 
-### Checked as it runs
+It isn't proved that the page never stops with an error. Any index or sum that the compiler can't prove safe is checked as it runs, so a slip there gives an error and not a wrong figure. A test uses the page at random to look for those.
 
-Any index, sum or limit on a type that the compiler can't prove safe is checked, so a slip there panics and doesn't give a wrong figure. A test uses the page at random to look for panics.
+## Rules and limits
 
-## Its other rules and limits
+### Any list
 
-These must always hold:
-
-- No line in which a code runs into a letter or has a count ahead of an address, and no row with a ditto mark, loses a piece without a report. The limits of both are below.
-- A list that a reload brings back gives the same pieces as when it was last on screen, unless the notice said that a change to it wasn't saved.
-- A list is never left unsaved without the clerk being told.
-
-The others are:
-
-- A minimum applies to the group, and not to each tray. So 201 pieces with trays of 200 fill two trays, and the odd piece keeps the discount.
-- The most local level always wins. No piece is held back to help a broader group qualify, even where that would be cheaper.
-- Prices are made up just when all four rates are the sample's amounts, however they're typed and whatever the list. Each label then says "Made-up prices", on screen and on paper, and the Rate column of the download in tray order is headed "Rate (made up)". Any other screen says "Made-up prices" at its top when it's printed.
-- Rates are in tenths of a cent, and no total is rounded.
-- A broader level can't be cheaper than a more local one, and a prefix can be in only one region. While the rate card has a mistake, the page shows no results.
-- A near miss is within 10% of its minimum, rounded up to a whole piece. A slider changes that.
-- A near miss can be topped up just when there are ZIP codes for its missing pieces such that, with all of them added and the rate card unchanged, every new piece falls as far as that group. Any five digits count as a code, whether the list has them or not. Otherwise its row says "Can't be topped up", and comes last when that column is sorted. A figure is given even if the new pieces would take the list past its 50,000.
-- A five-digit count needs no confirming, so `43215 x 44101` is 44,101 pieces. With a comma or a tab after the x, it's left out.
-- `43215 x 40, 441` is left out whole, since it might mean 40,441.
-- On a line with no words, every code is a piece, so `10001,43215` is two. To pick a column, tick "First row has headings". `43215, Ann Lee, Kent OH 44240` is one piece, since 43215 could be a record's number.
-- An address needn't give its state. `Ann Lee 02134` is a piece, and so `Invoice 12345` is too. `Ann 43215 Bo Kent OH 44240` is one piece, since 43215 could be a house's number.
+- A list can have 50,000 pieces, and an entry that would pass that is left out whole. With that many lines, the text box takes about two seconds to open or change.
+- "Open a file" takes UTF-8 text of up to 10 MB. The page asks before it replaces or clears your own list.
 - A repeated code or address is another piece. A code is checked for its shape, and not for whether it exists.
-- A line with words on it is one address. If an earlier number could be a ZIP code too, as in `Ann 43215, Bo 44101`, the line is left out. It's usually kept if that number is a box's or a unit's, begins a street such as `12345 Elm St`, or stands as a house's or a record's number in an address that ends with its state and ZIP code.
-- That's a guess, and it leaves out some good addresses. In `Ann Lee MD, 12345 US 23, Piketon OH 45661` and `Buckeye Paper Co 12345 Elm St Kent OH 44240`, MD and Co look like states, so 12345 could be a ZIP code. Put # before a number that isn't one, as in `#12345`, and the address is kept.
-- Two lines that were joined are left out if, before the last code, a ZIP code runs straight into a letter (`44240Bo Day`) or has an x and a count (`43215 x 200 Bo Day`). That leaves out `12345B Elm St` too, unless # or a word such as Apt comes before it.
-- **Other joins may lose a piece with no report,** so begin a new line before you paste. A code isn't seen if it runs into a digit, as in `442409 Elm St`, or begins in the middle of a word, as in `OH44240Bo`. And `43215 Bo Day, Kent OH 44240` is one piece.
-- Five digits that end an address are its ZIP code, unless they follow a word such as Box, Room, No. or Total. [address.stet](site/src/rules/address.stet) lists those words.
-- The browser keeps about 5 MB. A larger list is sorted, with a notice that it wasn't saved, and a reload brings back the list before it. That has the tick, the columns and the "Restore dropped zeros" that it last had, since choices are saved only while their list is.
-- Every list that's pasted, opened or typed and isn't saved gets that notice, even if the last was dismissed. So does a change to the rate card. The notice goes when all is saved.
-- If there's room for a list but not for a choice about it, that gets the notice too, and a reload brings back the list without that choice.
-- In the download in tray order, a ZIP code with a leading zero has a `'` before it, so that a spreadsheet keeps the zero.
-- The screen lists 50 entries that are left out. "Download what's left out" has them all, with a `'` before anything that a spreadsheet would run or change.
+- The screen lists 50 entries that are left out, and "Download what's left out" has them all.
+
+### Typed lines
+
+- On a line with no words, every code is a piece, so `10001,43215` is two.
+- `43215 x 44101` is 44,101 pieces, but it's left out if a comma or a tab follows the x. `43215 x 40, 441` is left out whole, since it might mean 40,441.
+- A line with words is one address, and must end in its ZIP code. It needn't give a state, so `Invoice 12345` is a piece too. A number after Box, Room, No., Total or another word in [address.stet](site/src/rules/address.stet) isn't a ZIP code.
+- An address is left out if an earlier number could be a ZIP code too, as in `Ann 43215, Bo 44101`. It's usually kept if that number is a box's or a unit's, begins a street, or could be a house's or a record's in an address that ends with its state and code.
+- That guess leaves out some good addresses. In `Ann Lee MD, 12345 US 23, Piketon OH 45661`, MD looks like a state, as Co does in a firm's name. Write `#12345`, and the address is kept.
+- Two joined lines are left out if an earlier code runs into a letter (`44240Bo Day`) or has a count (`43215 x 200 Bo Day`). So is `12345B Elm St`, unless # or a word such as Apt comes first.
+- **Other joins may lose a piece with no report,** so begin a new line before you paste. The first code isn't seen in `442409 Elm St` or `OH44240Bo`. Each of `43215 Bo Day, Kent OH 44240`, `43215, Bo Day, Kent OH 44240` and `Ann, Kent, 44240, Bo, Akron, OH, 44303` is one piece.
+
+### A spreadsheet's columns
+
+- The heading row is the first filled row. Its cells, and all the others, are parted by tabs if it has one outside quotes, and otherwise by commas.
+- "First row has headings" ticks itself for a heading of ZIP, ZIP code, ZIP5 or Postal code, whatever its case, spaces and underscores. The leftmost is the ZIP code column. For any other heading, tick it yourself and pick the column, since there are no results without one.
+- **Semicolons, or a title above the headings, make a spreadsheet read as typed lines,** where a five-digit ID can be a piece too.
+- The count column is the leftmost headed Count, Copies or Pieces. **One headed Qty has to be picked by hand,** or each row is one piece. Picking the count column for the ZIP code sets the count to None.
+- A second spreadsheet under the first is read by the first one's columns.
+- "Restore dropped zeros" pads a ZIP cell of three or four digits to five, but doesn't mend a ZIP+4. It also pads a typing mistake, so `4424` goes to 04424.
+- Even a stray key in the heading row drops your choices, and deleting it doesn't bring them back.
+- The preview has the first four filled rows. A blank or repeated heading is shown with its column's number.
+
+### A spreadsheet's rows
+
+- Blank rows are passed over. Any other is left out if it has more or fewer cells than the heading row, if its ZIP cell isn't one ZIP code or ZIP+4, if its count isn't a whole number from 1 up, or if there's no room for it. The first of those is reported, and the screen shows any cell at fault. A count may have commas only at its thousands.
+- A cell that begins with a quote must end with one, and may hold separators, line breaks and doubled quotes. If it doesn't, the row's first line is left out, and reading goes on from the next. Any other quote is ordinary text. A broken heading row gives no columns to pick, and the page says why.
+- Rows with ditto marks (`"`) are left out, as is any quoted cell of several lines that both begins and ends with a line break or a separator. **But a later stray quote, as in `5"`, can close a ditto mark or an open quote,** which makes one row of several with no report.
+- A piece's address is its row's other filled cells, untrimmed and joined by commas. A long one scrolls.
+
+### Rates and trays
+
+- Rates are in tenths of a cent, and no total is rounded. There are no results while the card has a mistake, such as a broader level that's cheaper or a prefix in two regions.
+- While all four rates are the sample's amounts, however they're typed, the page warns that prices are made up. So do the labels, any printout and the download in tray order. **Changing one rate ends the warning for all four.**
+- A minimum applies to the group, so 201 pieces in trays of 200 all keep the discount. No piece is held back to help a broader group qualify, even where that would be cheaper.
+- Keeping codes whole is off on the sample card, and on a card saved before that option existed. When it's on, no later code goes back to a closed tray, but one may join a split code's last tray. A code can be split only if the 5-digit minimum is above a broader tray's capacity.
+- A code can fall within several labels' ranges, even with codes kept whole. Look a piece up under Postage to be sure of its tray.
+
+### The sorting floor
+
 - Changing the list, a choice about its columns or the card starts the steps over.
-- A list can have 50,000 pieces. With that many separate lines, the list's text box takes about two seconds to open or change. A crowded level draws 60 piles and about a dozen trays, and counts the others.
+- A crowded level draws 60 piles and about a dozen trays, and counts the others.
+- The search offers eight matches at most, and doesn't say when there are more. It offers just the first piece of each row, and of each code with no address. It misses a name that's in two cells, or that has a tab in a typed line.
 
-### Keeping each ZIP code in one tray
+### Near misses
 
-These must always hold:
+- A near miss is within 10% of its minimum, rounded up to a whole piece. A slider changes that.
+- A group can be topped up if there are codes for its missing pieces such that none would earn a more local discount first. Any five digits count as a code, and the limit on a list's size is ignored. Any other group says "Can't be topped up", and sorts last.
 
-- The box changes no piece's level or rate, nor the total postage or the near misses.
-- A group's next tray is begun only when the last one is full or, with the box ticked, can't take all of the next code's pieces.
+### Downloads
 
-**Filling**
+- The download in tray order, and that of what's left out, put a `'` before anything that a spreadsheet program would run or change, such as a leading zero.
+- addressing.csv is for a printer, and only a spreadsheet has one. It has the customer's columns, then Tray, Piece and Tray break, parted by commas, in UTF-8 with no byte order mark. Its cells have no `'` added, so a spreadsheet program may run one as a formula.
+- **addressing.csv, opened as a list, multiplies its counts,** since it has a row for each piece and each keeps its count cell.
 
-- With the box ticked, all of a code's pieces go into one 3-digit, regional or mixed tray. Codes go in ascending order. One that won't fit closes the tray and begins the next, and no later code goes back. The 5-digit trays are filled as ever.
-- **A code with more pieces than a tray holds is still split,** since no tray may exceed its capacity. It begins a new tray, and fills as many as it needs. Later codes may join the last of them. That can happen only if the 5-digit minimum is above a broader tray's capacity, so never with the sample card.
-- The box is part of the rate card. It's unticked on the sample card, and on a card that was saved before there was a box.
+### Saving
 
-### Spreadsheets
+- The browser keeps the list, the choices about its columns and the rate card. Two tabs share one job, so a list that's typed in one replaces the other's.
+- Every change that can't be saved gets a notice, even if the last was dismissed. The notice goes when all is saved.
+- There's room for about 5 MB. A larger list is still sorted, but a reload brings back the last list that was saved, with its own choices and the same pieces.
+- If there's room to save a list but not a choice about it, the notice is shown, and a reload brings back the list without that choice.
 
-These must always hold:
+## Changing the code
 
-- Every filled row under the headings gives exactly its count of pieces, for the code in its ZIP cell, or is reported as left out, and never both.
-- The addressing file has every piece once, with its own row's cells and the tray that holds it.
-- A spreadsheet gets the same trays, labels, postage and near misses as its codes and counts typed as lines.
+    stet prove --thorough              # proves the claims
+    stet test --thorough --scripts     # runs the tests, which need Chromium and Python
+    stet release                       # writes the site to site/dist
 
-**Choosing**
+In site/src, saving.stet keeps what the clerk typed, and job.stet works out the rest with the plain functions in rules/. The screens are in inputs/, floor/ and results/. The page tests share pages.tests, and the scripts share test/browser.py.
 
-- The heading row is the first filled row. "First row has headings" ticks itself if that has a cell ZIP, ZIP code, ZIP5 or Postal code, ignoring case, spaces and underscores. The leftmost is the ZIP code column, and the leftmost Count, Copies or Pieces is the count column.
-- The preview has the first four filled rows. A blank heading is shown as "Column 3", and a repeated one gets its column's number.
-- With no ZIP code column there are no results. With no count column each row is one piece. Picking the count column for the ZIP code sets the count column to None.
-- A tick that's made on an empty list holds for whatever is pasted or opened next, but not for the sample list. If no heading is recognized, the page asks for the ZIP code column.
-- Otherwise the choices, including the tick, last until the heading row's text changes. Changing it back doesn't bring them back.
-- "Restore dropped zeros" pads a ZIP cell of three or four digits to five. It doesn't mend a ZIP+4.
+In rules/, each promise stands beside its code, as a claim or as a `pub proof fn` that compares calls. The words that it uses are defined near it, or in a `_spec` file when there are many. Every lemma is in proofs/, with the words that only proofs need, so you can skip that folder to learn what's promised.
 
-**Reading**
+The page uses Stet's look, data table, tabs, dialog, toasts, tooltips, shortcuts, combobox, file button and icons. It does without these parts:
 
-- Cells are parted by tabs if the heading row has one, and otherwise by commas. A tab inside a quoted heading is part of that heading, and doesn't count.
-- A cell that begins with a quote must end with one, and may hold separators, line breaks and doubled quotes. If it doesn't end so, the row's first line is left out, and reading goes on from the next. Any other quote is ordinary text.
-- A quoted cell is broken too if it runs over several lines, and its text both begins and ends with a line break or the spreadsheet's separator. That's what two ditto marks (`"`) make, so each of their rows is left out. A real cell of that shape is left out as well.
-- **Any other quoted cell is taken at its word.** So if a later cell ends in a stray quote, as `5"` does, a ditto mark or another unclosed quote can still make one row of several, with no report.
-- If the heading row has a broken cell, there are no columns to pick, and the page says why. The next row isn't taken for the headings, since it may be a customer's.
-- Blank rows are passed over. Any other row is left out whole if it has more or fewer cells than the heading row, if its ZIP cell isn't one ZIP code or ZIP+4, if its count isn't a whole number from 1 up, or if it would take the list past 50,000 pieces. The first of those that applies is reported. A count may have commas only at its thousands, and no decimal point.
-- If a row is left out for its ZIP cell or its count cell, the report on screen shows that whole cell, or says that it's blank. A count that there's no room for is shown too. The download has just the row.
-- A piece's address is its row's other filled cells, untrimmed, joined by ", ". A search on the sorting floor offers just the first piece of each row. A long address scrolls, on the envelope and in Postage.
-
-**Giving it back**
-
-- addressing.csv has the customer's columns, then Tray, Piece and Tray break, with a row for each piece in tray order. It's always parted by commas, and is UTF-8 with no byte order mark.
-- Its cells are as they came, but for restored zeros, so it's for a printer. A spreadsheet program that opens it may run a cell as a formula.
-
-## The code
-
-In site/src, rules/ has plain functions with no vars or views, and job.stet has what the clerk typed. The `_spec` files in rules/ define the words that claims use, and they and rules/proofs/ have the lemmas. The screens are in inputs/, floor/ and results/.
-
-The page uses Stet's look, data table, tabs, dialog, toasts, tooltips, shortcuts, combobox, file button and icons. The list is a plain text area and not extra/code_view's `CodeField`, which takes over Tab and Enter to indent code. Instead of line numbers, each entry that's left out has a link to its line. A column is picked from a plain select and not a combobox, since there are seldom enough to search. The notice that a change wasn't saved is the look's alert. A slot's own notice doesn't come back once it's dismissed, and a toast can be taken down at the next save only if it has a button besides its ×. Stet's csv module writes the downloads, but rows.stet reads a spreadsheet, since csv's readers can't go on from the next line after a broken quote.
+- The list is a plain text area, since code_view's `CodeField` takes over Tab and Enter.
+- A column is picked from a plain select, since there are seldom enough to need a combobox.
+- The unsaved notice is the look's alert. A slot's own doesn't come back once it's dismissed, and a toast can be taken down only if it has a second button.
+- rows.stet reads a spreadsheet, since csv's readers can't go on after a broken quote.

@@ -17,6 +17,20 @@ test "the page opens with the sample, already presorted" {
   expect totals(open_tab("/")) == ["2,376", "15", "$963.236", "$148.732"]
 }
 
+test "the README's example gives the trays and postage that it shows" {
+  tab = open_tab("/")
+  tab.click("Paste your own")
+  tab.paste(list_field, "43215 x 160\n43201 x 140\n43209 x 20\nAnn Lee, 9 Elm St, Kent OH 44240")
+  expect totals(tab)[..3] == ["321", "3", "$125.108"]
+  tab.click("Tray labels")
+  expect tab.texts(css(".tray-label > :not(.made-up)")).chunks(7).list().map(it => it.join(", "))
+    == [
+      "5-digit, Tray 1 of 3, 43215, ZIP 43215, Part 1 of 1, 160 pieces at $0.372, $59.520",
+      "3-digit, Tray 2 of 3, 432xx, ZIPs 43201 to 43209, Part 1 of 1, 160 pieces at $0.407, $65.120",
+      "Mixed, Tray 3 of 3, Mixed, ZIP 44240, Part 1 of 1, 1 piece at $0.468, $0.468",
+    ]
+}
+
 test "a saved job takes the sample's place" {
   expect totals(open_job()) == ["18", "8", "$6.954", "$2.118"]
 }

@@ -166,3 +166,30 @@ test "a ditto mark that a later stray quote closes makes one row of two, with no
   tab = open_pasted("Name,Size,ZIP\nAnn,\",44240\nBo,5\",44303")
   expect totals(tab)[..3] == ["1", "1", "$0.468"] and left_out(tab).is_empty()
 }
+
+test "the spreadsheets that the README warns of are read as it says" {
+  (text, has_headings, expected): (Text, Bool, List<Text>) = each(
+    ("Store,ZIP,Qty\nA,44240,500", true, ["44240"]),
+    ("ID;ZIP\n10001;44240", false, ["10001", "44240"]),
+    ("Spring mailing\nID,ZIP\n10001,44240", false, ["10001", "44240"]),
+    ("ID,ZIP\n10001,44240\nZIP,ID\n44303,10002", true, ["44240", "10002"]),
+  )
+
+  tab = open_pasted(text)
+  expect tab.is_checked(headings_box) == has_headings and codes(tab) == expected
+}
+
+test "restoring zeros pads a typing mistake too" {
+  tab = open_pasted("City,ZIP\nBoston,2134\nKent,4424")
+  tab.click(zeros_box)
+  expect codes(tab) == ["02134", "04424"]
+}
+
+test "the addressing file, opened as a list, multiplies its counts" {
+  tab = open_pasted("ZIP,Copies\n44240,3")
+  tab.click("Postage")
+  file = downloaded(tab, "Download for addressing").map(cells => cells.join(",")).join("\n")
+  tab.click("Mailing list")
+  paste_over(tab, file)
+  expect totals(tab)[0] == "9"
+}
